@@ -1,0 +1,78 @@
+// The causal order rule, which devices and relays both follow: an update is applied once, as soon
+// as its prerequisites have been.
+import ./update { Update, UpdateId }
+
+spec fn has_no_repeats(updates: [Update]) -> Bool {
+  every at, update in updates {
+    every earlier in 0..at { updates[earlier].id != update.id }
+  }
+}
+
+// No update appears twice, and each comes after all of its prerequisites.
+pub spec fn is_in_order(updates: [Update]) -> Bool {
+  has_no_repeats(updates) and every at, update in updates {
+    every id in update.after {
+      any earlier in 0..at { updates[earlier].id == id }
+    }
+  }
+}
+
+pub type Journal {
+  pub readonly applied: List<Update> = [],
+  pub readonly waiting: List<Update> = [],
+  positions: Map<UpdateId, Int> = Map(),  // Where each update is in `applied`.
+}
+  claim is_in_order(@applied)
+
+  // An update waits only while one of its prerequisites is missing.
+  claim every held in @waiting {
+    any id in held.after { not @positions.has(id) }
+  }
+
+  claim every held in @waiting { not @positions.has(held.id) }
+  claim has_no_repeats(@waiting)
+  claim every at, update in @applied { @positions.get(update.id) == at }
+  claim every id, at in @positions { 0 <= at < @applied.size and @applied[at].id == id }
+
+pub fn Journal.new() -> Journal { Journal {} }
+
+pub fn Journal.has_applied(self, id: UpdateId) -> Bool {
+  claim result == any update in @applied { update.id == id }
+
+  @positions.has(id)
+}
+
+// The prerequisites that an update is still waiting for.
+pub fn Journal.missing(self, update: Update) -> List<UpdateId> {
+  update.after.filter(id => not @has_applied(id))
+}
+
+fn first_ready(waiting: [Update], positions: Map<UpdateId, Int>) -> Int? {
+  waiting.find_where(held => held.after.all(id => positions.has(id)))
+}
+
+// Takes in an update, unless it's a repeat, and applies everything that's now ready.
+pub fn Journal.receive(edit self, update: Update) {
+  claim (old @applied).is_prefix_of(@applied)
+  claim @has_applied(update.id) or any held in @waiting { held.id == update.id }
+  claim every held in old @waiting { @applied.has(held) or @waiting.has(held) }
+
+  is_repeat = @has_applied(update.id) or @waiting.any(held => held.id == update.id)
+  if not is_repeat { @waiting.push(update) }
+
+  while first_ready(@waiting, @positions) is some(at) {
+    invariant every held in @waiting { not @positions.has(held.id) }
+    invariant has_no_repeats(@waiting)
+
+    ready = @waiting.remove(at)
+    @positions[ready.id] = @applied.size
+    @applied.push(ready)
+  }
+}
+
+// Applied updates are on disk, but those that are waiting are only in memory.
+pub fn Journal.crash(edit self) {
+  claim @applied == old @applied
+
+  @waiting.clear()
+}

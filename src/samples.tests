@@ -1,0 +1,18 @@
+// The spec's example, for other tests: a shared update, a restricted note that follows it, and
+// another shared update that follows the note.
+import ./update { Update, UpdateId }
+
+pub fn opening() -> Update {
+  id = UpdateId { case: "checklist", author: "ann", number: 1 }
+  Update { id, text: "Book a room", after: [] }
+}
+
+pub fn note() -> Update {
+  id = UpdateId { case: "harbor", author: "bo", number: 1 }
+  Update { id, text: "The witness recanted", after: [opening().id] }
+}
+
+pub fn follow_up() -> Update {
+  id = UpdateId { case: "checklist", author: "bo", number: 1 }
+  Update { id, text: "Cancel the room", after: [note().id] }
+}
