@@ -1,0 +1,61 @@
+import ./samples { follow_up, note, opening }
+
+const shared_only: Set<Text> = Set.of(["checklist"])
+
+test "an order that passes through a hidden note is kept, without naming the note" {
+  history = [opening(), note(), follow_up()]
+  expect rewrite(history, 0, shared_only) == opening()
+  expect rewrite(history, 1, shared_only) is none
+  expect rewrite(history, 2, shared_only) == Update { ..follow_up(), after: [opening().id] }
+  expect rewrite(history, 2, Set.of(["checklist", "harbor"])) == follow_up()
+}
+
+test "an update that follows only hidden ones has no prerequisites" {
+  history = [Update { ..note(), after: [] }, follow_up()]
+  expect rewrite(history, 1, shared_only) == Update { ..follow_up(), after: [] }
+}
+
+// Makes a history of five updates. The number's 15 bits say which are hidden and which are linked.
+fn numbered_history(number: Int) -> List<Update> {
+  var history = List<Update>(), bits = number
+  for author in ["cal", "ann", "eve", "bo", "dee"] {
+    var after = List<UpdateId>()
+    for earlier in history {
+      if bits % 2 == 1 { after.push(earlier.id) }
+      bits /= 2
+    }
+
+    case = if bits % 2 == 1 { "harbor" } else { "checklist" }
+    bits /= 2
+    history.push(Update { id: UpdateId { case, author, number: 1 }, text: "by {author}", after })
+  }
+
+  history
+}
+
+fn follows(history: [Update], later: Update, id: UpdateId) -> Bool {
+  later.after.has(id)
+    or history.any(step => later.after.has(step.id) and follows(history, step, id))
+}
+
+// The expected answer depends only on the order among visible updates, so it can't show what's
+// hidden.
+test "in every history of five updates, the prerequisites are the latest visible ancestors" {
+  for number in 0..(1 << 15) {
+    history = numbered_history(number)
+    last = history[4]
+    ancestors = history.filter(update => {
+      update.id.case == "checklist" and follows(history, last, update.id)
+    })
+
+    latest =
+      ancestors.filter(update => not ancestors.any(other => follows(history, other, update.id)))
+
+    if last.id.case == "harbor" {
+      expect rewrite(history, 4, shared_only) is none
+    } else {
+      after = latest.map(update => update.id).sorted()
+      expect rewrite(history, 4, shared_only) == Update { ..last, after }
+    }
+  }
+}
