@@ -12,3 +12,22 @@ pub UpdateId is Shown {
 
 // One change to a case file. `after` lists its prerequisites, which have to be applied first.
 pub data Update { id: UpdateId, text: Text, after: List<UpdateId> }
+
+// A node sends an update only after applying it, and answers with an `ack` once it has applied one.
+pub type Message = update(Update) | ack(UpdateId)
+
+// The update that a message carries or acknowledges.
+pub fn Message.subject(self) -> UpdateId {
+  match self {
+    :update(update) => update.id
+    :ack(id) => id
+  }
+}
+
+// Whether everything in the message comes from these cases. Its text belongs to its update's case.
+pub fn Message.is_within(self, cases: Set<Text>) -> Bool {
+  match self {
+    :update(update) => cases.has(update.id.case) and update.after.all(id => cases.has(id.case))
+    :ack(id) => cases.has(id.case)
+  }
+}

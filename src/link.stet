@@ -1,0 +1,87 @@
+// One node's end of its conversation with another. It sends each update that the peer may see
+// until the peer has applied it. Every message in the office is made here.
+import ./journal { Journal }
+import ./update { Message, Update, UpdateId }
+import ./wall
+
+const resend_ticks = 5
+
+// This keeps a peer that's unreachable from being sent its whole backlog again and again. The
+// oldest updates go first, so the peer can always apply at least one of them.
+const max_in_flight = 32
+
+// What the peer may see: everything if it's a relay, or its own cases if it's a device.
+pub type Clearance = every_case | only(Set<Text>)
+
+pub fn Clearance.allows(self, message: Message) -> Bool {
+  match self {
+    :every_case => true
+    :only(cases) => message.is_within(cases)
+  }
+}
+
+data Offer { update: Update, send_at: Int }
+
+pub type Link {
+  pub readonly peer: Text,
+  pub readonly clearance: Clearance,
+  confirmed: Set<UpdateId> = Set(),  // What the peer is known to have applied.
+  acks_owed: List<UpdateId> = [],
+  in_flight: List<Offer> = [],
+  next_position: Size = 0,  // The first of the journal's updates that hasn't been considered.
+}
+
+pub fn Link.new(peer: Str, take clearance: Clearance) -> Link { Link { peer, clearance } }
+
+// A message that goes beyond the peer's clearance is ignored, since even an ack would tell the peer
+// that an identifier it had guessed was real.
+pub fn Link.receive(edit self, edit journal: Journal, message: Message) {
+  if not @clearance.allows(message) { return }
+
+  @confirmed.add(message.subject())
+  if message is :update(update) {
+    journal.receive(update)
+    @acks_owed.push_unique(update.id)
+  }
+}
+
+// Returns the messages to send to the peer at this tick.
+pub fn Link.send(edit self, journal: Journal, now: Int) -> List<Message> {
+  // An update that's only waiting isn't acknowledged, since a crash would lose it.
+  var messages = @acks_owed.filter(id => journal.has_applied(id)).map(id => Message.ack(id))
+  @acks_owed.retain(id => not journal.has_applied(id))
+
+  @refill(journal, now)
+  for edit offer in @in_flight {
+    if offer.send_at <= now {
+      messages.push(:update(offer.update))
+      offer.send_at = now + resend_ticks
+    }
+  }
+
+  messages
+}
+
+// Replaces the offers that the peer has confirmed with the next updates that it needs.
+fn Link.refill(edit self, journal: Journal, now: Int) {
+  @in_flight.retain(offer => not @confirmed.has(offer.update.id))
+  while @in_flight.size < max_in_flight and @next_position < journal.applied.size {
+    position = @next_position
+    @next_position += 1
+    if @confirmed.has(journal.applied[position].id) { continue }
+
+    update = match @clearance {
+      :every_case => journal.applied[position]
+      :only(cases) => wall.rewrite(journal.applied, position, cases) else continue
+    }
+
+    @in_flight.push(Offer { update, send_at: now })
+  }
+}
+
+// Only what the peer has confirmed is on disk.
+pub fn Link.crash(edit self) {
+  @acks_owed.clear()
+  @in_flight.clear()
+  @next_position = 0
+}
