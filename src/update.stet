@@ -31,3 +31,5 @@ pub fn Message.is_within(self, cases: Set<Text>) -> Bool {
     :ack(id) => cases.has(id.case)
   }
 }
+
+pub data Envelope { from: Text, to: Text, message: Message }

@@ -1,0 +1,41 @@
+// An office relay. It holds every case, and passes updates on to other relays and its own devices.
+import ./journal { Journal }
+import ./link { Link }
+import ./update { Envelope }
+
+pub type Relay {
+  pub readonly name: Text,
+  pub readonly journal: Journal = Journal(),
+  pub readonly links: List<Link> = [],
+}
+
+pub fn Relay.new(name: Str) -> Relay { Relay { name } }
+
+pub fn Relay.connect(edit self, take link: Link) {
+  require @links.all(other => other.peer != link.peer)
+
+  @links.push(link)
+}
+
+pub fn Relay.receive(edit self, envelope: Envelope) {
+  edit link = @links.first_where(each => each.peer == envelope.from)
+    else panic("only a relay's peers send to it")
+  link.receive(edit @journal, envelope.message)
+}
+
+pub fn Relay.send(edit self, now: Int) -> List<Envelope> {
+  var envelopes = List<Envelope>()
+  for edit link in @links {
+    for message in link.send(@journal, now) {
+      envelopes.push(Envelope { from: @name, to: link.peer, message })
+    }
+  }
+
+  envelopes
+}
+
+// Forgets what isn't on disk.
+pub fn Relay.crash(edit self) {
+  @journal.crash()
+  for edit link in @links { link.crash() }
+}
