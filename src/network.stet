@@ -1,0 +1,63 @@
+// A simulated network that loses, repeats and reorders messages. The same seed gives the same run.
+import random { Rng }
+import ./update { Envelope, UpdateId }
+
+pub type Percent = Int where 0 <= it <= 100
+
+// The faults that happen at random.
+pub data Faults {
+  loss: Percent = 0,    // For each message.
+  repeat: Percent = 0,  // For each message.
+  crash: Percent = 0,   // For each node, at each tick.
+  delay: Size = 0,      // The most ticks that a message can be late by.
+}
+
+// A fault that's aimed at certain messages, and loses all of them.
+pub type Block = between(one: Text, other: Text) | update_to(id: UpdateId, node: Text)
+
+fn Block.stops(self, envelope: Envelope) -> Bool {
+  Envelope { from, to, message } = envelope
+  match self {
+    :between(one, other) => (from == one and to == other) or (from == other and to == one)
+    :update_to(id, node) => to == node and message is :update(update) and update.id == id
+  }
+}
+
+pub type Arrival = delivered(Envelope) | lost(Envelope)
+
+pub type Network {
+  pub faults: Faults = Faults {},
+  pub blocks: List<Block> = [],
+  rng: Rng,
+  in_transit: Map<Int, List<Envelope>> = Map(),  // By the tick at which they arrive.
+}
+
+pub fn Network.new(take rng: Rng) -> Network { Network { rng } }
+
+// Sends a message, which takes at least one tick. Returns whether the network made a second copy.
+pub fn Network.send(edit self, envelope: Envelope, now: Int) -> Bool {
+  is_repeated = @rng.below(100) < @faults.repeat
+  @schedule(envelope, now)
+  if is_repeated { @schedule(envelope, now) }
+  is_repeated
+}
+
+fn Network.schedule(edit self, envelope: Envelope, now: Int) {
+  due = now + 1 + @rng.below(@faults.delay + 1)
+  @in_transit.get_or_insert(due, []).push(envelope)
+}
+
+// Removes the messages that are due at this tick, and says what became of each.
+pub fn Network.arrivals(edit self, now: Int) -> List<Arrival> {
+  due = @in_transit.swap_remove(now) else return []
+  due.map(envelope => {
+    is_lost = @rng.below(100) < @faults.loss or @blocks.any(block => block.stops(envelope))
+    if is_lost { Arrival.lost(envelope) } else { Arrival.delivered(envelope) }
+  })
+}
+
+// Ends every fault. Messages that are already late stay late.
+pub fn Network.heal(edit self) {
+  @faults = Faults {}
+  @blocks.clear()
+}
