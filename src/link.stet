@@ -79,6 +79,11 @@ fn Link.refill(edit self, journal: Journal, now: Int) {
   }
 }
 
+// Whether the peer has confirmed every applied update that it may see.
+pub fn Link.is_caught_up(self, journal: Journal) -> Bool {
+  @in_flight.is_empty() and @next_position == journal.applied.size
+}
+
 // Only what the peer has confirmed is on disk.
 pub fn Link.crash(edit self) {
   @acks_owed.clear()

@@ -1,0 +1,177 @@
+// A simulated office: relays and devices on one network, moved along a tick at a time.
+import random { Rng }
+import ./device { Device }
+import ./journal { Journal }
+import ./link { Link }
+import ./network { Block, Faults, Network }
+import ./relay { Relay }
+import ./update { Envelope, Update, UpdateId }
+
+const longest_outage = 10  // In ticks, for a node that crashes at random.
+
+// Who is in the office. Every node has a different name, and every relay talks to every other.
+pub data Plan { relays: List<Text> = [], staff: List<Member> = [] }
+pub data Member { name: Text, relay: Text, cases: List<Text> }
+
+pub type Action =
+  | write(author: Text, case: Text, text: Text)
+  | run(ticks: Size)
+  | set_faults(Faults)
+  | block(Block)
+  | heal
+  | crash(node: Text)
+  | restart(node: Text)
+  | settle
+
+pub type Refusal = down | barred
+
+pub type Event =
+  | wrote(Update)
+  | refused(author: Text, case: Text, Refusal)
+  | received(Envelope)
+  | lost(Envelope)
+  | repeated(Envelope)
+  | applied(node: Text, id: UpdateId)
+  | held(node: Text, id: UpdateId, missing: List<UpdateId>)
+  | crashed(node: Text)
+  | restarted(node: Text)
+
+type Outage = until(tick: Int) | until_restarted
+
+pub type Office {
+  pub readonly now: Int = 0,
+  pub readonly devices: Map<Text, Device> = Map(),
+  pub readonly relays: Map<Text, Relay> = Map(),
+  network: Network,
+  rng: Rng,
+  outages: Map<Text, Outage> = Map(),
+  events: List<Event> = [],  // Those that haven't been reported yet.
+}
+
+pub fn Office.new(plan: Plan, seed: Int) -> Office {
+  var office = Office { network: Network(random.stream(seed, 0)), rng: random.stream(seed, 1) }
+  for name in plan.relays {
+    var relay = Relay(name)
+    for other in plan.relays {
+      if other != name { relay.connect(Link(other, :every_case)) }
+    }
+
+    office.relays[name] = relay
+  }
+
+  for member in plan.staff {
+    cases = Set.of(member.cases)
+    office.relays[member.relay].connect(Link(member.name, :only(cases)))
+    office.devices[member.name] = Device(member.name, member.relay, cases)
+  }
+
+  office
+}
+
+pub fn Office.is_down(self, node: Str) -> Bool { @outages.has(node) }
+
+// Carries out an action, and passes each event to `observe`, with its tick.
+pub fn Office.perform<E>(edit self, action: Action, observe: fn(Int, Event) fails E) {
+  match action {
+    :write(author, case, text) => @write(author, case, text)
+    :run(ticks) => for _ in 0..ticks { @tick(observe) }
+    :set_faults(faults) => @network.faults = faults
+    :block(block) => @network.blocks.push(block)
+    :heal => @network.heal()
+    :crash(node) => @crash(node, :until_restarted)
+    :restart(node) => @restart(node)
+    :settle => {
+      @network.heal()
+      for node in @outages.keys() { @restart(node) }
+      @report(observe)
+      while not @is_settled() { @tick(observe) }
+    }
+  }
+
+  @report(observe)
+}
+
+fn Office.report<E>(edit self, observe: fn(Int, Event) fails E) {
+  for event in replace(edit @events, []) { observe(@now, event) }
+}
+
+fn Office.is_settled(self) -> Bool {
+  @devices.all((_, device) => device.link.is_caught_up(device.journal))
+    and @relays.all((_, relay) => relay.links.all(link => link.is_caught_up(relay.journal)))
+}
+
+fn Office.write(edit self, author: Str, case: Str, text: Str) {
+  if @is_down(author) {
+    @events.push(:refused(author, case, :down))
+  } else if @devices[author].write(case, text) is some(update) {
+    @events.push(:wrote(update))
+  } else {
+    @events.push(:refused(author, case, :barred))
+  }
+}
+
+fn Office.tick<E>(edit self, observe: fn(Int, Event) fails E) {
+  @now += 1
+  nodes = @relays.keys() + @devices.keys()
+  for node in nodes { @crash_or_restart_at_random(node) }
+
+  for arrival in @network.arrivals(@now) {
+    match arrival {
+      :delivered(envelope) if not @is_down(envelope.to) => @deliver(envelope)
+      :delivered(envelope) | :lost(envelope) => @events.push(:lost(envelope))
+    }
+  }
+
+  for node in nodes {
+    if not @is_down(node) { @send_from(node) }
+  }
+
+  @report(observe)
+}
+
+fn Office.send_from(edit self, node: Str) {
+  envelopes = if @relays.has(node) { @relays[node].send(@now) } else { @devices[node].send(@now) }
+  for envelope in envelopes {
+    if @network.send(envelope, @now) { @events.push(:repeated(envelope)) }
+  }
+}
+
+fn Office.deliver(edit self, envelope: Envelope) {
+  node = envelope.to
+  applied_before = @journal_of(node).applied.size
+  if @relays.has(node) { @relays[node].receive(envelope) } else { @devices[node].receive(envelope) }
+
+  journal = @journal_of(node)
+  var events: List<Event> = [:received(envelope)]
+  for update in journal.applied[applied_before..] { events.push(:applied(node, update.id)) }
+  if envelope.message is :update(update) and not journal.has_applied(update.id) {
+    events.push(:held(node, update.id, journal.missing(update)))
+  }
+
+  @events.append(events)
+}
+
+fn Office.journal_of(self, node: Str) -> read Journal {
+  if @relays.has(node) { @relays[node].journal } else { @devices[node].journal }
+}
+
+fn Office.crash_or_restart_at_random(edit self, node: Str) {
+  if @outages.get(node) == :until(@now) {
+    @restart(node)
+  } else if not @is_down(node) and @rng.below(100) < @network.faults.crash {
+    @crash(node, :until(@now + 1 + @rng.below(longest_outage)))
+  }
+}
+
+fn Office.crash(edit self, node: Str, outage: Outage) {
+  if not @is_down(node) {
+    if @relays.has(node) { @relays[node].crash() } else { @devices[node].crash() }
+    @events.push(:crashed(node))
+  }
+
+  @outages[node] = outage
+}
+
+fn Office.restart(edit self, node: Str) {
+  if @outages.swap_remove(node) is not none { @events.push(:restarted(node)) }
+}
