@@ -1,0 +1,146 @@
+// Checks the rules in NOTES.md on whole offices, under every kind of fault. The model works out the
+// true order from what each author had applied when they wrote, and not from any prerequisites.
+import random
+import ./network { Faults }
+import ./office { Action, Event, Member, Office, Plan }
+import ./update { Envelope, Update, UpdateId }
+
+data Model {
+  cases_of: Map<Text, List<Text>>,
+  applied: Map<Text, List<UpdateId>>,
+  ancestors: Map<UpdateId, Set<UpdateId>> = Map(),
+  texts: Map<UpdateId, Text> = Map(),
+  waits: Int = 0,
+}
+
+fn Model.new(plan: Plan) -> Model {
+  Model {
+    cases_of: Map.of(plan.staff, member => (member.name, member.cases)),
+    applied: Map.of(plan.staff, member => (member.name, List<UpdateId>())),
+  }
+}
+
+fn Model.sees(self, device: Str, id: UpdateId) -> Bool { @cases_of[device].has(id.case) }
+
+fn Model.visible_ancestors(self, device: Str, id: UpdateId) -> List<UpdateId> {
+  @ancestors[id].keys().filter(ancestor => @sees(device, ancestor))
+}
+
+fn Model.observe(edit self, event: Event) {
+  match event {
+    :wrote(update) => @record_write(update)
+    :received(envelope) | :lost(envelope) if @cases_of.has(envelope.to) => @check_message(envelope)
+    :applied(node, id) if @cases_of.has(node) => @record_applied(node, id)
+    :held(node, id, missing) if @cases_of.has(node) => {
+      needed = @visible_ancestors(node, id).filter(ancestor => not @applied[node].has(ancestor))
+      expect not missing.is_empty() and missing.all(awaited => needed.has(awaited))
+      @waits += 1
+    }
+    else => {}
+  }
+}
+
+fn Model.record_write(edit self, update: Update) {
+  var past = Set<UpdateId>()
+  for id in @applied[update.id.author] {
+    past.add(id)
+    past.add_all(@ancestors[id])
+  }
+
+  @ancestors[update.id] = past
+  @texts[update.id] = update.text
+  @record_applied(update.id.author, update.id)
+}
+
+fn Model.record_applied(edit self, device: Str, id: UpdateId) {
+  expect @sees(device, id) and not @applied[device].has(id)
+  expect @visible_ancestors(device, id).all(ancestor => @applied[device].has(ancestor))
+  @applied[device].push(id)
+}
+
+fn Model.check_message(self, envelope: Envelope) {
+  match envelope.message {
+    :ack(id) => expect @sees(envelope.to, id)
+    :update(update) => {
+      expect @sees(envelope.to, update.id) and update.text == @texts[update.id]
+
+      visible = @visible_ancestors(envelope.to, update.id)
+      latest = visible.filter(id => not visible.any(other => @ancestors[other].has(id)))
+      expect update.after == latest.sorted()
+    }
+  }
+}
+
+fn Model.check_devices(self, office: Office) {
+  for name, device in office.devices {
+    expect device.journal.applied.map(update => update.id) == @applied[name]
+    expect device.journal.applied.all(update => update.text == @texts[update.id])
+    for held in device.journal.waiting {
+      expect @visible_ancestors(name, held.id).any(id => not @applied[name].has(id))
+    }
+  }
+}
+
+const cases: List<Text> = ["checklist", "harbor", "orchard"]
+
+fn random_plan(edit rng: random.Rng) -> Plan {
+  relays = List.filled_by(rng.between(1, 3), at => "relay{at}")
+  staff = List.filled_by(rng.between(2, 5), at => Member {
+    name: "device{at}",
+    relay: pick(edit rng, relays),
+    cases: cases.filter(_ => rng.chance(0.65)),
+  })
+
+  Plan { relays, staff }
+}
+
+fn pick<T: Copy>(edit rng: random.Rng, items: [T]) -> T { items[rng.below(items.size)] }
+
+fn random_action(edit rng: random.Rng, plan: Plan, written: [UpdateId]) -> Action {
+  devices = plan.staff.map(member => member.name)
+  node = pick(edit rng, plan.relays + devices)
+  match rng.below(24) {
+    0 => :set_faults(Faults {
+      loss: rng.below(80),
+      repeat: rng.below(101),
+      crash: rng.below(10),
+      delay: rng.below(12),
+    })
+    1 => :block(:between(node, pick(edit rng, plan.relays)))
+    2 | 3 if written.last() is some(id) => :block(:update_to(id, node))
+    4 => :heal
+    5 => :crash(node)
+    6..=8 => :restart(node)
+    9..=14 => :run(rng.between(1, 8))
+    else => :write(pick(edit rng, devices), pick(edit rng, cases), "text {written.size}")
+  }
+}
+
+// Returns how many times a device had to wait.
+fn check_random_run(seed: Int) -> ignorable Int {
+  var rng = random.new(seed)
+  plan = random_plan(edit rng)
+  var office = Office(plan, seed), model = Model(plan)
+  for _ in 0..120 {
+    action = random_action(edit rng, plan, model.texts.keys())
+    office.perform(action, (_, event) => model.observe(event))
+    model.check_devices(office)
+  }
+
+  office.perform(:settle, (_, event) => model.observe(event))
+  for name, applied in model.applied {
+    expect applied.sorted() == model.texts.keys().filter(id => model.sees(name, id)).sorted()
+  }
+
+  // Once the late copies have arrived and been answered, the network falls silent.
+  office.perform(:run(20), (_, event) => model.observe(event))
+  office.perform(:run(20), (tick, _) => panic("something happened at tick {tick}"))
+  model.check_devices(office)
+  model.waits
+}
+
+test "the rules hold in a random office with random faults" (seed: Int) { check_random_run(seed) }
+
+test "the rules hold in 200 fixed runs, and in most of them a device has to wait" {
+  expect List.filled_by(200, seed => check_random_run(seed)).count(waits => waits > 0) > 100
+}
