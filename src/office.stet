@@ -4,14 +4,11 @@ import ./device { Device }
 import ./journal { Journal }
 import ./link { Link }
 import ./network { Block, Faults, Network }
+import ./plan { Plan }
 import ./relay { Relay }
 import ./update { Envelope, Update, UpdateId }
 
 const longest_outage = 10  // In ticks, for a node that crashes at random.
-
-// Who is in the office. Every node has a different name, and every relay talks to every other.
-pub data Plan { relays: List<Text> = [], staff: List<Member> = [] }
-pub data Member { name: Text, relay: Text, cases: List<Text> }
 
 pub type Action =
   | write(author: Text, case: Text, text: Text)

@@ -1,3 +1,4 @@
+import ./plan { Member }
 import ./samples { follow_up, note, opening }
 
 fn small_office() -> Office {

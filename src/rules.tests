@@ -2,7 +2,8 @@
 // true order from what each author had applied when they wrote, and not from any prerequisites.
 import random
 import ./network { Faults }
-import ./office { Action, Event, Member, Office, Plan }
+import ./office { Action, Event, Office }
+import ./plan { Member, Plan }
 import ./update { Envelope, Update, UpdateId }
 
 data Model {

@@ -1,0 +1,147 @@
+// Reads a script, which sets up an office and then says what happens in it. README.md has the
+// commands. Every name is checked here, so a script that parses can be run to its end.
+import ./network { Faults, Percent }
+import ./office { Action }
+import ./plan { Member, Plan }
+import ./update { UpdateId }
+
+pub type Step = act(Action) | show
+pub data Script { plan: Plan = Plan {}, steps: List<Step> = [] }
+
+pub table Problem | message: Str {
+  unknown_command | "this isn't a command, or its words are wrong"
+  late_node       | "relays and devices have to be declared before anything happens"
+  bad_name        | "a name can't contain / or #"
+  name_taken      | "another relay or device has that name"
+  unknown_relay   | "no relay has that name"
+  unknown_device  | "no device has that name"
+  unknown_node    | "no relay or device has that name"
+  unknown_case    | "no device sees that case"
+  not_linked      | "those two don't talk to each other"
+  no_text         | "expected a device, a case and some text"
+  bad_id          | "expected an update such as checklist/ann#1"
+  bad_ticks       | "expected a number of ticks"
+  bad_percent     | "expected a percentage from 0 to 100"
+  bad_fault       | "expected loss, repeat, crash or delay, and then a number"
+}
+
+pub data BadLine { number: Int, problem: Problem }
+
+pub fn parse(text: Str) -> Script {
+  var script = Script {}
+  for index, raw_line in text.lines() {
+    line = raw_line.trim()
+    if line.is_empty() or line.starts_with("#") { continue }
+    script.add_line(line) catch problem { fail BadLine { number: index + 1, problem } }
+  }
+
+  script
+}
+
+fn Script.add_line(edit self, line: Str) {
+  words = line.words().list()
+  match words {
+    ["relay", name] => {
+      @check_new_node(name)
+      @plan.relays.push(name)
+    }
+    ["device", name, "at", relay, "sees", ..] => @add_device(name, relay, words[5..])
+    ["show"] => @steps.push(:show)
+    ["write", ..] => @steps.push(:act(@parse_write(line)))
+    else => @steps.push(:act(@parse_action(words)))
+  }
+}
+
+fn Script.add_device(edit self, name: Str, relay: Str, case_names: [Str]) {
+  @check_new_node(name)
+  if not @plan.relays.has(relay) { fail Problem.unknown_relay }
+
+  var cases = List<Text>()
+  for case in case_names {
+    check_name(case)
+    cases.push_unique(case)
+  }
+
+  @plan.staff.push(Member { name, relay, cases })
+}
+
+fn Script.check_new_node(self, name: Str) {
+  if not @steps.is_empty() { fail Problem.late_node }
+  check_name(name)
+  if @plan.has_node(name) { fail Problem.name_taken }
+}
+
+// These two characters separate the parts of an update's identifier.
+fn check_name(name: Str) {
+  if name.has('/') or name.has('#') { fail Problem.bad_name }
+}
+
+fn Script.parse_write(self, line: Str) -> Action {
+  ["write", author, case, _, ..] = line.words().list() else fail Problem.no_text
+  @check_author_and_case(author, case)
+
+  var text = line
+  for word in ["write", author, case] { text = text.trim_prefix(word).trim_start() }
+  :write(author, case, text)
+}
+
+fn Script.check_author_and_case(self, author: Str, case: Str) {
+  if @plan.member(author) is none { fail Problem.unknown_device }
+  if not @plan.staff.any(member => member.cases.has(case)) { fail Problem.unknown_case }
+}
+
+fn Script.parse_action(self, words: [Str]) -> Action {
+  match words {
+    ["run", ticks] => :run(parse_ticks(ticks))
+    ["faults", ..] => :set_faults(parse_faults(words[1..]))
+    ["cut", one, other] => {
+      if not @plan.are_linked(@node(one), @node(other)) { fail Problem.not_linked }
+      :block(:between(one, other))
+    }
+    ["lose", id, "to", node] => :block(:update_to(@parse_id(id), @node(node)))
+    ["heal"] => :heal
+    ["crash", node] => :crash(@node(node))
+    ["restart", node] => :restart(@node(node))
+    ["settle"] => :settle
+    else => fail Problem.unknown_command
+  }
+}
+
+fn Script.node(self, name: Str) -> Text {
+  if not @plan.has_node(name) { fail Problem.unknown_node }
+  name
+}
+
+fn Script.parse_id(self, word: Str) -> UpdateId {
+  (case, some(rest)) = word.cut('/') else fail Problem.bad_id
+  (author, some(digits)) = rest.cut('#') else fail Problem.bad_id
+  number = digits.to_int() else fail Problem.bad_id
+  if number < 1 { fail Problem.bad_id }
+  @check_author_and_case(author, case)
+  UpdateId { case, author, number }
+}
+
+fn parse_faults(words: [Str]) -> Faults {
+  var faults = Faults {}
+  for pair in words.chunks(2) {
+    match pair {
+      ["loss", rate] => faults.loss = parse_percent(rate)
+      ["repeat", rate] => faults.repeat = parse_percent(rate)
+      ["crash", rate] => faults.crash = parse_percent(rate)
+      ["delay", ticks] => faults.delay = parse_ticks(ticks)
+      else => fail Problem.bad_fault
+    }
+  }
+
+  faults
+}
+
+fn parse_ticks(word: Str) -> Size {
+  number = word.to_int() else fail Problem.bad_ticks
+  Size.of(number) else fail Problem.bad_ticks
+}
+
+fn parse_percent(word: Str) -> Percent {
+  number = word.trim_suffix("%").to_int() else fail Problem.bad_percent
+  Percent.of(number) else fail Problem.bad_percent
+}

@@ -1,0 +1,73 @@
+const header = """
+  relay north
+  relay south
+  device ann at north sees checklist harbor
+  device cal at south sees checklist
+  """
+
+fn step_of(line: Str) -> Step { parse("{header}\n{line}").steps[0] }
+
+fn problem_of(lines: Str) -> Problem? {
+  _ = parse("{header}\n{lines}") catch bad { return bad.problem }
+  none
+}
+
+test "declarations make the plan, and comments and blank lines are skipped" {
+  staff: List<Member> = [
+    Member { name: "ann", relay: "north", cases: ["checklist", "harbor"] },
+    Member { name: "cal", relay: "south", cases: ["checklist"] },
+  ]
+  expect parse("# An office\r\n\n{header}\n  # Done")
+    == Script { plan: Plan { relays: ["north", "south"], staff } }
+}
+
+test step_of {
+  "write  ann\tharbor  harbor #2,  at 9 " => :act(:write("ann", "harbor", "harbor #2,  at 9"))
+  "run 12"                                => :act(:run(12))
+  "cut north south"                       => :act(:block(:between("north", "south")))
+  "cut north ann"                         => :act(:block(:between("north", "ann")))
+  "cut cal south"                         => :act(:block(:between("cal", "south")))
+  "heal"                                  => :act(:heal)
+  "crash south"                           => :act(:crash("south"))
+  "restart cal"                           => :act(:restart("cal"))
+  "settle"                                => :act(:settle)
+  "show"                                  => :show
+}
+
+test "a fault that isn't listed is turned off" {
+  expect step_of("faults") == :act(:set_faults(Faults {}))
+  expect step_of("faults loss 20% delay 3") == :act(:set_faults(Faults { loss: 20, delay: 3 }))
+  expect step_of("faults crash 1 repeat 9%") == :act(:set_faults(Faults { crash: 1, repeat: 9 }))
+}
+
+test "an identifier is read as it's printed" {
+  id = UpdateId { case: "harbor", author: "ann", number: 12 }
+  expect step_of("lose {id} to south") == :act(:block(:update_to(id, "south")))
+}
+
+test problem_of {
+  "dance"                                => :unknown_command
+  "heal now"                             => :unknown_command
+  "run 1\nrelay east"                    => :late_node
+  "relay a/b"                            => :bad_name
+  "device bo at north sees case#1"       => :bad_name
+  "relay ann"                            => :name_taken
+  "device north at south sees checklist" => :name_taken
+  "device bo at ann sees checklist"      => :unknown_relay
+  "write north checklist Hi"             => :unknown_device
+  "write ann orchard Hi"                 => :unknown_case
+  "write ann checklist"                  => :no_text
+  "crash bo"                             => :unknown_node
+  "cut ann south"                        => :not_linked
+  "cut ann cal"                          => :not_linked
+  "cut north north"                      => :not_linked
+  "lose harbor/ann to cal"               => :bad_id
+  "lose harbor/ann#0 to cal"             => :bad_id
+  "lose harbor/bo#1 to cal"              => :unknown_device
+  "run -1"                               => :bad_ticks
+  "run 99999999999999999999"             => :bad_ticks
+  "faults loss 101%"                     => :bad_percent
+  "faults loss"                          => :bad_fault
+}
+
+expect parse("relay north\n\nrelay north") fails BadLine { number: 3, problem: :name_taken }
