@@ -1,0 +1,78 @@
+import server/scenarios { CommandResult, run_command }
+
+const hidden_note: [u8] = embed "../examples/hidden-note.walls"
+const hidden_note_output: [u8] = embed "../examples/hidden-note.out"
+
+const pair = "relay hub\ndevice ann at hub sees list\ndevice bo at hub sees list\n"
+
+fn with_tool(scene: fn()) { scenarios.run(main, autostart: false, scene) }
+
+test "the spec's example shows a device waiting, and then caught up" with scenarios {
+  with_tool(() => {
+    scenarios.write_file("office", hidden_note)
+    expect run_command("run office") == CommandResult { stdout: hidden_note_output.utf8_lossy() }
+  })
+}
+
+test "the report shows repeats, a node that's down, and a relay that's waiting" with scenarios {
+  input = pair + """
+    faults repeat 100%
+    lose list/ann#2 to hub
+    write ann list One
+    write ann list Two
+    write ann list Three
+    run 4
+    crash bo
+    show
+    """
+  stdout = """
+    == Tick 4 ==
+    relay hub has applied 1 update
+      waiting   list/ann#3  for list/ann#2
+
+    ann at hub sees list
+      received  nothing
+      applied   list/ann#1  One
+                list/ann#2  Two
+                list/ann#3  Three
+      waiting   nothing
+
+    bo (down) at hub sees list
+      received  list/ann#1  after nothing (2 copies)
+      applied   list/ann#1  One
+      waiting   nothing
+    """
+  with_tool(
+    () => expect run_command("run -", input: input) == CommandResult { stdout: stdout + "\n\n" }
+  )
+}
+
+test "a seed repeats its run, and another seed gives another" with scenarios {
+  input = pair + "faults loss 40% repeat 40% delay 5\n" + "write ann list Hi\nrun 9\n".repeat(9)
+  with_tool(() => {
+    first = run_command("run - --seed 7", input: input)
+    expect run_command("run - --seed 7", input: input) == first
+    expect run_command("run - --seed 8", input: input) != first
+  })
+}
+
+test "a script can't put control characters on the terminal" with scenarios {
+  input = "relay h\u{1b}\ndevice josé at h\u{1b} sees list\nwrite josé list \u{1b}[2J"
+  with_tool(() => {
+    output = run_command("run -", input: input).stdout
+    expect output.contains("list/josé#1") and not output.contains("\u{1b}")
+  })
+}
+
+test "a script that's wrong or missing is reported, and nothing is run" with scenarios {
+  with_tool(() => {
+    expect run_command("run -", input: pair + "show\ncrash cal")
+      == CommandResult { exit_code: 1, stderr: "walls: line 5: no relay or device has that name\n" }
+    expect run_command("run gone")
+      == CommandResult { exit_code: 2, stderr: "walls: \"gone\": no such file or folder\n" }
+
+    scenarios.write_file("binary", [0xff])
+    expect run_command("run binary")
+      == CommandResult { exit_code: 1, stderr: "walls: the script isn't UTF-8\n" }
+  })
+}
