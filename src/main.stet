@@ -6,6 +6,7 @@ import system
 import ./office { Office }
 import ./report { Receipts }
 import ./script { Script }
+import ./timeline
 
 // Simulates an office whose devices apply updates in causal order, behind ethical walls.
 type Command =
@@ -13,6 +14,7 @@ type Command =
 
 data RunOptions {
   seed: Int = 1,  // chooses the random faults
+  trace: Bool,    // also print each message, write and crash as it happens
 }
 
 Command is cli.Cli
@@ -25,7 +27,12 @@ fn play(script: Script, options: RunOptions, print: fn(Str) fails io.Error) {
 
   for step in steps {
     match step {
-      :act(action) => office.perform(action, (_, event) => receipts.record(event))
+      :act(action) => office.perform(action, (tick, event) => {
+        receipts.record(event)
+
+        // A refused write leaves no mark on the report, so it's always printed.
+        if options.trace or event is :refused(_, _, _) { print(timeline.line(tick, event)) }
+      })
       :show => {
         for line in report.describe(office, receipts) { print(line) }
         print("")

@@ -2,6 +2,8 @@ import server/scenarios { CommandResult, run_command }
 
 const hidden_note: [u8] = embed "../examples/hidden-note.walls"
 const hidden_note_output: [u8] = embed "../examples/hidden-note.out"
+const two_offices: [u8] = embed "../examples/two-offices.walls"
+const two_offices_trace: [u8] = embed "../examples/two-offices.out"
 
 const pair = "relay hub\ndevice ann at hub sees list\ndevice bo at hub sees list\n"
 
@@ -11,6 +13,21 @@ test "the spec's example shows a device waiting, and then caught up" with scenar
   with_tool(() => {
     scenarios.write_file("office", hidden_note)
     expect run_command("run office") == CommandResult { stdout: hidden_note_output.utf8_lossy() }
+  })
+}
+
+test "a trace shows each write, message and crash" with scenarios {
+  with_tool(() => {
+    scenarios.write_file("office", two_offices)
+    expect run_command("run office --trace")
+      == CommandResult { stdout: two_offices_trace.utf8_lossy() }
+  })
+}
+
+test "a refused write is printed even without a trace" with scenarios {
+  with_tool(() => {
+    output = run_command("run -", input: pair + "crash bo\nwrite bo list Hi").stdout
+    expect output.starts_with("   0  bo can't write in list: the device is down\n== Tick 0 ==")
   })
 }
 

@@ -4,7 +4,7 @@ import ./device { Device }
 import ./journal { Journal }
 import ./office { Event, Office }
 import ./relay { Relay }
-import ./update { Update, UpdateId }
+import ./update { Update, UpdateId, list_ids }
 
 data Receipt { update: Update, copies: Int = 0 }
 
@@ -79,8 +79,4 @@ fn section(title: Str, rows: [List<Text>]) -> List<Text> {
   }
 
   lines
-}
-
-pub fn list_ids(ids: [UpdateId]) -> Text {
-  if ids.is_empty() { "nothing" } else { ids.map(id => "{id}").join(", ") }
 }

@@ -10,6 +10,10 @@ pub UpdateId is Shown {
   fn text(self) -> Text { "{@case}/{@author}#{@number}" }
 }
 
+pub fn list_ids(ids: [UpdateId]) -> Text {
+  if ids.is_empty() { "nothing" } else { ids.map(id => "{id}").join(", ") }
+}
+
 // One change to a case file. `after` lists its prerequisites, which have to be applied first.
 pub data Update { id: UpdateId, text: Text, after: List<UpdateId> }
 
