@@ -3,6 +3,7 @@ import cli
 import io
 import printf
 import system
+import ./generate
 import ./office { Office }
 import ./report { Receipts }
 import ./script { Script }
@@ -11,6 +12,7 @@ import ./timeline
 // Simulates an office whose devices apply updates in causal order, behind ethical walls.
 type Command =
   | run(script: cli.FileOrDash, RunOptions)  // play a script, or standard input for -
+  | generate(generate.Options)               // print a random script
 
 data RunOptions {
   seed: Int = 1,  // chooses the random faults
@@ -68,5 +70,6 @@ fn main() -> u8 {
   command = cli.read<Command>("walls") catch e { return cli.report(e) }
   match command {
     :run(file, options) => run_script(file, options)
+    :generate(options) => print_lines(print => generate.write_script(options, print))
   }
 }
