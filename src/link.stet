@@ -20,7 +20,8 @@ pub fn Clearance.allows(self, message: Message) -> Bool {
   }
 }
 
-data Offer { update: Update, send_at: Int }
+// An update that the peer has yet to confirm, with its position in the journal.
+data Offer { update: Update, position: Size, send_at: Int }
 
 pub type Link {
   pub readonly peer: Text,
@@ -75,7 +76,7 @@ fn Link.refill(edit self, journal: Journal, now: Int) {
       :only(cases) => wall.rewrite(journal.applied, position, cases) else continue
     }
 
-    @in_flight.push(Offer { update, send_at: now })
+    @in_flight.push(Offer { update, position, send_at: now })
   }
 }
 
@@ -84,9 +85,10 @@ pub fn Link.is_caught_up(self, journal: Journal) -> Bool {
   @in_flight.is_empty() and @next_position == journal.applied.size
 }
 
-// Only what the peer has confirmed is on disk.
+// Only what the peer has confirmed is on disk, so sending resumes at the first update that it
+// hasn't.
 pub fn Link.crash(edit self) {
-  @acks_owed.clear()
+  if @in_flight.first() is some(oldest) { @next_position = oldest.position }
   @in_flight.clear()
-  @next_position = 0
+  @acks_owed.clear()
 }
