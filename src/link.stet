@@ -13,7 +13,24 @@ const max_in_flight = 32
 // What the peer may see: everything if it's a relay, or its own cases if it's a device.
 pub type Clearance = every_case | only(Set<Text>)
 
-pub fn Clearance.allows(self, message: Message) -> Bool {
+pub spec fn Clearance.covers(self, id: UpdateId) -> Bool {
+  if self is :only(cases) { cases.has(id.case) } else { true }
+}
+
+pub spec fn Clearance.covers_update(self, update: Update) -> Bool {
+  @covers(update.id) and every id in update.after { @covers(id) }
+}
+
+pub spec fn Clearance.covers_message(self, message: Message) -> Bool {
+  match message {
+    :update(update) => @covers_update(update)
+    :ack(id) => @covers(id)
+  }
+}
+
+fn Clearance.allows(self, message: Message) -> Bool {
+  claim result == @covers_message(message)
+
   match self {
     :every_case => true
     :only(cases) => message.is_within(cases)
@@ -31,6 +48,9 @@ pub type Link {
   in_flight: List<Offer> = [],
   next_position: Size = 0,  // The first of the journal's updates that hasn't been considered.
 }
+  claim every id in @acks_owed { @clearance.covers(id) }
+  claim every offer in @in_flight { @clearance.covers_update(offer.update) }
+  claim every method { @peer == old @peer and identical(@clearance, old @clearance) }
 
 pub fn Link.new(peer: Str, take clearance: Clearance) -> Link { Link { peer, clearance } }
 
@@ -48,6 +68,8 @@ pub fn Link.receive(edit self, edit journal: Journal, message: Message) {
 
 // Returns the messages to send to the peer at this tick.
 pub fn Link.send(edit self, journal: Journal, now: Int) -> List<Message> {
+  claim every message in result { @clearance.covers_message(message) }
+
   // An update that's only waiting isn't acknowledged, since a crash would lose it.
   var messages = @acks_owed.filter(id => journal.has_applied(id)).map(id => Message.ack(id))
   @acks_owed.retain(id => not journal.has_applied(id))

@@ -50,6 +50,7 @@ pub fn Office.new(plan: Plan, seed: Int) -> Office {
   for name in plan.relays {
     var relay = Relay(name)
     for other in plan.relays {
+      // allow(slow-guard): it runs only while the office is set up.
       if other != name { relay.connect(Link(other, :every_case)) }
     }
 
@@ -58,6 +59,8 @@ pub fn Office.new(plan: Plan, seed: Int) -> Office {
 
   for member in plan.staff {
     cases = Set.of(member.cases)
+
+    // allow(slow-guard): it runs only while the office is set up.
     office.relays[member.relay].connect(Link(member.name, :only(cases)))
     office.devices[member.name] = Device(member.name, member.relay, cases)
   }

@@ -8,6 +8,9 @@ pub type Relay {
   pub readonly journal: Journal = Journal(),
   pub readonly links: List<Link> = [],
 }
+  claim every at, link in @links {
+    every earlier in 0..at { @links[earlier].peer != link.peer }
+  }
 
 pub fn Relay.new(name: Str) -> Relay { Relay { name } }
 
@@ -24,6 +27,13 @@ pub fn Relay.receive(edit self, envelope: Envelope) {
 }
 
 pub fn Relay.send(edit self, now: Int) -> List<Envelope> {
+  // No message goes beyond the clearance of the peer that it's addressed to.
+  claim every envelope in result {
+    any link in @links {
+      link.peer == envelope.to and link.clearance.covers_message(envelope.message)
+    }
+  }
+
   var envelopes = List<Envelope>()
   for edit link in @links {
     for message in link.send(@journal, now) {

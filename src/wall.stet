@@ -7,6 +7,14 @@ import ./update { Update, UpdateId }
 // hidden from that device.
 pub fn rewrite(history: [Update], position: Int, cases: Set<Text>) -> Update? {
   require 0 <= position < history.size
+  claim (result is not none) == cases.has(history[position].id.case)
+  claim if result is some(sent) {
+    sent.id == history[position].id and sent.text == history[position].text
+  }
+
+  claim if result is some(sent) {
+    every id in sent.after { cases.has(id.case) }
+  }
 
   update = history[position]
   if not cases.has(update.id.case) { return none }
@@ -21,6 +29,7 @@ pub fn rewrite(history: [Update], position: Int, cases: Set<Text>) -> Update? {
 // Walking backward meets each update after all that follow it, so one pass settles them all.
 fn nearest_visible(history: [Update], position: Int, cases: Set<Text>) -> List<UpdateId> {
   require 0 <= position < history.size
+  claim every id in result { cases.has(id.case) }
 
   var nearest = List<UpdateId>()
   var open = Set.of(history[position].after)  // Ancestors that the walk has yet to account for.
