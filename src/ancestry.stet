@@ -1,0 +1,82 @@
+// The terms that claims about causal order use. Nothing here runs.
+//
+// A history is a relay's applied updates, hidden ones included, and a number is a position in it.
+import ./update { Update, UpdateId }
+
+pub spec fn is_prerequisite(history: [Update], earlier: Int, later: Int) -> Bool {
+  0 <= earlier < later < history.size and history[later].after.has(history[earlier].id)
+}
+
+// Whether a chain of prerequisites, through any cases, leads from one update to another. The chain
+// may be empty, so an ancestor is an earlier update that leads to this one.
+pub spec fn leads_to(history: [Update], earlier: Int, later: Int) -> Bool {
+  decreases later - earlier
+  claim if result { earlier <= later }
+
+  earlier == later or any step in earlier..later {
+    is_prerequisite(history, step, later) and leads_to(history, earlier, step)
+  }
+}
+
+// Whether an update is one of these, or an ancestor of one.
+pub spec fn leads_to_any(history: [Update], earlier: Int, ids: [UpdateId]) -> Bool {
+  any later in 0..history.size {
+    ids.has(history[later].id) and leads_to(history, earlier, later)
+  }
+}
+
+pub proof fn chains_join(history: [Update], first: Int, middle: Int, last: Int) {
+  decreases last - middle
+
+  about leads_to(history, first, middle), leads_to(history, middle, last)
+  claim if leads_to(history, first, middle) and leads_to(history, middle, last) {
+    leads_to(history, first, last)
+  }
+
+  prove every step in middle..last {
+    if leads_to(history, first, middle) and leads_to(history, middle, step) {
+      leads_to(history, first, step)
+    }
+  } by {
+    chains_join(history, first, middle, step)
+  }
+}
+
+// Each of these is an ancestor of the update at `position`, and is in one of the cases.
+pub spec fn are_visible_ancestors(
+  history: [Update],
+  position: Int,
+  cases: Set<Text>,
+  ids: [UpdateId],
+) -> Bool {
+  every id in ids {
+    cases.has(id.case) and any at in 0..history.size {
+      at < position and history[at].id == id and leads_to(history, at, position)
+    }
+  }
+}
+
+// Each ancestor of the update at `position` that's in one of the cases leads to one of these.
+pub spec fn imply_visible_ancestors(
+  history: [Update],
+  position: Int,
+  cases: Set<Text>,
+  ids: [UpdateId],
+) -> Bool {
+  every at in 0..history.size {
+    if at < position and cases.has(history[at].id.case) and leads_to(history, at, position) {
+      leads_to_any(history, at, ids)
+    }
+  }
+}
+
+// None of these is an ancestor of another.
+pub spec fn are_concurrent(history: [Update], ids: [UpdateId]) -> Bool {
+  every later in 0..history.size {
+    every earlier in 0..later {
+      if ids.has(history[earlier].id) and ids.has(history[later].id) {
+        not leads_to(history, earlier, later)
+      }
+    }
+  }
+}
