@@ -29,6 +29,7 @@ pub type Journal {
     any id in held.after { not @positions.has(id) }
   }
 
+  // Each update is kept once, and `positions` is an exact index.
   claim every held in @waiting { not @positions.has(held.id) }
   claim has_no_repeats(@waiting)
   claim every at, update in @applied { @positions.get(update.id) == at }
@@ -53,9 +54,13 @@ fn first_ready(waiting: [Update], positions: Map<UpdateId, Int>) -> Int? {
 
 // Takes in an update, unless it's a repeat, and applies everything that's now ready.
 pub fn Journal.receive(edit self, update: Update) {
+  // Nothing is lost, and nothing is made up.
   claim (old @applied).is_prefix_of(@applied)
   claim @has_applied(update.id) or any held in @waiting { held.id == update.id }
   claim every held in old @waiting { @applied.has(held) or @waiting.has(held) }
+  claim every held in @applied + @waiting {
+    held == update or (old @applied).has(held) or (old @waiting).has(held)
+  }
 
   is_repeat = @has_applied(update.id) or @waiting.any(held => held.id == update.id)
   if not is_repeat { @waiting.push(update) }

@@ -1,11 +1,13 @@
 // The ethical wall: what an update looks like to a device that sees only some of the cases.
 //
 // A history is a relay's applied updates, in the order in which it applied them.
+part guarantees
+
 import ./ancestry {
   are_concurrent, are_visible_ancestors, imply_visible_ancestors, is_prerequisite, leads_to,
   leads_to_any,
 }
-import ./journal { is_in_order }
+import ./journal { Journal, is_in_order }
 import ./update { Update, UpdateId }
 
 // Returns the update at `position` as a device that sees `cases` should get it, or none if it's
@@ -19,9 +21,7 @@ pub fn rewrite(history: [Update], position: Int, cases: Set<Text>) -> Update? {
   }
 
   claim if result is some(sent) {
-    are_visible_ancestors(history, position, cases, sent.after)
-      and imply_visible_ancestors(history, position, cases, sent.after)
-      and are_concurrent(history, sent.after)
+    is_faithful(history, cases, sent) and are_concurrent(history, sent.after)
   }
 
   update = history[position]
