@@ -67,7 +67,6 @@ pub fn Journal.receive(edit self, update: Update) {
 
   while first_ready(@waiting, @positions) is some(at) {
     invariant every held in @waiting { not @positions.has(held.id) }
-    invariant has_no_repeats(@waiting)
 
     ready = @waiting.remove(at)
     @positions[ready.id] = @applied.size

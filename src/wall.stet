@@ -60,12 +60,14 @@ fn nearest_visible(history: [Update], position: Int, cases: Set<Text>) -> List<U
       if implied.has(history[earlier].id) { leads_to_any(history, earlier, nearest) }
     }
 
+    // No visible ancestor is missed: it's accounted for, or the walk is still on its way there.
     invariant every earlier in 0..position {
       if cases.has(history[earlier].id.case) and leads_to(history, earlier, position) {
         leads_to_any(history, earlier, nearest) or is_ahead(history, earlier, open, at)
       }
     }
 
+    // An ancestor of `nearest` will be in `implied` by the time that the walk meets it.
     invariant every earlier in 0..at {
       if leads_to_any(history, earlier, nearest) { is_ahead(history, earlier, implied, at) }
     }
