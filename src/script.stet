@@ -5,6 +5,8 @@ import ./office { Action }
 import ./plan { Member, Plan }
 import ./update { UpdateId }
 
+const byte_order_mark = "\u{feff}"  // Some editors begin a file with this.
+
 pub type Step = act(Action) | show
 pub data Script { plan: Plan = Plan {}, steps: List<Step> = [] }
 
@@ -29,7 +31,7 @@ pub data BadLine { number: Int, problem: Problem }
 
 pub fn parse(text: Str) -> Script {
   var script = Script {}
-  for index, raw_line in text.lines() {
+  for index, raw_line in text.trim_prefix(byte_order_mark).lines() {
     line = raw_line.trim()
     if line.is_empty() or line.starts_with("#") { continue }
     script.add_line(line) catch problem { fail BadLine { number: index + 1, problem } }

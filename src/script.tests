@@ -71,3 +71,4 @@ test problem_of {
 }
 
 expect parse("relay north\n\nrelay north") fails BadLine { number: 3, problem: :name_taken }
+expect parse("\u{feff}relay north").plan.relays == ["north"]
