@@ -19,3 +19,20 @@
 5. Nothing that I wrote or applied is lost in a crash, and once the faults end, I have every update
    in my cases.
 6. An update's prerequisites don't show whether its order passed through something hidden.
+
+## Other rules
+- An update comes after everything that its author's device had applied, in any case.
+- Each device talks to one relay, and is cut off while that relay is down.
+- A node has saved its own writes, the updates that it has applied, and what its peers have
+  confirmed. A crash loses the rest, so updates that were waiting have to be sent again.
+- An update is acknowledged once it's applied. Until then it's sent every 5 ticks, with at most 32
+  outstanding to one peer.
+- Nodes are trusted to be who they say they are. But a relay ignores a device's message that names a
+  case which the device can't see, and doesn't answer it.
+- A write on a device that's down, or in a case that it's barred from, is refused. The run says so
+  and goes on. A case that no device sees is taken for a mistake in the script.
+- A node that crashes at random restarts after 1 to 10 ticks. One that a script crashes stays down
+  until `restart` or `settle`.
+- A message is lost or not when it's due to arrive, so a cut also catches those already on their way.
+- The report and the trace are an observer's view, and show every case. A device's `received` list
+  counts every copy that reached it, even one that it then forgot in a crash.
