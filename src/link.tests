@@ -1,3 +1,4 @@
+import random
 import ./samples { follow_up, note, opening }
 
 fn journal_of(updates: [Update]) -> Journal {
@@ -65,4 +66,85 @@ test "a backlog goes out 32 updates at a time, oldest first" {
 
   link.receive(edit journal, :ack(backlog[0].id))
   expect link.send(journal, 1) == [:update(backlog[32])]
+}
+
+// A chain of updates, each following the last. `is_hidden` says which are restricted notes.
+fn chain(is_hidden: [Bool]) -> List<Update> {
+  var updates = List<Update>()
+  for at, hidden in is_hidden {
+    id = UpdateId {
+      case: if hidden { "harbor" } else { "checklist" },
+      author: "ann",
+      number: at + 1,
+    }
+
+    after = updates.last_items(1).map(last => last.id)
+    updates.push(Update { id, text: "text of {id}", after })
+  }
+
+  updates
+}
+
+// What a device that sees only the checklist should get of a chain.
+fn shared_part(updates: [Update]) -> List<Update> {
+  var visible = List<Update>()
+  for update in updates.filter(each => each.id.case == "checklist") {
+    visible.push(Update { ..update, after: visible.last_items(1).map(last => last.id) })
+  }
+
+  visible
+}
+
+fn carrying(updates: [Update]) -> List<Message> { updates.map(update => Message.update(update)) }
+
+test "hidden updates take up none of the 32, and a crash resends just the unconfirmed ones" {
+  backlog = chain(List.filled_by(80, at => at % 2 == 0))
+  visible = shared_part(backlog)
+  var journal = journal_of(backlog), link = walled_link()
+  expect link.send(journal, 0) == carrying(visible[..32])
+
+  for at in [0, 2, 31] { link.receive(edit journal, :ack(visible[at].id)) }
+  if each(false, true) { expect link.send(journal, 1) == carrying(visible[32..35]) }
+  for _ in 0..each(1, 2) { link.crash() }
+  expect link.send(journal, 2) == carrying(visible[1..2] + visible[3..31] + visible[32..35])
+}
+
+test "an update that a crash made its node forget isn't acknowledged" {
+  var journal = Journal(), link = Link("south", :every_case)
+  link.receive(edit journal, :update(note()))
+  journal.crash()
+  link.crash()
+  link.receive(edit journal, :update(opening()))
+  expect link.send(journal, 0) == [:ack(opening().id)]
+}
+
+test "through any acks and crashes, the 32 oldest unconfirmed updates go out every five ticks" (
+  seed: Int,
+) {
+  var rng = random.new(seed)
+  backlog = chain(List.filled_by(150, _ => rng.chance(0.4)))
+  var journal = journal_of(backlog[..rng.below(150)]), link = walled_link()
+  var confirmed = Set<UpdateId>(), sent_at = Map<UpdateId, Int>()
+  for now in 0..80 {
+    for update in backlog[journal.applied.size..].first_items(rng.below(8)) {
+      journal.receive(update)
+    }
+
+    owed = shared_part(journal.applied).filter(update => not confirmed.has(update.id))
+    window = owed.first_items(32)
+    due = window.filter(update => not (sent_at.get(update.id) is some(tick) and now < tick + 5))
+    expect link.send(journal, now) == carrying(due)
+    expect link.is_caught_up(journal) == owed.is_empty()
+    for update in due { sent_at[update.id] = now }
+
+    for update in window.filter(_ => rng.chance(0.1)) {
+      link.receive(edit journal, :ack(update.id))
+      confirmed.add(update.id)
+    }
+
+    if rng.chance(0.1) {
+      link.crash()
+      sent_at.clear()
+    }
+  }
 }

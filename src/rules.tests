@@ -128,6 +128,11 @@ fn check_random_run(seed: Int) -> ignorable Int {
     model.check_devices(office)
   }
 
+  check_catching_up(edit office, edit model)
+  model.waits
+}
+
+fn check_catching_up(edit office: Office, edit model: Model) {
   office.perform(:settle, (_, event) => model.observe(event))
   for name, applied in model.applied {
     expect applied.sorted() == model.texts.keys().filter(id => model.sees(name, id)).sorted()
@@ -137,11 +142,34 @@ fn check_random_run(seed: Int) -> ignorable Int {
   office.perform(:run(20), (_, event) => model.observe(event))
   office.perform(:run(20), (tick, _) => panic("something happened at tick {tick}"))
   model.check_devices(office)
-  model.waits
 }
 
 test "the rules hold in a random office with random faults" (seed: Int) { check_random_run(seed) }
 
 test "the rules hold in 200 fixed runs, and in most of them a device has to wait" {
   expect List.filled_by(200, seed => check_random_run(seed)).count(waits => waits > 0) > 100
+}
+
+// The random offices seldom have 32 updates outstanding on one link, so this one is given more.
+test "the rules hold while long backlogs drain through crashes" (seed: Int) {
+  staff: List<Member> = [
+    Member { name: "ann", relay: "north", cases: ["checklist", "harbor"] },
+    Member { name: "bo", relay: "south", cases: ["harbor", "orchard"] },
+    Member { name: "dee", relay: "south", cases: ["checklist", "orchard"] },
+  ]
+  plan = Plan { relays: ["north", "south"], staff }
+  var rng = random.new(seed), office = Office(plan, seed), model = Model(plan)
+  var actions: List<Action> = [:set_faults(Faults { loss: 20, repeat: 20, crash: 5, delay: 3 })]
+  for member in staff {
+    actions.push(:restart(member.name))
+    for _ in 0..40 {
+      actions.push(:write(member.name, pick(edit rng, member.cases), "text {actions.size}"))
+    }
+
+    actions.push(:run(rng.between(1, 20)))
+  }
+
+  for action in actions { office.perform(action, (_, event) => model.observe(event)) }
+  model.check_devices(office)
+  check_catching_up(edit office, edit model)
 }
