@@ -11,6 +11,7 @@ pub type Device {
   write_counts: Map<Text, Int> = Map(),  // By case.
   last_write: Size = 0,                  // Its position in the journal, or 0 before the first.
 }
+  claim @link.history.is_prefix_of(@journal.applied)
 
 pub fn Device.new(name: Str, relay: Str, take cases: Set<Text>) -> Device {
   Device { name, cases, link: Link(relay, :every_case) }

@@ -43,6 +43,11 @@ pub fn Journal.has_applied(self, id: UpdateId) -> Bool {
   @positions.has(id)
 }
 
+// Whether an update has been applied or is waiting.
+pub spec fn Journal.holds(self, id: UpdateId) -> Bool {
+  @has_applied(id) or any held in @waiting { held.id == id }
+}
+
 // The prerequisites that an update is still waiting for.
 pub fn Journal.missing(self, update: Update) -> List<UpdateId> {
   update.after.filter(id => not @has_applied(id))
@@ -56,7 +61,7 @@ fn first_ready(waiting: [Update], positions: Map<UpdateId, Int>) -> Int? {
 pub fn Journal.receive(edit self, update: Update) {
   // Nothing is lost, and nothing is made up.
   claim (old @applied).is_prefix_of(@applied)
-  claim @has_applied(update.id) or any held in @waiting { held.id == update.id }
+  claim @holds(update.id)
   claim every held in old @waiting { @applied.has(held) or @waiting.has(held) }
   claim every held in @applied + @waiting {
     held == update or (old @applied).has(held) or (old @waiting).has(held)

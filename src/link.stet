@@ -38,18 +38,43 @@ fn Clearance.allows(self, message: Message) -> Bool {
 }
 
 // An update that the peer has yet to confirm, with its position in the journal.
-data Offer { update: Update, position: Size, send_at: Int }
+pub data Offer { update: Update, position: Size, send_at: Int }
 
 pub type Link {
   pub readonly peer: Text,
   pub readonly clearance: Clearance,
-  confirmed: Set<UpdateId> = Set(),  // What the peer is known to have applied.
-  acks_owed: List<UpdateId> = [],
-  in_flight: List<Offer> = [],
+  pub readonly confirmed: Set<UpdateId> = Set(),  // What the peer is known to have applied.
+  pub readonly acks_owed: List<UpdateId> = [],
+  pub readonly in_flight: List<Offer> = [],
   next_position: Size = 0,  // The first of the journal's updates that hasn't been considered.
+
+  // What the node had applied when the link last looked.
+  pub readonly history: ProofOnly<List<Update>> = proof_only([]),
 }
   claim every id in @acks_owed { @clearance.covers(id) }
   claim every offer in @in_flight { @clearance.covers_update(offer.update) }
+
+  // The offers are the history's updates, oldest first.
+  claim @next_position <= @history.size
+  claim every offer in @in_flight {
+    offer.position < @next_position and @history.get(offer.position)?.id == offer.update.id
+  }
+
+  claim every at, offer in @in_flight {
+    every earlier in 0..at { @in_flight[earlier].position < offer.position }
+  }
+
+  claim @in_flight.size <= 32
+
+  // No update that the peer needs is skipped, even in a crash.
+  claim every at, update in @history {
+    if at < @next_position and @clearance.covers(update.id) and not @confirmed.has(update.id) {
+      any offer in @in_flight { offer.position == at }
+    }
+  }
+
+  claim every method except [receive] { identical(@confirmed, old @confirmed) }
+  claim every method except [send, refill] { @history == old @history }
   claim every method { @peer == old @peer and identical(@clearance, old @clearance) }
 
 pub fn Link.new(peer: Str, take clearance: Clearance) -> Link { Link { peer, clearance } }
@@ -57,6 +82,20 @@ pub fn Link.new(peer: Str, take clearance: Clearance) -> Link { Link { peer, cle
 // A message that goes beyond the peer's clearance is ignored, since even an ack would tell the peer
 // that an identifier it had guessed was real.
 pub fn Link.receive(edit self, edit journal: Journal, message: Message) {
+  // Only the peer's word confirms an update.
+  claim every id: UpdateId {
+    @confirmed.has(id)
+      == ((old @confirmed).has(id)
+        or (@clearance.covers_message(message) and id == message.subject()))
+  }
+
+  claim (old journal.applied).is_prefix_of(journal.applied)
+  claim if message is :update(update) and @clearance.covers_update(update) {
+    journal.holds(update.id) and @acks_owed.has(update.id)
+  } else {
+    identical(journal, old journal) and @acks_owed == old @acks_owed
+  }
+
   if not @clearance.allows(message) { return }
 
   @confirmed.add(message.subject())
@@ -68,7 +107,29 @@ pub fn Link.receive(edit self, edit journal: Journal, message: Message) {
 
 // Returns the messages to send to the peer at this tick.
 pub fn Link.send(edit self, journal: Journal, now: Int) -> List<Message> {
+  proved require @history.is_prefix_of(journal.applied)
+  claim @history == journal.applied
   claim every message in result { @clearance.covers_message(message) }
+
+  // An update that the peer sent is acknowledged once it's applied, and not before.
+  claim every id: UpdateId {
+    result.has(:ack(id)) == ((old @acks_owed).has(id) and journal.has_applied(id))
+  }
+
+  // Each update that the peer needs is in flight, unless 32 older ones are.
+  claim every at, update in journal.applied {
+    if @clearance.covers(update.id) and not @confirmed.has(update.id) {
+      (any offer in @in_flight { offer.update.id == update.id })
+        or (@in_flight.size == 32 and every offer in @in_flight { offer.position < at })
+    }
+  }
+
+  // An update goes out as soon as it's in flight, and then every five ticks until it's confirmed.
+  claim every offer in @in_flight { not @confirmed.has(offer.update.id) }
+  claim every offer in @in_flight {
+    (result.has(:update(offer.update)) and offer.send_at == now + 5)
+      or ((old @in_flight).has(offer) and now < offer.send_at)
+  }
 
   // An update that's only waiting isn't acknowledged, since a crash would lose it.
   var messages = @acks_owed.filter(id => journal.has_applied(id)).map(id => Message.ack(id))
@@ -87,6 +148,13 @@ pub fn Link.send(edit self, journal: Journal, now: Int) -> List<Message> {
 
 // Replaces the offers that the peer has confirmed with the next updates that it needs.
 fn Link.refill(edit self, journal: Journal, now: Int) {
+  proved require @history.is_prefix_of(journal.applied)
+  claim @history == journal.applied
+  claim @in_flight.size == max_in_flight or @next_position == journal.applied.size
+  claim every offer in @in_flight { not @confirmed.has(offer.update.id) }
+  claim every offer in @in_flight { (old @in_flight).has(offer) or offer.send_at == now }
+
+  @history = proof_only(journal.applied)
   @in_flight.retain(offer => not @confirmed.has(offer.update.id))
   while @in_flight.size < max_in_flight and @next_position < journal.applied.size {
     position = @next_position
@@ -104,6 +172,12 @@ fn Link.refill(edit self, journal: Journal, now: Int) {
 
 // Whether the peer has confirmed every applied update that it may see.
 pub fn Link.is_caught_up(self, journal: Journal) -> Bool {
+  claim if result and @history.is_prefix_of(journal.applied) {
+    every update in journal.applied {
+      if @clearance.covers(update.id) { @confirmed.has(update.id) }
+    }
+  }
+
   @in_flight.is_empty() and @next_position == journal.applied.size
 }
 

@@ -12,10 +12,13 @@ pub type Relay {
     every earlier in 0..at { @links[earlier].peer != link.peer }
   }
 
+  claim every link in @links { link.history.is_prefix_of(@journal.applied) }
+
 pub fn Relay.new(name: Str) -> Relay { Relay { name } }
 
 pub fn Relay.connect(edit self, take link: Link) {
   require @links.all(other => other.peer != link.peer)
+  proved require link.history.is_empty()
 
   @links.push(link)
 }
