@@ -1,6 +1,8 @@
 // The terms that claims about causal order use. Nothing here runs.
 //
-// A history is a relay's applied updates, hidden ones included, and a number is a position in it.
+// A history is a list of updates as their authors wrote them, hidden ones included, such as those
+// that a relay has applied. A number is a position in it.
+import ./journal { is_in_order }
 import ./update { Update, UpdateId }
 
 pub spec fn is_prerequisite(history: [Update], earlier: Int, later: Int) -> Bool {
@@ -79,4 +81,61 @@ pub spec fn are_concurrent(history: [Update], ids: [UpdateId]) -> Bool {
       }
     }
   }
+}
+
+// Whether `whole` has all of a history's updates, though perhaps with concurrent ones swapped.
+pub spec fn is_part_of(history: [Update], whole: [Update]) -> Bool {
+  is_in_order(history) and is_in_order(whole) and every update in history { whole.has(update) }
+}
+
+// An update, which is `here` in a history and `there` in the whole, has the same ancestors in both.
+pub spec fn has_same_past(history: [Update], here: Int, whole: [Update], there: Int) -> Bool {
+  every ancestor in 0..whole.size {
+    leads_to(whole, ancestor, there) == any at in 0..history.size {
+      history[at].id == whole[ancestor].id and leads_to(history, at, here)
+    }
+  }
+}
+
+pub proof fn past_is_shared(history: [Update], here: Int, whole: [Update], there: Int) {
+  require is_part_of(history, whole), 0 <= here < history.size, 0 <= there < whole.size
+  require history[here] == whole[there]
+  decreases here
+  claim has_same_past(history, here, whole, there)
+
+  prove every step in 0..here {
+    every other in 0..whole.size {
+      if history[step].id == whole[other].id { has_same_past(history, step, whole, other) }
+    }
+  } by {
+    past_is_shared(history, step, whole, other)
+  }
+
+  prove every step in 0..here {
+    if is_prerequisite(history, step, here) {
+      any other in 0..there {
+        history[step].id == whole[other].id and is_prerequisite(whole, other, there)
+      }
+    }
+  }
+
+  prove every other in 0..there {
+    if is_prerequisite(whole, other, there) {
+      any step in 0..here {
+        history[step].id == whole[other].id and is_prerequisite(history, step, here)
+      }
+    }
+  }
+
+  prove every other in 0..there {
+    every ancestor in 0..whole.size {
+      if is_prerequisite(whole, other, there) and leads_to(whole, ancestor, other) {
+        any at in 0..history.size {
+          history[at].id == whole[ancestor].id and leads_to(history, at, here)
+        }
+      }
+    }
+  }
+
+  prove leads_to(history, here, here)
 }

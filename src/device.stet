@@ -45,6 +45,19 @@ pub fn Device.receive(edit self, envelope: Envelope) {
 }
 
 pub fn Device.send(edit self, now: Int) -> List<Envelope> {
+  // The relay is sent the updates and acks that are due to it.
+  claim @link.offers_oldest_needed(@journal.applied)
+  claim every offer in @link.in_flight {
+    result.has(Envelope { from: @name, to: @link.peer, message: :update(offer.update) })
+      or ((old @link.in_flight).has(offer) and now < offer.send_at)
+  }
+
+  claim every id in old @link.acks_owed {
+    if @journal.has_applied(id) {
+      result.has(Envelope { from: @name, to: @link.peer, message: :ack(id) })
+    }
+  }
+
   messages = @link.send(@journal, now)
   messages.map(message => Envelope { from: @name, to: @link.peer, message })
 }

@@ -12,6 +12,17 @@ pub spec fn is_faithful(history: [Update], cases: Set<Text>, held: Update) -> Bo
   }
 }
 
+// Whether this is a visible update of the history, with its own text, and with its latest visible
+// ancestors as its prerequisites.
+pub spec fn is_rewritten(history: [Update], cases: Set<Text>, sent: Update) -> Bool {
+  opaque
+
+  cases.has(sent.id.case)
+    and (any original in history { original.id == sent.id and original.text == sent.text })
+    and is_faithful(history, cases, sent)
+    and are_concurrent(history, sent.after)
+}
+
 // Whether the first `count` of `applied` include every visible ancestor of the update with this id.
 pub spec fn has_visible_ancestors(
   history: [Update],
@@ -68,32 +79,27 @@ pub proof fn own_update_is_faithful(history: [Update], cases: Set<Text>, positio
   claim is_faithful(history, cases, history[position])
 }
 
-// A copy that was sent earlier stays faithful as its relay applies more updates.
-pub proof fn stays_faithful(history: [Update], longer: [Update], cases: Set<Text>, held: Update) {
-  require history.is_prefix_of(longer), is_faithful(history, cases, held)
-  claim is_faithful(longer, cases, held)
+// A copy that's right for what one relay had applied is right for any history that includes that.
+pub proof fn stays_rewritten(history: [Update], whole: [Update], cases: Set<Text>, sent: Update) {
+  require is_part_of(history, whole), is_rewritten(history, cases, sent)
+  claim is_rewritten(whole, cases, sent)
 
-  prove every later in 0..history.size {
-    every earlier in 0..history.size {
-      leads_to(history, earlier, later) == leads_to(longer, earlier, later)
+  unfold is_rewritten(history, cases, sent)
+  unfold is_rewritten(whole, cases, sent)
+  prove every here in 0..history.size {
+    every there in 0..whole.size {
+      if history[here].id == whole[there].id { has_same_past(history, here, whole, there) }
     }
   } by {
-    past_is_fixed(history, longer, later)
-  }
-}
-
-proof fn past_is_fixed(history: [Update], longer: [Update], later: Int) {
-  require history.is_prefix_of(longer), 0 <= later < history.size
-  decreases later
-  claim every earlier in 0..history.size {
-    leads_to(history, earlier, later) == leads_to(longer, earlier, later)
+    past_is_shared(history, here, whole, there)
   }
 
-  prove every step in 0..later {
-    every earlier in 0..history.size {
-      leads_to(history, earlier, step) == leads_to(longer, earlier, step)
-    }
-  } by {
-    past_is_fixed(history, longer, step)
+  prove are_concurrent(whole, sent.after)
+  prove every there in 0..whole.size {
+    if whole[there].id == sent.id { are_visible_ancestors(whole, there, cases, sent.after) }
+  }
+
+  prove every there in 0..whole.size {
+    if whole[there].id == sent.id { imply_visible_ancestors(whole, there, cases, sent.after) }
   }
 }

@@ -1,6 +1,7 @@
 // One node's end of its conversation with another. It sends each update that the peer may see
 // until the peer has applied it. Every message in the office is made here.
-import ./journal { Journal }
+import ./ancestry { is_part_of }
+import ./journal { Journal, is_in_order }
 import ./update { Message, Update, UpdateId }
 import ./wall
 
@@ -26,6 +27,26 @@ pub spec fn Clearance.covers_message(self, message: Message) -> Bool {
     :update(update) => @covers_update(update)
     :ack(id) => @covers(id)
   }
+}
+
+// Whether an update is one of the history's, in the form in which this peer should get it.
+pub spec fn Clearance.is_true_copy(self, history: [Update], update: Update) -> Bool {
+  match self {
+    :every_case => history.has(update)
+    :only(cases) => wall.is_rewritten(history, cases, update)
+  }
+}
+
+pub proof fn stays_true_copy(
+  clearance: Clearance,
+  history: [Update],
+  whole: [Update],
+  update: Update,
+) {
+  require is_part_of(history, whole), clearance.is_true_copy(history, update)
+  claim clearance.is_true_copy(whole, update)
+
+  if clearance is :only(cases) { wall.stays_rewritten(history, whole, cases, update) }
 }
 
 fn Clearance.allows(self, message: Message) -> Bool {
@@ -55,7 +76,8 @@ pub type Link {
   claim every offer in @in_flight { @clearance.covers_update(offer.update) }
 
   // The offers are the history's updates, oldest first.
-  claim @next_position <= @history.size
+  claim is_in_order(@history) and @next_position <= @history.size
+  claim every offer in @in_flight { @clearance.is_true_copy(@history, offer.update) }
   claim every offer in @in_flight {
     offer.position < @next_position and @history.get(offer.position)?.id == offer.update.id
   }
@@ -105,27 +127,39 @@ pub fn Link.receive(edit self, edit journal: Journal, message: Message) {
   }
 }
 
+// The updates in flight are those that the peer may see and hasn't confirmed, or the 32 oldest.
+pub spec fn Link.offers_oldest_needed(self, applied: [Update]) -> Bool {
+  (every offer in @in_flight { not @confirmed.has(offer.update.id) })
+    and every at, update in applied {
+      if @clearance.covers(update.id) and not @confirmed.has(update.id) {
+        (any offer in @in_flight { offer.update.id == update.id })
+          or (@in_flight.size == 32 and every offer in @in_flight { offer.position < at })
+      }
+    }
+}
+
 // Returns the messages to send to the peer at this tick.
 pub fn Link.send(edit self, journal: Journal, now: Int) -> List<Message> {
   proved require @history.is_prefix_of(journal.applied)
   claim @history == journal.applied
   claim every message in result { @clearance.covers_message(message) }
 
+  // What's sent is a true copy of an applied update, which the peer isn't known to have.
+  claim every message in result {
+    if message is :update(update) {
+      @clearance.is_true_copy(journal.applied, update) and not @confirmed.has(update.id)
+    }
+  }
+
+  claim every message in result { journal.has_applied(message.subject()) }
+
   // An update that the peer sent is acknowledged once it's applied, and not before.
   claim every id: UpdateId {
     result.has(:ack(id)) == ((old @acks_owed).has(id) and journal.has_applied(id))
   }
 
-  // Each update that the peer needs is in flight, unless 32 older ones are.
-  claim every at, update in journal.applied {
-    if @clearance.covers(update.id) and not @confirmed.has(update.id) {
-      (any offer in @in_flight { offer.update.id == update.id })
-        or (@in_flight.size == 32 and every offer in @in_flight { offer.position < at })
-    }
-  }
-
   // An update goes out as soon as it's in flight, and then every five ticks until it's confirmed.
-  claim every offer in @in_flight { not @confirmed.has(offer.update.id) }
+  claim @offers_oldest_needed(journal.applied)
   claim every offer in @in_flight {
     (result.has(:update(offer.update)) and offer.send_at == now + 5)
       or ((old @in_flight).has(offer) and now < offer.send_at)
@@ -153,6 +187,10 @@ fn Link.refill(edit self, journal: Journal, now: Int) {
   claim @in_flight.size == max_in_flight or @next_position == journal.applied.size
   claim every offer in @in_flight { not @confirmed.has(offer.update.id) }
   claim every offer in @in_flight { (old @in_flight).has(offer) or offer.send_at == now }
+
+  prove every offer in @in_flight { @clearance.is_true_copy(journal.applied, offer.update) } by {
+    stays_true_copy(@clearance, @history, journal.applied, offer.update)
+  }
 
   @history = proof_only(journal.applied)
   @in_flight.retain(offer => not @confirmed.has(offer.update.id))

@@ -30,10 +30,33 @@ pub fn Relay.receive(edit self, envelope: Envelope) {
 }
 
 pub fn Relay.send(edit self, now: Int) -> List<Envelope> {
-  // No message goes beyond the clearance of the peer that it's addressed to.
+  // No message goes beyond the clearance of the peer that it's addressed to, and each update is a
+  // true copy for that peer.
   claim every envelope in result {
     any link in @links {
-      link.peer == envelope.to and link.clearance.covers_message(envelope.message)
+      link.peer == envelope.to
+        and link.clearance.covers_message(envelope.message)
+        and if envelope.message is :update(update) {
+          link.clearance.is_true_copy(@journal.applied, update)
+        }
+    }
+  }
+
+  // Every peer is sent the updates and acks that are due to it.
+  claim @links.size == old @links.size
+  claim every link in @links { link.offers_oldest_needed(@journal.applied) }
+  claim every at, link in @links {
+    every offer in link.in_flight {
+      result.has(Envelope { from: @name, to: link.peer, message: :update(offer.update) })
+        or ((old @links)[at].in_flight.has(offer) and now < offer.send_at)
+    }
+  }
+
+  claim every link in old @links {
+    every id in link.acks_owed {
+      if @journal.has_applied(id) {
+        result.has(Envelope { from: @name, to: link.peer, message: :ack(id) })
+      }
     }
   }
 

@@ -5,7 +5,7 @@ part guarantees
 
 import ./ancestry {
   are_concurrent, are_visible_ancestors, imply_visible_ancestors, is_prerequisite, leads_to,
-  leads_to_any,
+  leads_to_any, is_part_of, past_is_shared, has_same_past,
 }
 import ./journal { Journal, is_in_order }
 import ./update { Update, UpdateId }
@@ -20,9 +20,7 @@ pub fn rewrite(history: [Update], position: Int, cases: Set<Text>) -> Update? {
     sent.id == history[position].id and sent.text == history[position].text
   }
 
-  claim if result is some(sent) {
-    is_faithful(history, cases, sent) and are_concurrent(history, sent.after)
-  }
+  claim if result is some(sent) { is_rewritten(history, cases, sent) }
 
   update = history[position]
   if not cases.has(update.id.case) { return none }
