@@ -44,6 +44,29 @@ pub proof fn chains_join(history: [Update], first: Int, middle: Int, last: Int) 
   }
 }
 
+// Whether each of the first `count` updates is a prerequisite of another.
+pub spec fn are_followed(updates: [Update], count: Int) -> Bool {
+  every at, update in updates {
+    if at < count {
+      any other in updates { other.after.has(update.id) }
+    }
+  }
+}
+
+// If only the last update has no follower, every chain ends there.
+pub proof fn all_lead_to_last(updates: [Update], first: Int) {
+  require is_in_order(updates), are_followed(updates, updates.size - 1), 0 <= first < updates.size
+  decreases updates.size - first
+  claim every at in first..updates.size { leads_to(updates, at, updates.size - 1) }
+
+  if first < updates.size - 1 {
+    all_lead_to_last(updates, first + 1)
+    prove leads_to(updates, first, first)
+    prove any next in first + 1..updates.size { is_prerequisite(updates, first, next) }
+    prove any next in first + 1..updates.size { leads_to(updates, first, next) }
+  }
+}
+
 // Each of these is an ancestor of the update at `position`, and is in one of the cases.
 pub spec fn are_visible_ancestors(
   history: [Update],

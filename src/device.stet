@@ -1,4 +1,5 @@
 // A staff member's device. It knows only its own cases, and talks only to its relay.
+import ./ancestry { all_lead_to_last, are_followed, leads_to }
 import ./journal { Journal }
 import ./link { Link }
 import ./update { Envelope, Update, UpdateId }
@@ -8,10 +9,31 @@ pub type Device {
   pub readonly cases: Set<Text>,
   pub readonly link: Link,
   pub readonly journal: Journal = Journal(),
-  write_counts: Map<Text, Int> = Map(),  // By case.
-  last_write: Size = 0,                  // Its position in the journal, or 0 before the first.
+  pub readonly write_counts: Map<Text, Int> = Map(),  // By case.
+  last_write: Size = 0,  // Its position in the journal, or 0 before the first.
 }
   claim @link.history.is_prefix_of(@journal.applied)
+  claim @last_write <= @journal.applied.size and are_followed(@journal.applied, @last_write)
+
+  // It holds no mention of a write that it has yet to make.
+  claim every held in @journal.applied + @journal.waiting {
+    not names_unwritten(@name, @write_counts, held)
+  }
+  claim every method { @name == old @name and identical(@cases, old @cases) }
+  claim every method except [write] { identical(@write_counts, old @write_counts) }
+
+  // Nothing that it has applied is ever lost or changed.
+  claim every method { (old @journal.applied).is_prefix_of(@journal.applied) }
+
+// Whether this is an identifier that the author has yet to give out.
+fn is_unwritten(author: Str, write_counts: Map<Text, Int>, id: UpdateId) -> Bool {
+  id.author == author and id.number > (write_counts.get(id.case) else 0)
+}
+
+fn names_unwritten(author: Str, write_counts: Map<Text, Int>, update: Update) -> Bool {
+  is_unwritten(author, write_counts, update.id)
+    or update.after.any(id => is_unwritten(author, write_counts, id))
+}
 
 pub fn Device.new(name: Str, relay: Str, take cases: Set<Text>) -> Device {
   Device { name, cases, link: Link(relay, :every_case) }
@@ -20,26 +42,59 @@ pub fn Device.new(name: Str, relay: Str, take cases: Set<Text>) -> Device {
 // Makes and applies an update that follows everything the device has applied. Returns none if the
 // case isn't one of its own.
 pub fn Device.write(edit self, case: Str, text: Str) -> Update? {
+  claim (result is not none) == @cases.has(case)
+  claim if result is none { identical(self, old self) }
+  claim if result is some(update) {
+    update.id.case == case
+      and update.id.author == @name
+      and update.text == text
+      and @journal.applied == old @journal.applied + [update]
+  }
+
+  // Its identifier is new, and counts only the author's writes in this case.
+  claim if result is some(update) {
+    not (old @journal).holds(update.id)
+      and update.id.number == ((old @write_counts).get(case) else 0) + 1
+  }
+
+  // It follows everything that the device had applied.
+  claim if result is not none {
+    every at in 0..@journal.applied.size {
+      leads_to(@journal.applied, at, @journal.applied.size - 1)
+    }
+  }
+
   if not @cases.has(case) { return none }
 
-  @write_counts.increment(case)
+  @write_counts.get_or_insert(case, 0) += 1
   id = UpdateId { case, author: @name, number: @write_counts[case] }
 
   // The last write already follows everything before it.
   update = Update { id, text, after: latest(@journal.applied[@last_write..]) }
   @last_write = @journal.applied.size
   @journal.receive(update)
+  proof all_lead_to_last(@journal.applied, 0)
   update
 }
 
 // The updates that aren't a prerequisite of any of the others.
 fn latest(updates: [Update]) -> List<UpdateId> {
+  claim every id in result {
+    any update in updates { update.id == id }
+  }
+
+  claim every update in updates {
+    result.has(update.id) or any other in updates { other.after.has(update.id) }
+  }
+
   followed = Set.of(updates.flat_map(update => update.after))
   updates.map(update => update.id).filter(id => not followed.has(id)).sorted()
 }
 
 pub fn Device.receive(edit self, envelope: Envelope) {
   require envelope.from == @link.peer
+  require not (envelope.message is :update(update)
+    and names_unwritten(@name, @write_counts, update))
 
   @link.receive(edit @journal, envelope.message)
 }

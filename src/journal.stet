@@ -67,11 +67,21 @@ pub fn Journal.receive(edit self, update: Update) {
     held == update or (old @applied).has(held) or (old @waiting).has(held)
   }
 
+  // A new update that's ready is applied at once, and alone if nothing was waiting for it.
+  spec goes_alone = not (old self).holds(update.id)
+    and (every id in update.after { (old self).has_applied(id) })
+    and every held in old @waiting { not held.after.has(update.id) }
+  claim if goes_alone { @applied == old @applied + [update] }
+
   is_repeat = @has_applied(update.id) or @waiting.any(held => held.id == update.id)
   if not is_repeat { @waiting.push(update) }
 
   while first_ready(@waiting, @positions) is some(at) {
     invariant every held in @waiting { not @positions.has(held.id) }
+    invariant if goes_alone {
+      (@applied == old @applied and @waiting == old @waiting + [update])
+        or (@applied == old @applied + [update] and @waiting == old @waiting)
+    }
 
     ready = @waiting.remove(at)
     @positions[ready.id] = @applied.size
