@@ -12,6 +12,10 @@ pub type Device {
   pub readonly write_counts: Map<Text, Int> = Map(),  // By case.
   last_write: Size = 0,  // Its position in the journal, or 0 before the first.
 }
+  claim @link.clearance is :every_case
+  claim every method {
+    @name == old @name and identical(@cases, old @cases) and @link.peer == old @link.peer
+  }
   claim @link.history.is_prefix_of(@journal.applied)
   claim @last_write <= @journal.applied.size and are_followed(@journal.applied, @last_write)
 
@@ -19,7 +23,6 @@ pub type Device {
   claim every held in @journal.applied + @journal.waiting {
     not names_unwritten(@name, @write_counts, held)
   }
-  claim every method { @name == old @name and identical(@cases, old @cases) }
   claim every method except [write] { identical(@write_counts, old @write_counts) }
 
   // Nothing that it has applied is ever lost or changed.

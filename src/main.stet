@@ -23,6 +23,8 @@ Command is cli.Cli
 RunOptions is cli.Cli
 
 fn play(script: Script, options: RunOptions, print: fn(Str) fails io.Error) {
+  proved require script.plan.is_valid()
+
   var office = Office(script.plan, options.seed), receipts = Receipts()
   var steps = copy script.steps
   if steps.last() != :show { steps.push(:show) }

@@ -2,11 +2,11 @@
 import random { Rng }
 import ./device { Device }
 import ./journal { Journal }
-import ./link { Link }
 import ./network { Block, Faults, Network }
 import ./plan { Plan }
 import ./relay { Relay }
 import ./update { Envelope, Update, UpdateId }
+import ./wiring { is_wired }
 
 const longest_outage = 10  // In ticks, for a node that crashes at random.
 
@@ -43,29 +43,18 @@ pub type Office {
   rng: Rng,
   outages: Map<Text, Outage> = Map(),
   events: List<Event> = [],  // Those that haven't been reported yet.
+  pub readonly plan: ProofOnly<Plan>,
 }
+  claim is_wired(@plan, @relays, @devices)
+  claim every method { @plan == old @plan }
 
 pub fn Office.new(plan: Plan, seed: Int) -> Office {
-  var office = Office { network: Network(random.stream(seed, 0)), rng: random.stream(seed, 1) }
-  for name in plan.relays {
-    var relay = Relay(name)
-    for other in plan.relays {
-      // allow(slow-guard): it runs only while the office is set up.
-      if other != name { relay.connect(Link(other, :every_case)) }
-    }
+  proved require plan.is_valid()
+  claim result.plan == plan
 
-    office.relays[name] = relay
-  }
-
-  for member in plan.staff {
-    cases = Set.of(member.cases)
-
-    // allow(slow-guard): it runs only while the office is set up.
-    office.relays[member.relay].connect(Link(member.name, :only(cases)))
-    office.devices[member.name] = Device(member.name, member.relay, cases)
-  }
-
-  office
+  (relays, devices) = wiring.set_up(plan)
+  network = Network(random.stream(seed, 0))
+  Office { devices, relays, network, rng: random.stream(seed, 1), plan: proof_only(plan) }
 }
 
 pub fn Office.is_down(self, node: Str) -> Bool { @outages.has(node) }

@@ -3,6 +3,15 @@
 pub data Member { name: Text, relay: Text, cases: List<Text> }
 pub data Plan { relays: List<Text> = [], staff: List<Member> = [] }
 
+// Each device has a name of its own, and a relay that exists.
+pub spec fn Plan.is_valid(self) -> Bool {
+  every at, member in @staff {
+    @relays.has(member.relay)
+      and not @relays.has(member.name)
+      and every earlier in 0..at { @staff[earlier].name != member.name }
+  }
+}
+
 pub fn Plan.member(self, name: Str) -> read Member? {
   @staff.first_where(member => member.name == name)
 }

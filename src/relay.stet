@@ -14,7 +14,19 @@ pub type Relay {
 
   claim every link in @links { link.history.is_prefix_of(@journal.applied) }
 
+  // A link's peer and clearance never change.
+  claim every method { @name == old @name }
+  claim every method except [connect] {
+    @links.size == old @links.size and every at, link in @links {
+      link.peer == (old @links)[at].peer and identical(link.clearance, (old @links)[at].clearance)
+    }
+  }
+
 pub fn Relay.new(name: Str) -> Relay { Relay { name } }
+
+pub spec fn Relay.is_linked_to(self, peer: Text) -> Bool {
+  any link in @links { link.peer == peer }
+}
 
 pub fn Relay.connect(edit self, take link: Link) {
   require @links.all(other => other.peer != link.peer)
@@ -43,7 +55,6 @@ pub fn Relay.send(edit self, now: Int) -> List<Envelope> {
   }
 
   // Every peer is sent the updates and acks that are due to it.
-  claim @links.size == old @links.size
   claim every link in @links { link.offers_oldest_needed(@journal.applied) }
   claim every at, link in @links {
     every offer in link.in_flight {

@@ -30,6 +30,8 @@ pub table Problem | message: Str {
 pub data BadLine { number: Int, problem: Problem }
 
 pub fn parse(text: Str) -> Script {
+  claim if succeeds { result.plan.is_valid() }
+
   var script = Script {}
   for index, raw_line in text.trim_prefix(byte_order_mark).lines() {
     line = raw_line.trim()
@@ -41,6 +43,8 @@ pub fn parse(text: Str) -> Script {
 }
 
 fn Script.add_line(edit self, line: Str) {
+  claim if (old @plan).is_valid() { @plan.is_valid() }
+
   words = line.words().list()
   match words {
     ["relay", name] => {
