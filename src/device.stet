@@ -29,7 +29,7 @@ pub type Device {
   claim every method { (old @journal.applied).is_prefix_of(@journal.applied) }
 
 // Whether this is an identifier that the author has yet to give out.
-fn is_unwritten(author: Str, write_counts: Map<Text, Int>, id: UpdateId) -> Bool {
+pub fn is_unwritten(author: Str, write_counts: Map<Text, Int>, id: UpdateId) -> Bool {
   id.author == author and id.number > (write_counts.get(id.case) else 0)
 }
 
@@ -47,6 +47,7 @@ pub fn Device.new(name: Str, relay: Str, take cases: Set<Text>) -> Device {
 pub fn Device.write(edit self, case: Str, text: Str) -> Update? {
   claim (result is not none) == @cases.has(case)
   claim if result is none { identical(self, old self) }
+  claim identical(@link, old @link) and @journal.waiting == old @journal.waiting
   claim if result is some(update) {
     update.id.case == case
       and update.id.author == @name
@@ -60,7 +61,18 @@ pub fn Device.write(edit self, case: Str, text: Str) -> Update? {
       and update.id.number == ((old @write_counts).get(case) else 0) + 1
   }
 
-  // It follows everything that the device had applied.
+  claim if result is some(update) {
+    every id: UpdateId {
+      is_unwritten(@name, @write_counts, id)
+        == (is_unwritten(@name, old @write_counts, id) and id != update.id)
+    }
+  }
+
+  // It follows everything that the device had applied, and nothing else.
+  claim if result is some(update) {
+    every id in update.after { (old @journal).has_applied(id) }
+  }
+
   claim if result is not none {
     every at in 0..@journal.applied.size {
       leads_to(@journal.applied, at, @journal.applied.size - 1)
@@ -96,13 +108,28 @@ fn latest(updates: [Update]) -> List<UpdateId> {
 
 pub fn Device.receive(edit self, envelope: Envelope) {
   require envelope.from == @link.peer
-  require not (envelope.message is :update(update)
+  proved require not (envelope.message is :update(update)
     and names_unwritten(@name, @write_counts, update))
+  claim every held in @journal.held() {
+    (old @journal).held().has(held) or envelope.message == :update(held)
+  }
+
+  claim every id: UpdateId {
+    @link.confirmed.has(id) == ((old @link.confirmed).has(id) or id == envelope.message.subject())
+  }
 
   @link.receive(edit @journal, envelope.message)
 }
 
 pub fn Device.send(edit self, now: Int) -> List<Envelope> {
+  // It sends only what it has applied, and never returns an update to the relay that sent it.
+  claim every envelope in result {
+    envelope.from == @name and envelope.to == @link.peer and match envelope.message {
+      :update(update) => @journal.applied.has(update) and not @link.confirmed.has(update.id)
+      :ack(id) => @journal.has_applied(id)
+    }
+  }
+
   // The relay is sent the updates and acks that are due to it.
   claim @link.offers_oldest_needed(@journal.applied)
   claim every offer in @link.in_flight {

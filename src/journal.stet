@@ -43,6 +43,8 @@ pub fn Journal.has_applied(self, id: UpdateId) -> Bool {
   @positions.has(id)
 }
 
+pub spec fn Journal.held(self) -> [Update] { @applied + @waiting }
+
 // Whether an update has been applied or is waiting.
 pub spec fn Journal.holds(self, id: UpdateId) -> Bool {
   @has_applied(id) or any held in @waiting { held.id == id }
@@ -71,7 +73,9 @@ pub fn Journal.receive(edit self, update: Update) {
   spec goes_alone = not (old self).holds(update.id)
     and (every id in update.after { (old self).has_applied(id) })
     and every held in old @waiting { not held.after.has(update.id) }
-  claim if goes_alone { @applied == old @applied + [update] }
+  claim if goes_alone {
+    @applied == old @applied + [update] and @waiting == old @waiting
+  }
 
   is_repeat = @has_applied(update.id) or @waiting.any(held => held.id == update.id)
   if not is_repeat { @waiting.push(update) }
@@ -91,7 +95,7 @@ pub fn Journal.receive(edit self, update: Update) {
 
 // Applied updates are on disk, but those that are waiting are only in memory.
 pub fn Journal.crash(edit self) {
-  claim @applied == old @applied
+  claim @applied == old @applied and @waiting.is_empty()
 
   @waiting.clear()
 }

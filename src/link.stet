@@ -112,6 +112,7 @@ pub fn Link.receive(edit self, edit journal: Journal, message: Message) {
   }
 
   claim (old journal.applied).is_prefix_of(journal.applied)
+  claim every held in journal.held() { (old journal).held().has(held) or message == :update(held) }
   claim if message is :update(update) and @clearance.covers_update(update) {
     journal.holds(update.id) and @acks_owed.has(update.id)
   } else {

@@ -30,12 +30,22 @@ pub type Network {
   pub blocks: List<Block> = [],
   rng: Rng,
   in_transit: Map<Int, List<Envelope>> = Map(),  // By the tick at which they arrive.
+
+  // Every message that it has ever been given.
+  pub readonly sent: ProofOnly<List<Envelope>> = proof_only([]),
 }
+  claim every _, due in @in_transit {
+    every envelope in due { @sent.has(envelope) }
+  }
+  claim every method except [send] { @sent == old @sent }
 
 pub fn Network.new(take rng: Rng) -> Network { Network { rng } }
 
 // Sends a message, which takes at least one tick. Returns whether the network made a second copy.
 pub fn Network.send(edit self, envelope: Envelope, now: Int) -> Bool {
+  claim @sent == old @sent + [envelope]
+
+  @sent = proof_only(@sent + [envelope])
   is_repeated = @rng.below(100) < @faults.repeat
   @schedule(envelope, now)
   if is_repeated { @schedule(envelope, now) }
@@ -43,12 +53,21 @@ pub fn Network.send(edit self, envelope: Envelope, now: Int) -> Bool {
 }
 
 fn Network.schedule(edit self, envelope: Envelope, now: Int) {
+  proved require @sent.has(envelope)
+
   due = now + 1 + @rng.below(@faults.delay + 1)
   @in_transit.get_or_insert(due, []).push(envelope)
 }
 
 // Removes the messages that are due at this tick, and says what became of each.
 pub fn Network.arrivals(edit self, now: Int) -> List<Arrival> {
+  // No message is made up or changed.
+  claim every arrival in result {
+    match arrival {
+      :delivered(envelope) | :lost(envelope) => @sent.has(envelope)
+    }
+  }
+
   due = @in_transit.swap_remove(now) else return []
   due.map(envelope => {
     is_lost = @rng.below(100) < @faults.loss or @blocks.any(block => block.stops(envelope))

@@ -1,12 +1,14 @@
 // A simulated office: relays and devices on one network, moved along a tick at a time.
 import random { Rng }
 import ./device { Device }
-import ./journal { Journal }
+import ./journal { Journal, is_in_order }
+import ./link
 import ./network { Block, Faults, Network }
 import ./plan { Plan }
 import ./relay { Relay }
 import ./update { Envelope, Update, UpdateId }
-import ./wiring { is_wired }
+import ./truth { is_true_device, is_true_message, is_true_relay }
+import ./wiring { clearance_of, is_wired }
 
 const longest_outage = 10  // In ticks, for a node that crashes at random.
 
@@ -44,9 +46,25 @@ pub type Office {
   outages: Map<Text, Outage> = Map(),
   events: List<Event> = [],  // Those that haven't been reported yet.
   pub readonly plan: ProofOnly<Plan>,
+  pub readonly written: ProofOnly<List<Update>> = proof_only([]),  // The true history.
 }
   claim is_wired(@plan, @relays, @devices)
+
+  // No two writes have the same identifier, and each stays on its author's device.
+  claim is_in_order(@written)
+  claim every update in @written {
+    @devices.get(update.id.author) is some(author) and author.journal.applied.has(update)
+  }
+
+  // All that a node holds, or has ever been sent, is true to what was written.
+  claim every _, relay in @relays { is_true_relay(@written, relay) }
+  claim every _, device in @devices { is_true_device(@written, device) }
+  claim every envelope in @network.sent {
+    is_true_message(@written, clearance_of(@devices, envelope.to), envelope.message)
+  }
+
   claim every method { @plan == old @plan }
+  claim every method except [perform, write] { @written == old @written }
 
 pub fn Office.new(plan: Plan, seed: Int) -> Office {
   proved require plan.is_valid()
@@ -90,9 +108,18 @@ fn Office.is_settled(self) -> Bool {
 }
 
 fn Office.write(edit self, author: Str, case: Str, text: Str) {
+  proof if @devices.get(author) is some(device) { truth.holds_what_was_written(@written, device) }
   if @is_down(author) {
     @events.push(:refused(author, case, :down))
   } else if @devices[author].write(case, text) is some(update) {
+    prove every id in update.after {
+      any earlier in @written { earlier.id == id }
+    }
+
+    prove every earlier in @written { earlier.id != update.id }
+    prove is_in_order(@written + [update])
+    proof truth.copies_stay_true(@written, update)
+    @written = proof_only(@written + [update])
     @events.push(:wrote(update))
   } else {
     @events.push(:refused(author, case, :barred))
@@ -120,13 +147,33 @@ fn Office.tick<E>(edit self, observe: fn(Int, Event) fails E) {
 
 fn Office.send_from(edit self, node: Str) {
   envelopes = if @relays.has(node) { @relays[node].send(@now) } else { @devices[node].send(@now) }
+  prove every envelope in envelopes {
+    is_true_message(@written, clearance_of(@devices, envelope.to), envelope.message)
+  } by {
+    if @relays.has(node) and envelope.message is :update(update) {
+      link.stays_true_copy(
+        clearance_of(@devices, envelope.to),
+        @relays[node].journal.applied,
+        @written,
+        update,
+      )
+    }
+  }
+
   for envelope in envelopes {
     if @network.send(envelope, @now) { @events.push(:repeated(envelope)) }
   }
 }
 
 fn Office.deliver(edit self, envelope: Envelope) {
+  proved require @network.sent.has(envelope)
+  claim @network.sent == old @network.sent
+
   node = envelope.to
+  proof if @devices.get(node) is some(device) and envelope.message is :update(update) {
+    truth.names_what_was_written(@written, device.cases, update)
+  }
+
   applied_before = @journal_of(node).applied.size
   if @relays.has(node) { @relays[node].receive(envelope) } else { @devices[node].receive(envelope) }
 

@@ -14,6 +14,9 @@ pub type Relay {
 
   claim every link in @links { link.history.is_prefix_of(@journal.applied) }
 
+  // Nothing that it has applied is ever lost or changed.
+  claim every method { (old @journal.applied).is_prefix_of(@journal.applied) }
+
   // A link's peer and clearance never change.
   claim every method { @name == old @name }
   claim every method except [connect] {
@@ -36,6 +39,10 @@ pub fn Relay.connect(edit self, take link: Link) {
 }
 
 pub fn Relay.receive(edit self, envelope: Envelope) {
+  claim every held in @journal.held() {
+    (old @journal).held().has(held) or envelope.message == :update(held)
+  }
+
   edit link = @links.first_where(each => each.peer == envelope.from)
     else panic("only a relay's peers send to it")
   link.receive(edit @journal, envelope.message)
@@ -83,6 +90,8 @@ pub fn Relay.send(edit self, now: Int) -> List<Envelope> {
 
 // Forgets what isn't on disk.
 pub fn Relay.crash(edit self) {
+  claim @journal.applied == old @journal.applied and @journal.waiting.is_empty()
+
   @journal.crash()
   for edit link in @links { link.crash() }
 }

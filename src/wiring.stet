@@ -42,9 +42,15 @@ pub spec fn is_wired(plan: Plan, relays: Map<Text, Relay>, devices: Map<Text, De
   has_devices(plan.staff, devices) and has_walls(relays, devices) and has_links(relays, devices)
 }
 
+pub spec fn is_blank_relay(relay: Relay) -> Bool { relay.journal.held().is_empty() }
+
+pub spec fn is_blank_device(device: Device) -> Bool { device.journal.held().is_empty() }
+
 pub fn set_up(plan: Plan) -> (Map<Text, Relay>, Map<Text, Device>) {
   proved require plan.is_valid()
   claim is_wired(plan, result.0, result.1)
+  claim every _, relay in result.0 { is_blank_relay(relay) }
+  claim every _, device in result.1 { is_blank_device(device) }
 
   var relays = Map<Text, Relay>(), devices = Map<Text, Device>()
   for at, name in plan.relays {
@@ -76,6 +82,7 @@ pub fn set_up(plan: Plan) -> (Map<Text, Relay>, Map<Text, Device>) {
 
 spec fn is_meshed(relay: Relay, name: Text, names: [Text]) -> Bool {
   relay.name == name
+    and is_blank_relay(relay)
     and (every link in relay.links { names.has(link.peer) and link.clearance is :every_case })
     and every other in names { other == name or relay.is_linked_to(other) }
 }
