@@ -1,10 +1,14 @@
 // A simulated office: relays and devices on one network, moved along a tick at a time.
+part promises
+
 import random { Rng }
+import ./ancestry { leads_to }
+import ./wall { has_visible_ancestors, is_faithful, is_rewritten }
 import ./device { Device }
 import ./journal { Journal, is_in_order }
 import ./link
 import ./network { Block, Faults, Network }
-import ./plan { Plan }
+import ./plan { Member, Plan }
 import ./relay { Relay }
 import ./update { Envelope, Update, UpdateId }
 import ./truth { is_true_device, is_true_message, is_true_relay }
@@ -108,6 +112,26 @@ fn Office.is_settled(self) -> Bool {
 }
 
 fn Office.write(edit self, author: Str, case: Str, text: Str) {
+  // A write is made exactly when its device is up and sees the case.
+  spec count = old @written.size
+  claim (old @written).is_prefix_of(@written)
+  claim @written.size
+    == if not @is_down(author) and @devices[author].cases.has(case) { count + 1 } else { count }
+  claim if @written.get(count) is some(update) {
+    update.id.author == author and update.id.case == case and update.text == text
+  }
+
+  // In the true history, it follows all that the device had applied, even as rewritten copies.
+  claim every at, earlier in old @written {
+    if @written.size > count and (old @devices)[author].journal.has_applied(earlier.id) {
+      leads_to(@written, at, count)
+    }
+  } by {
+    if @written.size > count {
+      truth.last_follows_all(@written, @devices[author], at, count)
+    }
+  }
+
   proof if @devices.get(author) is some(device) { truth.holds_what_was_written(@written, device) }
   if @is_down(author) {
     @events.push(:refused(author, case, :down))

@@ -1,12 +1,13 @@
 // What an office's nodes may hold and send, given all that has been written. Nothing here runs.
 //
 // `written` is the true history: each update as its author made it, in order of writing.
+import ./ancestry { is_prerequisite, leads_to }
 import ./device { Device, is_unwritten }
 import ./journal { is_in_order }
 import ./link { Clearance }
 import ./relay { Relay }
 import ./update { Message, Update }
-import ./wall { is_rewritten }
+import ./wall { is_faithful, is_rewritten }
 
 pub spec fn is_true_message(written: [Update], clearance: Clearance, message: Message) -> Bool {
   clearance.covers_message(message)
@@ -63,4 +64,74 @@ pub proof fn holds_what_was_written(written: [Update], device: Device) {
   } by {
     if not written.has(held) { names_what_was_written(written, device.cases, held) }
   }
+}
+
+pub proof fn holds_faithful_copies(written: [Update], device: Device) {
+  require is_in_order(written), is_true_device(written, device)
+  claim every held in device.journal.held() { is_faithful(written, device.cases, held) } by {
+    if not is_rewritten(written, device.cases, held) and written.find(held) is some(position) {
+      wall.own_update_is_faithful(written, device.cases, position)
+    }
+
+    unfold is_rewritten(written, device.cases, held)
+  }
+}
+
+// Whether every chain that leads to `here` among some copies also leads to `there` in the truth.
+spec fn has_true_past(copies: [Update], here: Int, written: [Update], there: Int) -> Bool {
+  every at, held in copies {
+    every position, original in written {
+      if held.id == original.id and leads_to(copies, at, here) {
+        leads_to(written, position, there)
+      }
+    }
+  }
+}
+
+// Rewriting makes up no order.
+proof fn past_is_true(
+  written: [Update],
+  cases: Set<Text>,
+  copies: [Update],
+  here: Int,
+  there: Int,
+) {
+  require is_in_order(written),
+    is_in_order(copies),
+    0 <= here < copies.size,
+    0 <= there < written.size
+  require copies[here].id == written[there].id,
+    every held in copies { is_faithful(written, cases, held) }
+  decreases here
+  claim has_true_past(copies, here, written, there)
+
+  prove every step in 0..here {
+    every other in 0..written.size {
+      if copies[step].id == written[other].id { has_true_past(copies, step, written, other) }
+    }
+  } by {
+    past_is_true(written, cases, copies, step, other)
+  }
+
+  prove every step in 0..here {
+    if is_prerequisite(copies, step, here) {
+      any other in 0..there {
+        copies[step].id == written[other].id and leads_to(written, other, there)
+      }
+    }
+  }
+}
+
+// If a device's last update follows all of its others, it does so in the true history too.
+pub proof fn last_follows_all(written: [Update], device: Device, earlier: Int, last: Int) {
+  spec applied = device.journal.applied
+
+  require is_in_order(written), is_true_device(written, device), 0 <= earlier <= last < written.size
+  require applied.last() == written[last],
+    every at in 0..applied.size { leads_to(applied, at, applied.size - 1) }
+
+  claim if device.journal.has_applied(written[earlier].id) { leads_to(written, earlier, last) }
+
+  holds_faithful_copies(written, device)
+  past_is_true(written, device.cases, applied, applied.size - 1, last)
 }

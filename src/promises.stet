@@ -1,0 +1,52 @@
+// The rules in NOTES.md, for any member of staff in any office, whatever has happened in it. These
+// follow from the claims on Office, and "ancestor" means one in its true history.
+part of office
+
+// No message to my device has text or an identifier from a case that I can't see.
+pub proof fn nothing_hidden_is_sent(office: Office, member: Member, envelope: Envelope) {
+  require office.plan.staff.has(member),
+    office.network.sent.has(envelope),
+    envelope.to == member.name
+  claim match envelope.message {
+    :ack(id) => member.cases.has(id.case)
+    :update(update) => member.cases.has(update.id.case)
+      and (every id in update.after { member.cases.has(id.case) })
+      and any original in office.written {
+        original.id == update.id and original.text == update.text
+      }
+  }
+}
+
+// My device applies an update once, as it was written, and after every ancestor that I can see.
+pub proof fn order_is_kept(office: Office, name: Text, at: Int) {
+  require office.devices.has(name), 0 <= at < office.devices[name].journal.applied.size
+
+  spec device = office.devices[name]
+  spec applied = device.journal.applied
+  claim every earlier in 0..at { applied[earlier].id != applied[at].id }
+  claim any original in office.written {
+    original.id == applied[at].id and original.text == applied[at].text
+  }
+
+  claim has_visible_ancestors(office.written, device.cases, applied[at].id, applied, at)
+
+  truth.holds_faithful_copies(office.written, device)
+  wall.applies_in_causal_order(office.written, device.cases, device.journal, at)
+}
+
+// My device holds an update back only while it lacks an ancestor that I can see, and all that it
+// waits for are such ancestors.
+pub proof fn no_wait_is_needless(office: Office, name: Text, held: Update) {
+  require office.devices.has(name), office.devices[name].journal.waiting.has(held)
+
+  spec device = office.devices[name]
+  spec applied = device.journal.applied
+  claim not has_visible_ancestors(office.written, device.cases, held.id, applied, applied.size)
+  claim any position, original in office.written {
+    original.id == held.id
+      and ancestry.are_visible_ancestors(office.written, position, device.cases, held.after)
+  }
+
+  truth.holds_faithful_copies(office.written, device)
+  wall.waits_only_for_visible_ancestors(office.written, device.cases, device.journal, held)
+}
