@@ -209,13 +209,15 @@ fn Link.refill(edit self, journal: Journal, now: Int) {
   }
 }
 
+pub spec fn Link.has_all_confirmed(self, applied: [Update]) -> Bool {
+  every update in applied {
+    if @clearance.covers(update.id) { @confirmed.has(update.id) }
+  }
+}
+
 // Whether the peer has confirmed every applied update that it may see.
 pub fn Link.is_caught_up(self, journal: Journal) -> Bool {
-  claim if result and @history.is_prefix_of(journal.applied) {
-    every update in journal.applied {
-      if @clearance.covers(update.id) { @confirmed.has(update.id) }
-    }
-  }
+  claim if result and @history.is_prefix_of(journal.applied) { @has_all_confirmed(journal.applied) }
 
   @in_flight.is_empty() and @next_position == journal.applied.size
 }

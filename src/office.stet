@@ -4,6 +4,7 @@ part promises
 import random { Rng }
 import ./ancestry { leads_to }
 import ./wall { has_visible_ancestors, is_faithful, is_rewritten }
+import ./delivery { are_confirmations_true, has_applied, is_all_delivered }
 import ./device { Device }
 import ./journal { Journal, is_in_order }
 import ./link
@@ -67,6 +68,20 @@ pub type Office {
     is_true_message(@written, clearance_of(@devices, envelope.to), envelope.message)
   }
 
+  // A node sends or acknowledges only what it has applied, so no link stops sending too soon.
+  claim every envelope in @network.sent {
+    has_applied(@relays, @devices, envelope.from, envelope.message.subject())
+  }
+  claim are_confirmations_true(@relays, @devices)
+
+  // Nothing that a device wrote or applied is ever lost, even in a crash.
+  claim every method {
+    every name, was in old @devices {
+      @devices.get(name) is some(device)
+        and was.journal.applied.is_prefix_of(device.journal.applied)
+    }
+  }
+
   claim every method { @plan == old @plan }
   claim every method except [perform, write] { @written == old @written }
 
@@ -83,6 +98,8 @@ pub fn Office.is_down(self, node: Str) -> Bool { @outages.has(node) }
 
 // Carries out an action, and passes each event to `observe`, with its tick.
 pub fn Office.perform<E>(edit self, action: Action, observe: fn(Int, Event) fails E) {
+  claim if succeeds and action is :settle { is_all_delivered(@written, @devices) }
+
   match action {
     :write(author, case, text) => @write(author, case, text)
     :run(ticks) => for _ in 0..ticks { @tick(observe) }
@@ -107,6 +124,10 @@ fn Office.report<E>(edit self, observe: fn(Int, Event) fails E) {
 }
 
 fn Office.is_settled(self) -> Bool {
+  claim if result { is_all_delivered(@written, @devices) } by {
+    delivery.all_is_delivered(@plan, @written, @relays, @devices)
+  }
+
   @devices.all((_, device) => device.link.is_caught_up(device.journal))
     and @relays.all((_, relay) => relay.links.all(link => link.is_caught_up(relay.journal)))
 }
@@ -200,6 +221,13 @@ fn Office.deliver(edit self, envelope: Envelope) {
 
   applied_before = @journal_of(node).applied.size
   if @relays.has(node) { @relays[node].receive(envelope) } else { @devices[node].receive(envelope) }
+  prove every name: Text {
+    every id: UpdateId {
+      if has_applied(old @relays, old @devices, name, id) {
+        has_applied(@relays, @devices, name, id)
+      }
+    }
+  }
 
   journal = @journal_of(node)
   var events: List<Event> = [:received(envelope)]

@@ -17,6 +17,11 @@ pub type Relay {
   // Nothing that it has applied is ever lost or changed.
   claim every method { (old @journal.applied).is_prefix_of(@journal.applied) }
 
+  claim every method except [connect, receive] {
+    @links.size == old @links.size
+      and every at, link in @links { identical(link.confirmed, (old @links)[at].confirmed) }
+  }
+
   // A link's peer and clearance never change.
   claim every method { @name == old @name }
   claim every method except [connect] {
@@ -43,6 +48,14 @@ pub fn Relay.receive(edit self, envelope: Envelope) {
     (old @journal).held().has(held) or envelope.message == :update(held)
   }
 
+  // A message confirms only its own update, and only for its sender.
+  claim every at, link in @links {
+    every id in link.confirmed {
+      (old @links)[at].confirmed.has(id)
+        or (link.peer == envelope.from and id == envelope.message.subject())
+    }
+  }
+
   edit link = @links.first_where(each => each.peer == envelope.from)
     else panic("only a relay's peers send to it")
   link.receive(edit @journal, envelope.message)
@@ -59,6 +72,10 @@ pub fn Relay.send(edit self, now: Int) -> List<Envelope> {
           link.clearance.is_true_copy(@journal.applied, update)
         }
     }
+  }
+
+  claim every envelope in result {
+    envelope.from == @name and @journal.has_applied(envelope.message.subject())
   }
 
   // Every peer is sent the updates and acks that are due to it.

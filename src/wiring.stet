@@ -42,9 +42,13 @@ pub spec fn is_wired(plan: Plan, relays: Map<Text, Relay>, devices: Map<Text, De
   has_devices(plan.staff, devices) and has_walls(relays, devices) and has_links(relays, devices)
 }
 
-pub spec fn is_blank_relay(relay: Relay) -> Bool { relay.journal.held().is_empty() }
+pub spec fn is_blank_relay(relay: Relay) -> Bool {
+  relay.journal.held().is_empty() and every link in relay.links { link.confirmed.is_empty() }
+}
 
-pub spec fn is_blank_device(device: Device) -> Bool { device.journal.held().is_empty() }
+pub spec fn is_blank_device(device: Device) -> Bool {
+  device.journal.held().is_empty() and device.link.confirmed.is_empty()
+}
 
 pub fn set_up(plan: Plan) -> (Map<Text, Relay>, Map<Text, Device>) {
   proved require plan.is_valid()

@@ -1,0 +1,79 @@
+// Why an office in which every link has caught up has delivered everything. Nothing here runs.
+import ./device { Device }
+import ./plan { Plan }
+import ./wiring { is_wired }
+import ./relay { Relay }
+import ./update { Update, UpdateId }
+
+pub spec fn has_applied(
+  relays: Map<Text, Relay>,
+  devices: Map<Text, Device>,
+  node: Text,
+  id: UpdateId,
+) -> Bool {
+  (relays.get(node) is some(relay) and relay.journal.has_applied(id))
+    or (devices.get(node) is some(device) and device.journal.has_applied(id))
+}
+
+// Whatever a link has down as confirmed, its peer really has applied.
+pub spec fn are_confirmations_true(relays: Map<Text, Relay>, devices: Map<Text, Device>) -> Bool {
+  (every _, relay in relays {
+    every link in relay.links {
+      every id in link.confirmed { has_applied(relays, devices, link.peer, id) }
+    }
+  })
+    and every _, device in devices {
+      every id in device.link.confirmed { has_applied(relays, devices, device.link.peer, id) }
+    }
+}
+
+// Every device has applied every update in its cases.
+pub spec fn is_all_delivered(written: [Update], devices: Map<Text, Device>) -> Bool {
+  every update in written {
+    every _, device in devices {
+      if device.cases.has(update.id.case) { device.journal.has_applied(update.id) }
+    }
+  }
+}
+
+// An update has reached its author's relay, so every other relay, and so each device that sees it.
+pub proof fn all_is_delivered(
+  plan: Plan,
+  written: [Update],
+  relays: Map<Text, Relay>,
+  devices: Map<Text, Device>,
+) {
+  require is_wired(plan, relays, devices), are_confirmations_true(relays, devices)
+  require every update in written {
+    devices.get(update.id.author) is some(author) and author.journal.applied.has(update)
+  }
+
+  require every _, device in devices { device.link.has_all_confirmed(device.journal.applied) }
+  require every _, relay in relays {
+    every link in relay.links { link.has_all_confirmed(relay.journal.applied) }
+  }
+
+  claim is_all_delivered(written, devices)
+
+  prove every update in written {
+    any _, relay in relays { relay.journal.has_applied(update.id) }
+  }
+
+  prove every _, relay in relays {
+    every link in relay.links {
+      every update in relay.journal.applied {
+        if link.clearance.covers(update.id) { has_applied(relays, devices, link.peer, update.id) }
+      }
+    }
+  }
+
+  prove every _, relay in relays {
+    every update in relay.journal.applied {
+      every _, other in relays { other.journal.has_applied(update.id) }
+    }
+  }
+
+  prove every update in written {
+    every _, relay in relays { relay.journal.has_applied(update.id) }
+  }
+}
