@@ -1,6 +1,11 @@
 # Notes
 
 ## Open questions
+- **May someone work out that a hidden update exists?** For now they may, since the spec requires
+  the order that gives it away. In examples/two-offices.walls, Dee gets `orchard/bo#1 after
+  checklist/ann#1`. If she knows that Bo can't see the checklist, she can tell that something hidden
+  links the two. Hiding that would mean dropping real prerequisites or adding false ones, against
+  rules 2 and 3.
 - **Can a wall go up or come down later?** The spec doesn't say, and a device can't unsee a case.
   For now, the cases that a device sees are fixed for a whole run.
 - **May a relay wait for a hidden update?** For now it may. Relays are trusted with every case, and
@@ -18,7 +23,8 @@
 4. No update is applied twice, however often it arrives.
 5. Nothing that I wrote or applied is lost in a crash, and once the faults end, I have every update
    in my cases.
-6. An update's prerequisites don't show whether its order passed through something hidden.
+6. The prerequisites that I'm sent depend only on the order among the updates that I can see. They
+   are the same whether that order is direct or passes through something hidden.
 
 ## Other rules
 - An update comes after everything that its author's device had applied, in any case.

@@ -59,6 +59,22 @@ The nodes' rules are in these modules of src/. The rest is the simulator and the
 - link.stet sends each permitted update until the peer has applied it.
 - device.stet and relay.stet put those together.
 
+## What's kept secret
+
+A device is never sent the text or the identifier of an update in a case that it can't see. Updates
+are numbered for each author and case, so hidden ones leave no gaps. Prerequisites depend only on
+the order among visible updates: a direct order looks the same as one through forty hidden notes.
+
+These aren't secret:
+
+- **The order itself, and what can be worked out from it.** In examples/two-offices.walls, Dee gets
+  `orchard/bo#1 after checklist/ann#1`. If she knows that Bo can't see the checklist, she can tell
+  that something hidden links the two. If she knows everyone's walls, she can tell that Ann wrote it,
+  in the Harbor case.
+- **When messages arrive, and in what sequence.** A hidden update that's late can delay a shared one.
+- **What someone types into a shared update.**
+- **The report and the trace,** which are an observer's view of every case.
+
 ## What's proved, and what's tested
 
 Proved, for every history of updates and every choice of walls:

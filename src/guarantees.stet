@@ -13,7 +13,7 @@ pub spec fn is_faithful(history: [Update], cases: Set<Text>, held: Update) -> Bo
 }
 
 // Whether this is a visible update of the history, with its own text, and with its latest visible
-// ancestors as its prerequisites.
+// ancestors, in order of identifier, as its prerequisites.
 pub spec fn is_rewritten(history: [Update], cases: Set<Text>, sent: Update) -> Bool {
   opaque
 
@@ -21,6 +21,7 @@ pub spec fn is_rewritten(history: [Update], cases: Set<Text>, sent: Update) -> B
     and (any original in history { original.id == sent.id and original.text == sent.text })
     and is_faithful(history, cases, sent)
     and are_concurrent(history, sent.after)
+    and sent.after.strictly_sorted((one, other) => one < other)
 }
 
 // Whether the first `count` of `applied` include every visible ancestor of the update with this id.

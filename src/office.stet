@@ -12,6 +12,7 @@ import ./network { Block, Faults, Network }
 import ./plan { Member, Plan }
 import ./relay { Relay }
 import ./update { Envelope, Update, UpdateId }
+import ./secrecy { have_same_visible_order }
 import ./truth { is_true_device, is_true_message, is_true_relay }
 import ./wiring { clearance_of, is_wired }
 

@@ -90,3 +90,29 @@ test "updates get through while the faults go on" {
   office.play([:run(1000)])
   expect office.devices["cal"].journal.applied == [opening()]
 }
+
+// What Dee applies when Ann makes these writes and Bo then writes in the Orchard case.
+fn seen_by_dee(bo_sees: List<Text>, ann_writes_in: List<Text>) -> List<Update> {
+  staff: List<Member> = [
+    Member { name: "ann", relay: "north", cases: ["checklist", "harbor"] },
+    Member { name: "bo", relay: "north", cases: bo_sees },
+    Member { name: "dee", relay: "north", cases: ["checklist", "orchard"] },
+  ]
+  var office = Office(Plan { relays: ["north"], staff }, 1)
+  for case in ann_writes_in { office.play([:write("ann", case, "About the {case}")]) }
+  office.play([:settle, :write("bo", "orchard", "Move the site visit"), :settle])
+  office.devices["dee"].journal.applied
+}
+
+test "a direct order looks the same as one through any number of hidden notes" {
+  direct = seen_by_dee(["checklist", "orchard"], ["checklist"])
+  var writes: List<Text> = ["checklist"]
+  for _ in 0..each(1, 2, 40) { writes.push("harbor") }
+  expect seen_by_dee(["harbor", "orchard"], writes) == direct
+}
+
+// So if Dee knows that Bo can't see the checklist, she can tell that something hidden came between.
+test "an order is shown even where only a hidden note could have caused it" {
+  expect seen_by_dee(["harbor", "orchard"], ["checklist", "harbor"])[1].after == [opening().id]
+  expect seen_by_dee(["harbor", "orchard"], ["checklist"])[1].after.is_empty()
+}

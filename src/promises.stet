@@ -50,3 +50,31 @@ pub proof fn no_wait_is_needless(office: Office, name: Text, held: Update) {
   truth.holds_faithful_copies(office.written, device)
   wall.waits_only_for_visible_ancestors(office.written, device.cases, device.journal, held)
 }
+
+// The prerequisites that I'm sent depend only on the order among the updates that I can see.
+pub proof fn only_visible_order_shows(
+  one: Office,
+  other: Office,
+  in_one: Envelope,
+  in_other: Envelope,
+) {
+  require one.network.sent.has(in_one), other.network.sent.has(in_other)
+  require one.devices.has(in_one.to), other.devices.has(in_other.to)
+
+  spec cases = one.devices[in_one.to].cases
+
+  require identical(cases, other.devices[in_other.to].cases)
+  require have_same_visible_order(one.written, other.written, cases)
+
+  claim if in_one.message is :update(first)
+      and in_other.message is :update(second)
+      and first.id == second.id {
+    first.after == second.after
+  }
+
+  if in_one.message is :update(first)
+      and in_other.message is :update(second)
+      and first.id == second.id {
+    secrecy.prerequisites_show_only_visible_order(one.written, other.written, cases, first, second)
+  }
+}

@@ -39,6 +39,9 @@ fn nearest_visible(history: [Update], position: Int, cases: Set<Text>) -> List<U
   claim are_visible_ancestors(history, position, cases, result)
   claim imply_visible_ancestors(history, position, cases, result)
   claim are_concurrent(history, result)
+  claim every at, id in result {
+    every earlier in 0..at { result[earlier] != id }
+  }
 
   var nearest = List<UpdateId>()
   var open = Set.of(history[position].after)  // Ancestors that the walk has yet to account for.
