@@ -20,20 +20,18 @@ pub type Device {
   claim @last_write <= @journal.applied.size and are_followed(@journal.applied, @last_write)
 
   // It holds no mention of a write that it has yet to make.
-  claim every held in @journal.applied + @journal.waiting {
-    not names_unwritten(@name, @write_counts, held)
-  }
+  claim every held in @journal.held() { not names_unwritten(@name, @write_counts, held) }
   claim every method except [write] { identical(@write_counts, old @write_counts) }
 
   // Nothing that it has applied is ever lost or changed.
   claim every method { (old @journal.applied).is_prefix_of(@journal.applied) }
 
 // Whether this is an identifier that the author has yet to give out.
-pub fn is_unwritten(author: Str, write_counts: Map<Text, Int>, id: UpdateId) -> Bool {
+pub spec fn is_unwritten(author: Text, write_counts: Map<Text, Int>, id: UpdateId) -> Bool {
   id.author == author and id.number > (write_counts.get(id.case) else 0)
 }
 
-fn names_unwritten(author: Str, write_counts: Map<Text, Int>, update: Update) -> Bool {
+spec fn names_unwritten(author: Text, write_counts: Map<Text, Int>, update: Update) -> Bool {
   is_unwritten(author, write_counts, update.id)
     or update.after.any(id => is_unwritten(author, write_counts, id))
 }
@@ -110,6 +108,9 @@ pub fn Device.receive(edit self, envelope: Envelope) {
   require envelope.from == @link.peer
   proved require not (envelope.message is :update(update)
     and names_unwritten(@name, @write_counts, update))
+
+  // It takes in the update, and nothing else.
+  claim if envelope.message is :update(update) { @journal.holds(update.id) }
   claim every held in @journal.held() {
     (old @journal).held().has(held) or envelope.message == :update(held)
   }

@@ -52,6 +52,10 @@ pub spec fn Journal.holds(self, id: UpdateId) -> Bool {
 
 // The prerequisites that an update is still waiting for.
 pub fn Journal.missing(self, update: Update) -> List<UpdateId> {
+  claim every id: UpdateId {
+    result.has(id) == (update.after.has(id) and not @has_applied(id))
+  }
+
   update.after.filter(id => not @has_applied(id))
 }
 

@@ -111,6 +111,7 @@ pub fn Link.receive(edit self, edit journal: Journal, message: Message) {
         or (@clearance.covers_message(message) and id == message.subject()))
   }
 
+  claim @in_flight == old @in_flight
   claim (old journal.applied).is_prefix_of(journal.applied)
   claim every held in journal.held() { (old journal).held().has(held) or message == :update(held) }
   claim if message is :update(update) and @clearance.covers_update(update) {
@@ -158,6 +159,8 @@ pub fn Link.send(edit self, journal: Journal, now: Int) -> List<Message> {
   claim every id: UpdateId {
     result.has(:ack(id)) == ((old @acks_owed).has(id) and journal.has_applied(id))
   }
+
+  claim every id in old @acks_owed { result.has(:ack(id)) or @acks_owed.has(id) }
 
   // An update goes out as soon as it's in flight, and then every five ticks until it's confirmed.
   claim @offers_oldest_needed(journal.applied)
@@ -225,6 +228,8 @@ pub fn Link.is_caught_up(self, journal: Journal) -> Bool {
 // Only what the peer has confirmed is on disk, so sending resumes at the first update that it
 // hasn't.
 pub fn Link.crash(edit self) {
+  claim @in_flight.is_empty() and @acks_owed.is_empty()
+
   if @in_flight.first() is some(oldest) { @next_position = oldest.position }
   @in_flight.clear()
   @acks_owed.clear()

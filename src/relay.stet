@@ -44,6 +44,17 @@ pub fn Relay.connect(edit self, take link: Link) {
 }
 
 pub fn Relay.receive(edit self, envelope: Envelope) {
+  // It takes in an update that's within its sender's clearance, and nothing else.
+  spec is_allowed = any link in old @links {
+    link.peer == envelope.from and link.clearance.covers_message(envelope.message)
+  }
+
+  claim if is_allowed and envelope.message is :update(update) {
+    @journal.holds(update.id)
+  } else {
+    identical(@journal, old @journal)
+  }
+
   claim every held in @journal.held() {
     (old @journal).held().has(held) or envelope.message == :update(held)
   }
