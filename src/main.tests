@@ -93,3 +93,19 @@ test "a script that's wrong or missing is reported, and nothing is run" with sce
       == CommandResult { exit_code: 1, stderr: "walls: the script isn't UTF-8\n" }
   })
 }
+
+test "a device that sees no case is sent nothing at all" with scenarios {
+  input = pair + "device cal at hub sees\nwrite ann list Hi\nsettle"
+  with_tool(() => {
+    output = run_command("run - --trace", input: input).stdout
+    expect output.contains("hub -> bo") and not output.contains("-> cal")
+    expect output.contains("cal at hub sees nothing\n  received  nothing\n")
+  })
+}
+
+test "a wrong option exits with 2, and nothing is run" with scenarios {
+  with_tool(() => {
+    refused = run_command(each("run - --seed many", "generate --loss 101", "generate --relays 0"))
+    expect refused.exit_code == 2 and refused.stdout.is_empty()
+  })
+}

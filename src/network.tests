@@ -48,3 +48,10 @@ test "one update can be kept from one node" {
   expect network.delivers(letter("north", "cal"))
   expect network.delivers(Envelope { from: "north", to: "bo", message: :update(note()) })
 }
+
+test "a cut catches a message that's already on its way" {
+  var network = network_with(Faults {})
+  _ = network.send(letter("ann", "north"), 0)
+  network.blocks.push(:between("ann", "north"))
+  expect network.arrivals(1) == [:lost(letter("ann", "north"))]
+}

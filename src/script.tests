@@ -21,6 +21,18 @@ test "declarations make the plan, and comments and blank lines are skipped" {
     == Script { plan: Plan { relays: ["north", "south"], staff } }
 }
 
+// The proofs of the walls start from the plan, so they can't catch a mistake here.
+test "a device sees just the cases on its own line, however they're named" {
+  (words, cases): (Str, List<Text>) = each(
+    ("", []),
+    ("harbor harbor", ["harbor"]),
+    ("Harbor harbor2", ["Harbor", "harbor2"]),
+    ("sees\tnorth  bo", ["sees", "north", "bo"]),
+  )
+  staff = parse("{header}\ndevice bo at north sees {words}").plan.staff
+  expect staff == parse(header).plan.staff + [Member { name: "bo", relay: "north", cases }]
+}
+
 test step_of {
   "write  ann\tharbor  harbor #2,  at 9 " => :act(:write("ann", "harbor", "harbor #2,  at 9"))
   "run 12"                                => :act(:run(12))
@@ -63,10 +75,13 @@ test problem_of {
   "cut north north"                      => :not_linked
   "lose harbor/ann to cal"               => :bad_id
   "lose harbor/ann#0 to cal"             => :bad_id
+  "lose ann#1 to cal"                    => :bad_id
+  "lose harbor/ann#one to cal"           => :bad_id
   "lose harbor/bo#1 to cal"              => :unknown_device
   "run -1"                               => :bad_ticks
   "run 99999999999999999999"             => :bad_ticks
   "faults loss 101%"                     => :bad_percent
+  "faults loss some"                     => :bad_percent
   "faults loss"                          => :bad_fault
 }
 
