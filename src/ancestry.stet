@@ -62,7 +62,6 @@ pub proof fn all_lead_to_last(updates: [Update], first: Int) {
   if first < updates.size - 1 {
     all_lead_to_last(updates, first + 1)
     prove leads_to(updates, first, first)
-    prove any next in first + 1..updates.size { is_prerequisite(updates, first, next) }
     prove any next in first + 1..updates.size { leads_to(updates, first, next) }
   }
 }
@@ -134,6 +133,7 @@ pub proof fn past_is_shared(history: [Update], here: Int, whole: [Update], there
     past_is_shared(history, step, whole, other)
   }
 
+  // The update has the same prerequisites in both.
   prove every step in 0..here {
     if is_prerequisite(history, step, here) {
       any other in 0..there {
@@ -159,6 +159,4 @@ pub proof fn past_is_shared(history: [Update], here: Int, whole: [Update], there
       }
     }
   }
-
-  prove leads_to(history, here, here)
 }

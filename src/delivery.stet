@@ -1,9 +1,9 @@
 // Why an office in which every link has caught up has delivered everything. Nothing here runs.
 import ./device { Device }
 import ./plan { Plan }
-import ./wiring { is_wired }
 import ./relay { Relay }
 import ./update { Update, UpdateId }
+import ./wiring { is_wired }
 
 pub spec fn has_applied(
   relays: Map<Text, Relay>,

@@ -133,10 +133,7 @@ pub fn Device.send(edit self, now: Int) -> List<Envelope> {
 
   // The relay is sent the updates and acks that are due to it.
   claim @link.offers_oldest_needed(@journal.applied)
-  claim every offer in @link.in_flight {
-    result.has(Envelope { from: @name, to: @link.peer, message: :update(offer.update) })
-      or ((old @link.in_flight).has(offer) and now < offer.send_at)
-  }
+  claim @link.has_sent_due_offers(old @link, @name, now, result)
 
   claim every id in old @link.acks_owed {
     if @journal.has_applied(id) {

@@ -85,8 +85,6 @@ pub proof fn stays_rewritten(history: [Update], whole: [Update], cases: Set<Text
   require is_part_of(history, whole), is_rewritten(history, cases, sent)
   claim is_rewritten(whole, cases, sent)
 
-  unfold is_rewritten(history, cases, sent)
-  unfold is_rewritten(whole, cases, sent)
   prove every here in 0..history.size {
     every there in 0..whole.size {
       if history[here].id == whole[there].id { has_same_past(history, here, whole, there) }

@@ -2,7 +2,7 @@
 // until the peer has applied it. Every message in the office is made here.
 import ./ancestry { is_part_of }
 import ./journal { Journal, is_in_order }
-import ./update { Message, Update, UpdateId }
+import ./update { Envelope, Message, Update, UpdateId }
 import ./wall
 
 const resend_ticks = 5
@@ -138,6 +138,20 @@ pub spec fn Link.offers_oldest_needed(self, applied: [Update]) -> Bool {
           or (@in_flight.size == 32 and every offer in @in_flight { offer.position < at })
       }
     }
+}
+
+// Each update in flight is in one of the envelopes, unless it went out before and isn't yet due.
+pub spec fn Link.has_sent_due_offers(
+  self,
+  before: Link,
+  from: Text,
+  now: Int,
+  envelopes: [Envelope],
+) -> Bool {
+  every offer in @in_flight {
+    envelopes.has(Envelope { from, to: @peer, message: :update(offer.update) })
+      or (before.in_flight.has(offer) and now < offer.send_at)
+  }
 }
 
 // Returns the messages to send to the peer at this tick.

@@ -3,7 +3,6 @@ part promises
 
 import random { Rng }
 import ./ancestry { leads_to }
-import ./wall { has_visible_ancestors, is_faithful, is_rewritten }
 import ./delivery { are_confirmations_true, has_applied, is_all_delivered }
 import ./device { Device }
 import ./journal { Journal, is_in_order }
@@ -11,9 +10,10 @@ import ./link
 import ./network { Block, Faults, Network }
 import ./plan { Member, Plan }
 import ./relay { Relay }
-import ./update { Envelope, Update, UpdateId }
 import ./secrecy { have_same_visible_order }
 import ./truth { is_true_device, is_true_message, is_true_relay }
+import ./update { Envelope, Update, UpdateId }
+import ./wall { has_visible_ancestors }
 import ./wiring { clearance_of, is_wired }
 
 const longest_outage = 10  // In ticks, for a node that crashes at random.
@@ -193,6 +193,8 @@ fn Office.tick<E>(edit self, observe: fn(Int, Event) fails E) {
 
 fn Office.send_from(edit self, node: Str) {
   envelopes = if @relays.has(node) { @relays[node].send(@now) } else { @devices[node].send(@now) }
+
+  // What's true to a relay's own journal is true to the whole history.
   prove every envelope in envelopes {
     is_true_message(@written, clearance_of(@devices, envelope.to), envelope.message)
   } by {
@@ -222,6 +224,8 @@ fn Office.deliver(edit self, envelope: Envelope) {
 
   applied_before = @journal_of(node).applied.size
   if @relays.has(node) { @relays[node].receive(envelope) } else { @devices[node].receive(envelope) }
+
+  // No node has lost an update, so what was confirmed is still true.
   prove every name: Text {
     every id: UpdateId {
       if has_applied(old @relays, old @devices, name, id) {

@@ -17,12 +17,13 @@ pub type Relay {
   // Nothing that it has applied is ever lost or changed.
   claim every method { (old @journal.applied).is_prefix_of(@journal.applied) }
 
+  // Only a message confirms an update.
   claim every method except [connect, receive] {
     @links.size == old @links.size
       and every at, link in @links { identical(link.confirmed, (old @links)[at].confirmed) }
   }
 
-  // A link's peer and clearance never change.
+  // Its name never changes, and nor does a link's peer or clearance.
   claim every method { @name == old @name }
   claim every method except [connect] {
     @links.size == old @links.size and every at, link in @links {
@@ -92,10 +93,7 @@ pub fn Relay.send(edit self, now: Int) -> List<Envelope> {
   // Every peer is sent the updates and acks that are due to it.
   claim every link in @links { link.offers_oldest_needed(@journal.applied) }
   claim every at, link in @links {
-    every offer in link.in_flight {
-      result.has(Envelope { from: @name, to: link.peer, message: :update(offer.update) })
-        or ((old @links)[at].in_flight.has(offer) and now < offer.send_at)
-    }
+    link.has_sent_due_offers((old @links)[at], @name, now, result)
   }
 
   claim every link in old @links {
@@ -107,7 +105,11 @@ pub fn Relay.send(edit self, now: Int) -> List<Envelope> {
   }
 
   var envelopes = List<Envelope>()
-  for edit link in @links {
+  for at, edit link in @links {
+    invariant every done in 0..at {
+      @links[done].has_sent_due_offers((old @links)[done], @name, now, envelopes)
+    }
+
     for message in link.send(@journal, now) {
       envelopes.push(Envelope { from: @name, to: link.peer, message })
     }

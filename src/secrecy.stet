@@ -39,8 +39,10 @@ pub proof fn prerequisites_show_only_visible_order(
 
   names_latest_visible(one, cases, from_one)
   names_latest_visible(other, cases, from_other)
-  prove every id in from_one.after { from_other.after.has(id) }
-  prove every id in from_other.after { from_one.after.has(id) }
+
+  // Each list has the other's members, and both are sorted.
+  prove (every id in from_one.after { from_other.after.has(id) })
+    and every id in from_other.after { from_one.after.has(id) }
   same_members_sorted(from_one.after, from_other.after, (first, second) => first < second)
 }
 

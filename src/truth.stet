@@ -41,8 +41,6 @@ pub proof fn names_what_was_written(written: [Update], cases: Set<Text>, held: U
   claim every id in held.after {
     cases.has(id.case) and any update in written { update.id == id }
   }
-
-  unfold is_rewritten(written, cases, held)
 }
 
 // A new write spoils none of the copies that have been made.
@@ -61,8 +59,6 @@ pub proof fn holds_what_was_written(written: [Update], device: Device) {
   require is_true_device(written, device)
   claim every held in device.journal.held() {
     device.cases.has(held.id.case) and any update in written { update.id == held.id }
-  } by {
-    if not written.has(held) { names_what_was_written(written, device.cases, held) }
   }
 }
 
@@ -72,8 +68,6 @@ pub proof fn holds_faithful_copies(written: [Update], device: Device) {
     if not is_rewritten(written, device.cases, held) and written.find(held) is some(position) {
       wall.own_update_is_faithful(written, device.cases, position)
     }
-
-    unfold is_rewritten(written, device.cases, held)
   }
 }
 
