@@ -58,6 +58,7 @@ The nodes' rules are in these modules of src/. The rest is the simulator and the
 - wall.stet replaces an update's prerequisites with its latest ancestors that a device can see.
 - link.stet sends each permitted update until the peer has applied it.
 - device.stet and relay.stet put those together.
+- wiring.stet links the nodes, and tells each relay what its devices may see.
 
 ## What's kept secret
 
@@ -77,26 +78,42 @@ These aren't secret:
 
 ## What's proved, and what's tested
 
-Proved, for every history of updates and every choice of walls:
+Proved for every office that a script can describe, after any writes, losses, repeats, delays and
+crashes (src/promises.stet, and the claims in src/office.stet). The numbers are those in NOTES.md.
 
-- Every identifier that a relay sends to a device is from a case that the relay was told it may see.
-  That covers updates, their prerequisites and acknowledgments. Rewriting never changes an update's
-  identifier or text.
-- Rewritten prerequisites are all visible ancestors, they imply every other visible ancestor, and
-  none of them implies another.
-- A node applies an update at most once, only after its prerequisites, and holds it only while one
-  of those is missing.
-- So a device that holds only such rewritten updates and its own applies each after all of its
-  visible ancestors, even those linked through hidden updates. It holds one only while a visible
-  ancestor is missing (src/guarantees.stet).
+1. No message to a device has an identifier from a case that the device can't see, and each update
+   that it's sent has the text that its author gave it.
+2. A device applies an update only after all of its visible ancestors, even those linked through
+   hidden updates or other relays. An update's ancestors include all that its author had applied.
+3. A device holds an update back only while a visible ancestor is missing, and waits for nothing else.
+4. No two writes get the same identifier, and no node applies an update twice.
+5. A device never loses what it wrote or applied. If `settle` finishes, every device has every update
+   in its cases. That it does finish is only tested.
+6. If two offices order a device's visible updates alike, it's sent the same prerequisites for each
+   of them, whatever happened behind the wall.
 
-Only tested, mostly on random offices under every kind of fault, against a model of the true order
-(src/rules.tests):
+Also proved:
 
-- The parts are wired together correctly: a relay is told each device's real cases, and what reaches
-  a device is the rewritten update, with the text that its author wrote.
-- A new update follows everything that its author had applied, and gets a new identifier.
-- Crashes lose nothing for good, and every device catches up once the faults end.
-- Reading scripts, and printing reports and traces.
+- A write is accepted exactly when its device is up and sees the case.
+- A node acknowledges only what it has applied, and its peers never count an update as confirmed
+  before then.
+- Each time that a node sends, it has in flight the 32 oldest updates that a peer may see and hasn't
+  confirmed, or all of them if there are fewer, even after a crash. Each goes out at once, and again
+  once five ticks have passed. Every ack that's due goes out too.
+- A relay takes nothing from a device's message that names a case which the device can't see.
 
-Disks are simulated: a crash keeps exactly what NOTES.md says is saved, and never tears a write.
+The proofs start from the parsed script and end at the office's state. They say nothing of a run
+that panics or never ends. Disks are simulated: a crash keeps exactly what NOTES.md says is saved,
+and never tears a write. The network never forges or alters a message.
+
+Checked at run time, with a panic: a node hears only from its peers, a relay has one link to each,
+an action names a node that exists, and no count overflows.
+
+Only tested:
+
+- Progress: the simulator lets each running node send, and passes its messages on, so `settle`
+  finishes and the network then falls silent. Random offices and long backlogs are run under every
+  kind of fault, against a separate model of the true order (src/rules.tests).
+- Faults happen as the script asks, and a node that's down neither sends nor receives.
+- Reading scripts, including which cases each device sees.
+- Reports, traces, `generate` and the exit codes.
