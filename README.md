@@ -70,9 +70,9 @@ These aren't secret:
 
 - **The order itself, and what can be worked out from it.** In examples/two-offices.walls, Dee gets
   `orchard/bo#1 after checklist/ann#1`. If she knows that Bo can't see the checklist, she can tell
-  that something hidden links the two. If she knows everyone's walls, she can tell that Ann wrote it,
-  in the Harbor case.
-- **When messages arrive, and in what sequence.** A hidden update that's late can delay a shared one.
+  that something hidden links the two. If she knows everyone's walls, she can tell that Ann wrote
+  it, in the Harbor case.
+- **When messages arrive, and in what sequence.** A late hidden update can delay a shared one.
 - **What someone types into a shared update.**
 - **The report and the trace,** which are an observer's view of every case.
 
@@ -85,10 +85,11 @@ crashes (src/promises.stet, and the claims in src/office.stet). The numbers are 
    that it's sent has the text that its author gave it.
 2. A device applies an update only after all of its visible ancestors, even those linked through
    hidden updates or other relays. An update's ancestors include all that its author had applied.
-3. A device holds an update back only while a visible ancestor is missing, and waits for nothing else.
+3. A device holds an update back only while a visible ancestor is missing, and waits for nothing
+   else.
 4. No two writes get the same identifier, and no node applies an update twice.
-5. A device never loses what it wrote or applied. If `settle` finishes, every device has every update
-   in its cases. That it does finish is only tested.
+5. A device never loses what it wrote or applied. If `settle` finishes, every device has every
+   update in its cases. That it does finish is only tested.
 6. If two offices order a device's visible updates alike, it's sent the same prerequisites for each
    of them, whatever happened behind the wall.
 
