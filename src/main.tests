@@ -94,6 +94,18 @@ test "a script that's wrong or missing is reported, and nothing is run" with sce
   })
 }
 
+test "a stray carriage return doesn't take a secret past a wall" with scenarios {
+  staff = "relay hub\ndevice ann at hub sees list harbor\ndevice cal at hub sees list"
+  (line, rest) = each(
+    (3, "\rdevice bo at hub sees harbor\nwrite ann harbor Secret\nsettle"),
+    (4, "\nwrite ann list Hello\rwrite ann harbor Secret\nsettle"),
+  )
+  stderr = "walls: line {line}: a line has to end with LF or CR LF\n"
+  with_tool(
+    () => expect run_command("run -", input: staff + rest) == CommandResult { exit_code: 1, stderr }
+  )
+}
+
 test "a device that sees no case is sent nothing at all" with scenarios {
   input = pair + "device cal at hub sees\nwrite ann list Hi\nsettle"
   with_tool(() => {
