@@ -33,6 +33,31 @@ test "a device sees just the cases on its own line, however they're named" {
   expect staff == parse(header).plan.staff + [Member { name: "bo", relay: "north", cases }]
 }
 
+const sample_lines: List<Text> = [
+  "# Cal is barred from Harbor",
+  "relay east",
+  "device bo at north sees checklist",
+  "device dee at south sees harbor",
+  "write ann checklist Hello",
+  "write ann harbor Secret",
+  "faults",
+  "settle",
+]
+
+fn reading_of(lines: Str) -> Script? {
+  parse("{header}\n{lines}") catch _ { none }
+}
+
+// These are all of the breaks that Unicode says end a line.
+test "lines are never run together, whichever break is between them" {
+  first = sample_lines[each(0..sample_lines.size)]
+  second = sample_lines[each(0..sample_lines.size)]
+  line_break = each("\r\n", "\r", "\u{b}", "\u{c}", "\u{85}", "\u{2028}", "\u{2029}")
+  reading = reading_of("{first}{line_break}{second}")
+  is_refused = reading is none and line_break != "\r\n"
+  expect is_refused or reading == reading_of("{first}\n{second}")
+}
+
 test step_of {
   "write  ann\tharbor  harbor #2,  at 9 " => :act(:write("ann", "harbor", "harbor #2,  at 9"))
   "run 12"                                => :act(:run(12))
