@@ -12,6 +12,7 @@ pub data Script { plan: Plan = Plan {}, steps: List<Step> = [] }
 
 pub table Problem | message: Str {
   unknown_command | "this isn't a command, or its words are wrong"
+  stray_break     | "a line has to end with LF or CR LF"
   late_node       | "relays and devices have to be declared before anything happens"
   bad_name        | "a name can't contain / or #"
   name_taken      | "another relay or device has that name"
@@ -34,9 +35,7 @@ pub fn parse(text: Str) -> Script {
 
   var script = Script {}
   for index, raw_line in text.trim_prefix(byte_order_mark).lines() {
-    line = raw_line.trim()
-    if line.is_empty() or line.starts_with("#") { continue }
-    script.add_line(line) catch problem { fail BadLine { number: index + 1, problem } }
+    script.add_line(raw_line.trim()) catch problem { fail BadLine { number: index + 1, problem } }
   }
 
   script
@@ -44,6 +43,9 @@ pub fn parse(text: Str) -> Script {
 
 fn Script.add_line(edit self, line: Str) {
   claim if (old @plan).is_valid() { @plan.is_valid() }
+
+  if has_line_break(line) { fail Problem.stray_break }
+  if line.is_empty() or line.starts_with("#") { return }
 
   words = line.words().list()
   match words {
@@ -56,6 +58,11 @@ fn Script.add_line(edit self, line: Str) {
     ["write", ..] => @steps.push(:act(@parse_write(line)))
     else => @steps.push(:act(@parse_action(words)))
   }
+}
+
+// Editors disagree on whether these end a line, so neither reading is safe, even in a comment.
+fn has_line_break(line: Str) -> Bool {
+  line.chars.any(c => c is '\r' | '\u{b}' | '\u{c}' | '\u{85}' | '\u{2028}' | '\u{2029}')
 }
 
 fn Script.add_device(edit self, name: Str, relay: Str, case_names: [Str]) {
