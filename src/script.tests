@@ -88,6 +88,7 @@ test problem_of {
   "run 1\nrelay east"                    => :late_node
   "relay a/b"                            => :bad_name
   "device bo at north sees case#1"       => :bad_name
+  "device bo at north sees a\u{a0}b"     => :bad_name
   "relay ann"                            => :name_taken
   "device north at south sees checklist" => :name_taken
   "device bo at ann sees checklist"      => :unknown_relay
