@@ -58,6 +58,24 @@ test "lines are never run together, whichever break is between them" {
   expect is_refused or reading == reading_of("{first}\n{second}")
 }
 
+test "words are never run together, whichever space is beside a name" {
+  spaces = List
+    .filled_by(0x10000, code => u32(code))
+    .filter_map(code => Char.of(code))
+    .filter(c => c.is_space() and c != '\n')
+  (before, after) = each(
+    ("relay ", "east"),
+    ("device bo", " at north sees checklist"),
+    ("device bo at north sees checklist", "harbor"),
+    ("device bo at north sees checklist", ""),
+    ("write ann checklist", "Hello there"),
+  )
+  for space in spaces {
+    reading = reading_of("{before}{space}{after}")
+    expect reading is none or reading == reading_of("{before} {after}")
+  }
+}
+
 test step_of {
   "write  ann\tharbor  harbor #2,  at 9 " => :act(:write("ann", "harbor", "harbor #2,  at 9"))
   "run 12"                                => :act(:run(12))
