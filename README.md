@@ -57,6 +57,7 @@ The nodes' rules are in these modules of src/. The rest is the simulator and the
 
 - journal.stet applies an update once, as soon as its prerequisites have been applied.
 - wall.stet replaces an update's prerequisites with its latest ancestors that a device can see.
+  lineage.stet and frontier.stet let it skip the rest of the relay's history.
 - link.stet sends each permitted update until the peer has applied it.
 - device.stet and relay.stet put those together.
 - wiring.stet links the nodes, and tells each relay what its devices may see.

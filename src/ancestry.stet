@@ -44,6 +44,20 @@ pub proof fn chains_join(history: [Update], first: Int, middle: Int, last: Int) 
   }
 }
 
+// Later updates don't change what leads to an earlier one.
+pub proof fn past_is_fixed(history: [Update], longer: [Update], earlier: Int, later: Int) {
+  require history.is_prefix_of(longer), later < history.size
+  decreases later - earlier
+  claim leads_to(history, earlier, later) == leads_to(longer, earlier, later)
+
+  prove every step in earlier..later {
+    leads_to(history, earlier, step) == leads_to(longer, earlier, step)
+      and is_prerequisite(history, step, later) == is_prerequisite(longer, step, later)
+  } by {
+    past_is_fixed(history, longer, earlier, step)
+  }
+}
+
 // Whether each of the first `count` updates is a prerequisite of another.
 pub spec fn are_followed(updates: [Update], count: Int) -> Bool {
   every at, update in updates {

@@ -1,5 +1,6 @@
 // The causal order rule, which devices and relays both follow: an update is applied once, as soon
 // as its prerequisites have been.
+import ./ancestry { is_prerequisite }
 import ./update { Update, UpdateId }
 
 spec fn has_no_repeats(updates: [Update]) -> Bool {
@@ -57,6 +58,14 @@ pub fn Journal.missing(self, update: Update) -> List<UpdateId> {
   }
 
   update.after.filter(id => not @has_applied(id))
+}
+
+// The positions in `applied` of the prerequisites of the update at `position`.
+pub fn Journal.prerequisites(self, position: Int) -> List<Int> {
+  require 0 <= position < @applied.size
+  claim every at: Int { result.has(at) == is_prerequisite(@applied, at, position) }
+
+  @applied[position].after.map(id => @positions[id])
 }
 
 fn first_ready(waiting: [Update], positions: Map<UpdateId, Int>) -> Int? {

@@ -2,6 +2,7 @@
 // until the peer has applied it. Every message in the office is made here.
 import ./ancestry { is_part_of }
 import ./journal { Journal, is_in_order }
+import ./lineage { Lineage }
 import ./update { Envelope, Message, Update, UpdateId }
 import ./wall
 
@@ -154,9 +155,16 @@ pub spec fn Link.has_sent_due_offers(
   }
 }
 
-// Returns the messages to send to the peer at this tick.
-pub fn Link.send(edit self, journal: Journal, now: Int) -> List<Message> {
+// Returns the messages to send to the peer at this tick. Only a link that rewrites updates needs
+// the journal's lineage.
+pub fn Link.send(
+  edit self,
+  journal: Journal,
+  now: Int,
+  lineage: Lineage = Lineage(),
+) -> List<Message> {
   proved require @history.is_prefix_of(journal.applied)
+  proved require @clearance is :every_case or lineage.history == journal.applied
   claim @history == journal.applied
   claim every message in result { @clearance.covers_message(message) }
 
@@ -187,7 +195,7 @@ pub fn Link.send(edit self, journal: Journal, now: Int) -> List<Message> {
   var messages = @acks_owed.filter(id => journal.has_applied(id)).map(id => Message.ack(id))
   @acks_owed.retain(id => not journal.has_applied(id))
 
-  @refill(journal, now)
+  @refill(journal, now, lineage)
   for edit offer in @in_flight {
     if offer.send_at <= now {
       messages.push(:update(offer.update))
@@ -199,8 +207,9 @@ pub fn Link.send(edit self, journal: Journal, now: Int) -> List<Message> {
 }
 
 // Replaces the offers that the peer has confirmed with the next updates that it needs.
-fn Link.refill(edit self, journal: Journal, now: Int) {
+fn Link.refill(edit self, journal: Journal, now: Int, lineage: Lineage) {
   proved require @history.is_prefix_of(journal.applied)
+  proved require @clearance is :every_case or lineage.history == journal.applied
   claim @history == journal.applied
   claim @in_flight.size == max_in_flight or @next_position == journal.applied.size
   claim every offer in @in_flight { not @confirmed.has(offer.update.id) }
@@ -219,7 +228,7 @@ fn Link.refill(edit self, journal: Journal, now: Int) {
 
     update = match @clearance {
       :every_case => journal.applied[position]
-      :only(cases) => wall.rewrite(journal.applied, position, cases) else continue
+      :only(cases) => wall.rewrite(journal, lineage, position, cases) else continue
     }
 
     @in_flight.push(Offer { update, position, send_at: now })

@@ -1,10 +1,8 @@
 import random
-import ./samples { follow_up, note, opening }
+import ./samples { follow_up, journal_of, lineage_of, note, opening }
 
-fn journal_of(updates: [Update]) -> Journal {
-  var journal = Journal()
-  for update in updates { journal.receive(update) }
-  journal
+fn Link.poll(edit self, journal: Journal, now: Int) -> List<Message> {
+  @send(journal, now, lineage_of(journal))
 }
 
 fn walled_link() -> Link { Link("cal", :only(Set.of(["checklist"]))) }
@@ -12,47 +10,47 @@ fn walled_link() -> Link { Link("cal", :only(Set.of(["checklist"]))) }
 test "a relay is sent every update, and a device only its own cases, rewritten" {
   journal = journal_of([opening(), note(), follow_up()])
   var to_relay = Link("south", :every_case), to_device = walled_link()
-  expect to_relay.send(journal, 0) == [:update(opening()), :update(note()), :update(follow_up())]
+  expect to_relay.poll(journal, 0) == [:update(opening()), :update(note()), :update(follow_up())]
 
   rewritten = Update { ..follow_up(), after: [opening().id] }
-  expect to_device.send(journal, 0) == [:update(opening()), :update(rewritten)]
+  expect to_device.poll(journal, 0) == [:update(opening()), :update(rewritten)]
 }
 
 test "an update is sent every five ticks until it's acknowledged" {
   var journal = journal_of([opening()]), link = walled_link()
-  expect link.send(journal, 0) == [:update(opening())]
-  expect link.send(journal, 4).is_empty()
-  expect link.send(journal, 5) == [:update(opening())]
+  expect link.poll(journal, 0) == [:update(opening())]
+  expect link.poll(journal, 4).is_empty()
+  expect link.poll(journal, 5) == [:update(opening())]
 
   link.receive(edit journal, :ack(opening().id))
-  expect link.send(journal, 10).is_empty()
+  expect link.poll(journal, 10).is_empty()
 }
 
 test "an update is acknowledged once it's applied, again if it's repeated, and never sent back" {
   var journal = Journal(), link = Link("south", :every_case)
   link.receive(edit journal, :update(note()))
-  expect link.send(journal, 0).is_empty()
+  expect link.poll(journal, 0).is_empty()
 
   link.receive(edit journal, :update(opening()))
-  expect link.send(journal, 1) == [:ack(note().id), :ack(opening().id)]
+  expect link.poll(journal, 1) == [:ack(note().id), :ack(opening().id)]
 
   link.receive(edit journal, :update(note()))
-  expect link.send(journal, 2) == [:ack(note().id)]
+  expect link.poll(journal, 2) == [:ack(note().id)]
 }
 
 test "a device that names a hidden update changes nothing, and gets no answer" {
   var journal = journal_of([Update { ..note(), after: [] }]), link = walled_link()
   link.receive(edit journal, :update(each(note(), follow_up())))
   expect journal.applied.size == 1 and journal.waiting.is_empty()
-  expect link.send(journal, 0).is_empty()
+  expect link.poll(journal, 0).is_empty()
 }
 
 test "after a crash, only what wasn't acknowledged is sent again" {
   var journal = journal_of([opening(), note()]), link = Link("south", :every_case)
-  _ = link.send(journal, 0)
+  _ = link.poll(journal, 0)
   link.receive(edit journal, :ack(opening().id))
   link.crash()
-  expect link.send(journal, 1) == [:update(note())]
+  expect link.poll(journal, 1) == [:update(note())]
 }
 
 test "a backlog goes out 32 updates at a time, oldest first" {
@@ -62,10 +60,10 @@ test "a backlog goes out 32 updates at a time, oldest first" {
   })
 
   var journal = journal_of(backlog), link = walled_link()
-  expect link.send(journal, 0) == backlog[..32].map(update => Message.update(update))
+  expect link.poll(journal, 0) == backlog[..32].map(update => Message.update(update))
 
   link.receive(edit journal, :ack(backlog[0].id))
-  expect link.send(journal, 1) == [:update(backlog[32])]
+  expect link.poll(journal, 1) == [:update(backlog[32])]
 }
 
 // A chain of updates, each following the last. `is_hidden` says which are restricted notes.
@@ -101,12 +99,12 @@ test "hidden updates take up none of the 32, and a crash resends just the unconf
   backlog = chain(List.filled_by(80, at => at % 2 == 0))
   visible = shared_part(backlog)
   var journal = journal_of(backlog), link = walled_link()
-  expect link.send(journal, 0) == carrying(visible[..32])
+  expect link.poll(journal, 0) == carrying(visible[..32])
 
   for at in [0, 2, 31] { link.receive(edit journal, :ack(visible[at].id)) }
-  if each(false, true) { expect link.send(journal, 1) == carrying(visible[32..35]) }
+  if each(false, true) { expect link.poll(journal, 1) == carrying(visible[32..35]) }
   for _ in 0..each(1, 2) { link.crash() }
-  expect link.send(journal, 2) == carrying(visible[1..2] + visible[3..31] + visible[32..35])
+  expect link.poll(journal, 2) == carrying(visible[1..2] + visible[3..31] + visible[32..35])
 }
 
 test "an update that a crash made its node forget isn't acknowledged" {
@@ -115,7 +113,7 @@ test "an update that a crash made its node forget isn't acknowledged" {
   journal.crash()
   link.crash()
   link.receive(edit journal, :update(opening()))
-  expect link.send(journal, 0) == [:ack(opening().id)]
+  expect link.poll(journal, 0) == [:ack(opening().id)]
 }
 
 test "through any acks and crashes, the 32 oldest unconfirmed updates go out every five ticks" (
@@ -133,7 +131,7 @@ test "through any acks and crashes, the 32 oldest unconfirmed updates go out eve
     owed = shared_part(journal.applied).filter(update => not confirmed.has(update.id))
     window = owed.first_items(32)
     due = window.filter(update => not (sent_at.get(update.id) is some(tick) and now < tick + 5))
-    expect link.send(journal, now) == carrying(due)
+    expect link.poll(journal, now) == carrying(due)
     expect link.is_caught_up(journal) == owed.is_empty()
     for update in due { sent_at[update.id] = now }
 

@@ -1,5 +1,6 @@
 // An office relay. It holds every case, and passes updates on to other relays and its own devices.
 import ./journal { Journal }
+import ./lineage { Lineage }
 import ./link { Link }
 import ./update { Envelope }
 
@@ -7,7 +8,9 @@ pub type Relay {
   pub readonly name: Text,
   pub readonly journal: Journal = Journal(),
   pub readonly links: List<Link> = [],
+  lineage: Lineage = Lineage(),
 }
+  claim @lineage.history == @journal.applied
   claim every at, link in @links {
     every earlier in 0..at { @links[earlier].peer != link.peer }
   }
@@ -71,6 +74,7 @@ pub fn Relay.receive(edit self, envelope: Envelope) {
   edit link = @links.first_where(each => each.peer == envelope.from)
     else panic("only a relay's peers send to it")
   link.receive(edit @journal, envelope.message)
+  @lineage.catch_up(@journal)
 }
 
 pub fn Relay.send(edit self, now: Int) -> List<Envelope> {
@@ -110,7 +114,7 @@ pub fn Relay.send(edit self, now: Int) -> List<Envelope> {
       @links[done].has_sent_due_offers((old @links)[done], @name, now, envelopes)
     }
 
-    for message in link.send(@journal, now) {
+    for message in link.send(@journal, now, @lineage) {
       envelopes.push(Envelope { from: @name, to: link.peer, message })
     }
   }

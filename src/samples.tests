@@ -1,5 +1,7 @@
 // The spec's example, for other tests: a shared update, a restricted note that follows it, and
 // another shared update that follows the note.
+import ./journal { Journal }
+import ./lineage { Lineage }
 import ./update { Update, UpdateId }
 
 pub fn opening() -> Update {
@@ -15,4 +17,16 @@ pub fn note() -> Update {
 pub fn follow_up() -> Update {
   id = UpdateId { case: "checklist", author: "bo", number: 1 }
   Update { id, text: "Cancel the room", after: [note().id] }
+}
+
+pub fn journal_of(updates: [Update]) -> Journal {
+  var journal = Journal()
+  for update in updates { journal.receive(update) }
+  journal
+}
+
+pub fn lineage_of(journal: Journal) -> Lineage {
+  var lineage = Lineage()
+  lineage.catch_up(journal)
+  lineage
 }

@@ -7,14 +7,18 @@ import ./ancestry {
   are_concurrent, are_visible_ancestors, imply_visible_ancestors, is_prerequisite, leads_to,
   leads_to_any, is_part_of, past_is_shared, has_same_past,
 }
+import ./frontier { Frontier }
 import ./journal { Journal, is_in_order }
+import ./lineage { Lineage }
 import ./update { Update, UpdateId }
 
 // Returns the update at `position` as a device that sees `cases` should get it, or none if it's
 // hidden from that device.
-pub fn rewrite(history: [Update], position: Int, cases: Set<Text>) -> Update? {
-  require 0 <= position < history.size
-  proved require is_in_order(history)
+pub fn rewrite(journal: Journal, lineage: Lineage, position: Int, cases: Set<Text>) -> Update? {
+  require 0 <= position < journal.applied.size
+  proved require lineage.history == journal.applied
+
+  spec history = journal.applied
   claim (result is not none) == cases.has(history[position].id.case)
   claim if result is some(sent) {
     sent.id == history[position].id and sent.text == history[position].text
@@ -22,20 +26,29 @@ pub fn rewrite(history: [Update], position: Int, cases: Set<Text>) -> Update? {
 
   claim if result is some(sent) { is_rewritten(history, cases, sent) }
 
-  update = history[position]
+  update = journal.applied[position]
   if not cases.has(update.id.case) { return none }
 
   // Sorting hides the order of the history, which hidden updates can affect.
-  Update { ..update, after: nearest_visible(history, position, cases).sorted() }
+  Update { ..update, after: nearest_visible(journal, lineage, position, cases).sorted() }
 }
 
 // Finds the visible ancestors of an update that no other visible ancestor follows. Leaving out the
 // rest isn't only tidy, since a needless prerequisite would show that a hidden update was replaced.
 //
-// Walking backward meets each update after all that follow it, so one pass settles them all.
-fn nearest_visible(history: [Update], position: Int, cases: Set<Text>) -> List<UpdateId> {
-  require 0 <= position < history.size
-  proved require is_in_order(history)
+// The walk takes the latest ancestor first, so it meets each after all that follow it. It goes on
+// only through hidden ones, and never looks at the unrelated updates in between, of which there are
+// many if the author was far behind.
+fn nearest_visible(
+  journal: Journal,
+  lineage: Lineage,
+  position: Int,
+  cases: Set<Text>,
+) -> List<UpdateId> {
+  require 0 <= position < journal.applied.size
+  proved require lineage.history == journal.applied
+
+  spec history = journal.applied
   claim are_visible_ancestors(history, position, cases, result)
   claim imply_visible_ancestors(history, position, cases, result)
   claim are_concurrent(history, result)
@@ -43,64 +56,72 @@ fn nearest_visible(history: [Update], position: Int, cases: Set<Text>) -> List<U
     every earlier in 0..at { result[earlier] != id }
   }
 
-  var nearest = List<UpdateId>()
-  var open = Set.of(history[position].after)  // Ancestors that the walk has yet to account for.
-  var implied = Set<UpdateId>()               // Ancestors of the updates in `nearest`.
-  for at in reverse 0..position {
-    invariant every id in nearest {
-      any found in at..position { history[found].id == id }
+  var nearest = List<Int>()
+  var open = Frontier()  // Ancestors that the walk has yet to account for.
+  open.extend(journal.prerequisites(position))
+  loop {
+    invariant every at: Int {
+      if open.has(at) { 0 <= at < position and leads_to(history, at, position) }
     }
 
-    invariant are_visible_ancestors(history, position, cases, nearest)
-    invariant are_concurrent(history, nearest)
-    invariant every earlier in 0..at {
-      if open.has(history[earlier].id) { leads_to(history, earlier, position) }
+    invariant every at in nearest {
+      0 <= at < position and cases.has(history[at].id.case) and leads_to(history, at, position)
     }
 
-    invariant every earlier in 0..at {
-      if implied.has(history[earlier].id) { leads_to_any(history, earlier, nearest) }
+    // Each one that's found is earlier than the others, and leads to none of them.
+    invariant every found in nearest {
+      every at: Int {
+        if open.has(at) { at < found }
+      }
+    }
+
+    invariant every one, at in nearest {
+      every other in 0..one {
+        at < nearest[other] and not leads_to(history, at, nearest[other])
+      }
     }
 
     // No visible ancestor is missed: it's accounted for, or the walk is still on its way there.
     invariant every earlier in 0..position {
       if cases.has(history[earlier].id.case) and leads_to(history, earlier, position) {
-        leads_to_any(history, earlier, nearest) or is_ahead(history, earlier, open, at)
+        (any at in nearest { leads_to(history, earlier, at) })
+          or any at in 0..position { open.has(at) and leads_to(history, earlier, at) }
       }
     }
 
-    // An ancestor of `nearest` will be in `implied` by the time that the walk meets it.
-    invariant every earlier in 0..at {
-      if leads_to_any(history, earlier, nearest) { is_ahead(history, earlier, implied, at) }
-    }
-
-    if open.is_empty() { break }
-
-    update = history[at]
-    prove every earlier in 0..at {
-      if update.after.has(history[earlier].id) {
-        leads_to(history, earlier, earlier)
-          and is_prerequisite(history, earlier, at)
-          and leads_to(history, earlier, at)
+    at = open.pop_latest() else break
+    prove every found in nearest {
+      every earlier in 0..position {
+        if leads_to(history, earlier, at) and leads_to(history, at, found) {
+          leads_to(history, earlier, found)
+        }
       }
+    } by {
+      ancestry.chains_join(history, earlier, at, found)
     }
 
-    was_open = open.swap_remove(update.id)
-    if implied.has(update.id) {
-      implied.extend(update.after)
-    } else if was_open and cases.has(update.id.case) {
-      nearest.push(update.id)
-      implied.extend(update.after)
-    } else if was_open {
-      open.extend(update.after)
+    if nearest.any(found => lineage.leads_to(at, found)) { continue }
+
+    if cases.has(journal.applied[at].id.case) {
+      nearest.push(at)
+    } else {
+      prerequisites = journal.prerequisites(at)
+      prove every step in prerequisites {
+        0 <= step < at and leads_to(history, step, position)
+      } by {
+        prove is_prerequisite(history, step, at) and leads_to(history, step, step)
+        ancestry.chains_join(history, step, at, position)
+      }
+
+      prove every earlier in 0..at {
+        if leads_to(history, earlier, at) {
+          any step in prerequisites { leads_to(history, earlier, step) }
+        }
+      }
+
+      open.extend(prerequisites)
     }
   }
 
-  nearest
-}
-
-// Whether an update leads to one of `ids` that the walk, which has got to `at`, has yet to meet.
-spec fn is_ahead(history: [Update], earlier: Int, ids: Set<UpdateId>, at: Int) -> Bool {
-  any later in 0..history.size {
-    later < at and ids.has(history[later].id) and leads_to(history, earlier, later)
-  }
+  nearest.map(at => journal.applied[at].id)
 }

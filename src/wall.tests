@@ -1,18 +1,23 @@
-import ./samples { follow_up, note, opening }
+import ./samples { follow_up, journal_of, lineage_of, note, opening }
 
 const shared_only: Set<Text> = Set.of(["checklist"])
 
+fn rewrite_in(history: [Update], position: Int, cases: Set<Text>) -> Update? {
+  journal = journal_of(history)
+  rewrite(journal, lineage_of(journal), position, cases)
+}
+
 test "an order that passes through a hidden note is kept, without naming the note" {
   history = [opening(), note(), follow_up()]
-  expect rewrite(history, 0, shared_only) == opening()
-  expect rewrite(history, 1, shared_only) is none
-  expect rewrite(history, 2, shared_only) == Update { ..follow_up(), after: [opening().id] }
-  expect rewrite(history, 2, Set.of(["checklist", "harbor"])) == follow_up()
+  expect rewrite_in(history, 0, shared_only) == opening()
+  expect rewrite_in(history, 1, shared_only) is none
+  expect rewrite_in(history, 2, shared_only) == Update { ..follow_up(), after: [opening().id] }
+  expect rewrite_in(history, 2, Set.of(["checklist", "harbor"])) == follow_up()
 }
 
 test "an update that follows only hidden ones has no prerequisites" {
   history = [Update { ..note(), after: [] }, follow_up()]
-  expect rewrite(history, 1, shared_only) == Update { ..follow_up(), after: [] }
+  expect rewrite_in(history, 1, shared_only) == Update { ..follow_up(), after: [] }
 }
 
 // Makes a history of five updates. The number's 15 bits say which are hidden and which are linked.
@@ -52,10 +57,10 @@ test "in every history of five updates, the prerequisites are the latest visible
       ancestors.filter(update => not ancestors.any(other => follows(history, other, update.id)))
 
     if last.id.case == "harbor" {
-      expect rewrite(history, 4, shared_only) is none
+      expect rewrite_in(history, 4, shared_only) is none
     } else {
       after = latest.map(update => update.id).sorted()
-      expect rewrite(history, 4, shared_only) == Update { ..last, after }
+      expect rewrite_in(history, 4, shared_only) == Update { ..last, after }
     }
   }
 }

@@ -1,0 +1,148 @@
+// An index of a relay's history, which says in one step whether an update leads to another.
+//
+// It sorts the updates into chains, in which each leads to the next. An update's ancestors are then
+// the start of each chain, so it's enough to record where they stop: a vector clock. Each author
+// needs just one chain, since a write follows all of its author's earlier ones.
+import ./ancestry { leads_to, past_is_fixed }
+import ./journal { Journal }
+import ./update { Update }
+
+// For each chain, the position just after the last of its updates that leads to this one.
+data Entry { chain: Size, reach: List<Size> }
+
+// A chain that began after an update has none of its ancestors.
+fn reach_in(reach: [Size], chain: Size) -> Size { reach.get(chain) else 0 }
+
+spec fn are_exact(entries: [Entry], history: [Update]) -> Bool {
+  opaque
+
+  every later, entry in entries {
+    (every end in entry.reach { end <= later + 1 }) and every earlier, other in entries {
+      leads_to(history, earlier, later) == (earlier < reach_in(entry.reach, other.chain))
+    }
+  }
+}
+
+pub type Lineage {
+  entries: List<Entry> = [],  // By position in the history.
+  tips: List<Size> = [],      // The position of each chain's last update.
+  pub readonly history: ProofOnly<List<Update>> = proof_only([]),
+}
+  claim @entries.size == @history.size and are_exact(@entries, @history)
+  claim every tip in @tips { tip < @entries.size }
+  claim every at, entry in @entries {
+    entry.reach.size <= @tips.size and entry.chain < @tips.size and at <= @tips[entry.chain]
+  }
+
+pub fn Lineage.new() -> Lineage {
+  claim result.history.is_empty()
+
+  Lineage {}
+}
+
+pub fn Lineage.leads_to(self, earlier: Int, later: Int) -> Bool {
+  proved require 0 <= earlier < @history.size, 0 <= later < @history.size
+  claim result == leads_to(@history, earlier, later)
+
+  earlier < reach_in(@entries[later].reach, @entries[earlier].chain)
+}
+
+// Takes in the updates that the journal has applied since the last call.
+pub fn Lineage.catch_up(edit self, journal: Journal) {
+  proved require @history.is_prefix_of(journal.applied)
+  claim @history == journal.applied
+
+  while @entries.size < journal.applied.size { @add_next(journal) }
+}
+
+fn Lineage.add_next(edit self, journal: Journal) {
+  proved require @history.is_prefix_of(journal.applied), @history.size < journal.applied.size
+  claim @history == journal.applied[..old @history.size + 1]
+
+  position = @entries.size
+  var reach = @reach_of_next(journal)
+
+  // The update joins its author's chain if it follows all of that, or else starts another.
+  author = journal.applied[position].id.author
+  var chain: Size = 0
+  while chain < @tips.size {
+    tip = @tips[chain]
+    if tip < reach[chain] and journal.applied[tip].id.author == author { break }
+    chain += 1
+  }
+
+  if chain == @tips.size {
+    @tips.push(position)
+    reach.push(position + 1)
+  } else {
+    @tips[chain] = position
+    reach[chain] = position + 1
+  }
+
+  entry = Entry { chain, reach }
+  proof stay_exact(@entries, entry, @history, journal.applied)
+  @entries.push(entry)
+  @history = proof_only(journal.applied[..position + 1])
+}
+
+// How far along each chain the next update's ancestors reach.
+fn Lineage.reach_of_next(self, journal: Journal) -> List<Size> {
+  proved require @history.is_prefix_of(journal.applied), @history.size < journal.applied.size
+
+  spec next = @entries.size
+  claim result.size == @tips.size and every end in result { end <= next }
+  claim every at, entry in @entries {
+    leads_to(journal.applied, at, next) == (at < result[entry.chain])
+  }
+
+  prerequisites = journal.prerequisites(@entries.size)
+  var reach = List<Size>()
+  for chain in 0..@tips.size {
+    invariant reach.size == chain and every end in reach { end <= next }
+    invariant every done, end in reach {
+      (every at in prerequisites { reach_in(@entries[at].reach, done) <= end })
+        and (end == 0 or any at in prerequisites { reach_in(@entries[at].reach, done) == end })
+    }
+
+    reach.push(prerequisites.map(at => reach_in(@entries[at].reach, chain)).max() else 0)
+  }
+
+  prove every earlier in 0..next {
+    every later in 0..next {
+      leads_to(journal.applied, earlier, later) == leads_to(@history, earlier, later)
+    }
+  } by {
+    past_is_fixed(@history, journal.applied, earlier, later)
+  }
+
+  reach
+}
+
+proof fn stay_exact(entries: [Entry], entry: Entry, history: [Update], longer: [Update]) {
+  spec next = entries.size
+
+  require history.is_prefix_of(longer), next == history.size < longer.size
+  require are_exact(entries, history), every end in entry.reach { end <= next + 1 }
+  require reach_in(entry.reach, entry.chain) == next + 1
+  require every at, other in entries {
+    leads_to(longer, at, next) == (at < reach_in(entry.reach, other.chain))
+  }
+
+  claim are_exact(entries + [entry], longer[..next + 1])
+
+  prove every earlier in 0..next + 1 {
+    every later in 0..next + 1 {
+      leads_to(longer[..next + 1], earlier, later) == leads_to(longer, earlier, later)
+    }
+  } by {
+    past_is_fixed(longer[..next + 1], longer, earlier, later)
+  }
+
+  prove every earlier in 0..next {
+    every later in 0..next {
+      leads_to(longer, earlier, later) == leads_to(history, earlier, later)
+    }
+  } by {
+    past_is_fixed(history, longer, earlier, later)
+  }
+}
