@@ -101,6 +101,21 @@ pub fn Office.is_down(self, node: Str) -> Bool { @outages.has(node) }
 pub fn Office.perform<E>(edit self, action: Action, observe: fn(Int, Event) fails E) {
   claim if succeeds and action is :settle { is_all_delivered(@written, @devices) }
 
+  // Only a write adds to the history. It adds what was asked for, unless it has to be refused.
+  spec count = old @written.size
+  claim if action is :write(author, case, text)
+      and not (old @outages).has(author)
+      and (old @devices).get(author) is some(device)
+      and device.cases.has(case) {
+    @written.size == count + 1
+      and (old @written).is_prefix_of(@written)
+      and @written[count].id.author == author
+      and @written[count].id.case == case
+      and @written[count].text == text
+  } else {
+    @written == old @written
+  }
+
   match action {
     :write(author, case, text) => @write(author, case, text)
     :run(ticks) => for _ in 0..ticks { @tick(observe) }
