@@ -20,14 +20,7 @@ pub fn Frontier.new() -> Frontier {
 pub fn Frontier.extend(edit self, positions: [Int]) {
   claim every at: Int { @has(at) == ((old self).has(at) or positions.has(at)) }
 
-  for done, position in positions {
-    invariant is_heap(@heap.items(), is_later)
-    invariant every at: Int {
-      @heap.items().has(at) == ((old @heap).items().has(at) or positions[..done].has(at))
-    }
-
-    @heap.push(position, is_later)
-  }
+  for position in positions { @heap.push(position, is_later) }
 }
 
 pub fn Frontier.pop_latest(edit self) -> Int? {

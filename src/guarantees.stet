@@ -93,6 +93,7 @@ pub proof fn stays_rewritten(history: [Update], whole: [Update], cases: Set<Text
     past_is_shared(history, here, whole, there)
   }
 
+  // So the three things that are asked of its prerequisites carry over.
   prove are_concurrent(whole, sent.after)
   prove every there in 0..whole.size {
     if whole[there].id == sent.id { are_visible_ancestors(whole, there, cases, sent.after) }

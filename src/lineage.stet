@@ -98,7 +98,6 @@ fn Lineage.reach_of_next(self, journal: Journal) -> List<Size> {
   prerequisites = journal.prerequisites(@entries.size)
   var reach = List<Size>()
   for chain in 0..@tips.size {
-    invariant reach.size == chain and every end in reach { end <= next }
     invariant every done, end in reach {
       (every at in prerequisites { reach_in(@entries[at].reach, done) <= end })
         and (end == 0 or any at in prerequisites { reach_in(@entries[at].reach, done) == end })
@@ -118,6 +117,7 @@ fn Lineage.reach_of_next(self, journal: Journal) -> List<Size> {
   reach
 }
 
+// An entry that's exact for the next update leaves all of the others exact.
 proof fn stay_exact(entries: [Entry], entry: Entry, history: [Update], longer: [Update]) {
   spec next = entries.size
 
@@ -136,13 +136,5 @@ proof fn stay_exact(entries: [Entry], entry: Entry, history: [Update], longer: [
     }
   } by {
     past_is_fixed(longer[..next + 1], longer, earlier, later)
-  }
-
-  prove every earlier in 0..next {
-    every later in 0..next {
-      leads_to(longer, earlier, later) == leads_to(history, earlier, later)
-    }
-  } by {
-    past_is_fixed(history, longer, earlier, later)
   }
 }
