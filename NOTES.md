@@ -1,6 +1,15 @@
 # Notes
 
 ## Open questions
+- **May a hidden update hold up a shared one before it reaches my device?** For now it may, so rule
+  3 covers only what a device has received. While a restricted note is being lost on its way to my
+  relay, a shared update can be kept from me, and my report says that I'm waiting for nothing. The
+  delay ends once the note gets through. There are two ways:
+  - The shared update follows the note. A relay can't rewrite an update until it has all of its
+    ancestors. To avoid that, each update would have to carry a summary of its whole past.
+  - The shared update is unrelated, but 32 older ones are stuck on the link between two relays. If
+    Ann writes 32 Harbor notes at north and the first is lost, Eve's next checklist update there
+    doesn't reach Cal at south. A limit of 32 for each case would avoid that, with more resending.
 - **May someone work out that a hidden update exists?** For now they may, since the spec requires
   the order that gives it away. In examples/two-offices.walls, Dee gets `orchard/bo#1 after
   checklist/ann#1`. If she knows that Bo can't see the checklist, she can tell that something hidden
@@ -8,12 +17,11 @@
   rules 2 and 3.
 - **Can a wall go up or come down later?** The spec doesn't say, and a device can't unsee a case.
   For now, the cases that a device sees are fixed for a whole run.
-- **May a relay wait for a hidden update?** For now it may. Relays are trusted with every case, and
-  one can't rewrite an update until it has all of its ancestors. So a restricted note that's lost
-  between two relays delays a shared update until the note is sent again. The device is told
-  nothing of either, but the timing of its messages isn't disguised.
 - **What if someone types a restricted fact into a shared update?** Text belongs to the case that
   it was written in, and relays don't read it.
+- **Should a script declare its cases?** For now any word after `sees` makes one. So a slip such as
+  `sees checklist, harbor` silently bars that device from the checklist, and gives it a case named
+  `checklist,`. With a line for each case, that could be refused.
 
 ## Rules that must always hold
 1. No message to my device has text or an identifier from a case that I can't see.

@@ -88,7 +88,8 @@ crashes (src/promises.stet, and the claims in src/office.stet). The numbers are 
 2. A device applies an update only after all of its visible ancestors, even those linked through
    hidden updates or other relays. An update's ancestors include all that its author had applied.
 3. A device holds an update back only while a visible ancestor is missing, and waits for nothing
-   else.
+   else. This covers only updates that have reached it. A lost hidden update can hold up a shared
+   one at a relay, even an unrelated one, until it gets through (see NOTES.md).
 4. No two writes get the same identifier, and no node applies an update twice.
 5. A device never loses what it wrote or applied. If `settle` finishes, every device has every
    update in its cases. That it does finish is only tested.
@@ -97,7 +98,8 @@ crashes (src/promises.stet, and the claims in src/office.stet). The numbers are 
 
 Also proved:
 
-- A write is accepted exactly when its device is up and sees the case.
+- A write is accepted exactly when its device is up and sees the case, and is recorded with the
+  author, case and text that were asked for. Nothing else makes an update.
 - A node acknowledges only what it has applied, and its peers never count an update as confirmed
   before then.
 - Each time that a node sends, it has in flight the 32 oldest updates that a peer may see and hasn't
@@ -118,5 +120,6 @@ Only tested:
   finishes and the network then falls silent. Random offices and long backlogs are run under every
   kind of fault, against a separate model of the true order (src/rules.tests).
 - Faults happen as the script asks, and a node that's down neither sends nor receives.
-- Reading scripts, including which cases each device sees.
+- A run's time grows in step with its writes, even when devices fall far behind (test/growth.sh).
+- Reading scripts, including which cases each device sees, and playing their steps in order.
 - Reports, traces, `generate` and the exit codes.
