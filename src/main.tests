@@ -121,3 +121,40 @@ test "a wrong option exits with 2, and nothing is run" with scenarios {
     expect refused.exit_code == 2 and refused.stdout.is_empty()
   })
 }
+
+const two_relays = """
+  relay north
+  relay south
+  device ann at north sees checklist harbor
+  device eve at north sees checklist
+  device cal at south sees checklist
+  """
+
+test "a name with a comma is refused, and nothing is run" with scenarios {
+  line = each(
+    "device dee at south sees checklist, harbor",
+    "device dee at south sees checklist,harbor",
+    "device dee at south sees checklist , harbor",
+    "device dee,fay at south sees checklist",
+    "relay east,",
+  )
+  stderr = "walls: line 6: a name can't contain /, #, a comma or any kind of space\n"
+  with_tool(() => {
+    expect run_command("run -", input: "{two_relays}\n{line}")
+      == CommandResult { exit_code: 1, stderr }
+  })
+}
+
+test "a comment or an update's text may have commas" with scenarios {
+  input = """
+    relay north
+    device ann at north sees checklist
+    # Ann, alone
+    write ann checklist Call the clerk, then the judge
+    """
+  with_tool(() => {
+    played = run_command("run -", input: input)
+    expect played.exit_code == 0
+    expect played.stdout.contains("  applied   checklist/ann#1  Call the clerk, then the judge\n")
+  })
+}
