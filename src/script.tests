@@ -76,6 +76,16 @@ test "words are never run together, whichever space is beside a name" {
   }
 }
 
+test "a comma never becomes part of a name, wherever it's typed" {
+  line = sample_lines[each(0..sample_lines.size)]
+  comma = each(",", ", ", " , ")
+  for at in 0..=line.size {
+    script = reading_of("{line[..at]}{comma}{line[at..]}") else continue
+    names = script.plan.relays + script.plan.staff.flat_map(member => member.cases + [member.name])
+    expect not names.any(name => name.has(','))
+  }
+}
+
 test step_of {
   "write  ann\tharbor  harbor #2,  at 9 " => :act(:write("ann", "harbor", "harbor #2,  at 9"))
   "run 12"                                => :act(:run(12))
