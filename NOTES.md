@@ -20,8 +20,8 @@
 - **What if someone types a restricted fact into a shared update?** Text belongs to the case that
   it was written in, and relays don't read it.
 - **Should a script declare its cases?** For now any word after `sees` makes one. So a slip such as
-  `sees checklist, harbor` silently bars that device from the checklist, and gives it a case named
-  `checklist,`. With a line for each case, that could be refused.
+  `sees cheklist` silently bars that device from the checklist, and gives it a case named
+  `cheklist`. With a line for each case, that could be refused.
 
 ## Rules that must always hold
 1. No message to my device has text or an identifier from a case that I can't see.

@@ -35,7 +35,7 @@ It exits with 1 for a mistake in the script, 2 for a wrong option or a file that
 
 A script has a command on each line, with its relays and devices first. A line that starts with `#`
 is a comment. Lines end with LF or CR LF, and any other break inside one is a mistake. A name is one
-word, without `/` or `#`.
+word, without `/`, `#` or a comma.
 
 | Command | What it does |
 |-|-|

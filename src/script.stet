@@ -14,7 +14,7 @@ pub table Problem | message: Str {
   unknown_command | "this isn't a command, or its words are wrong"
   stray_break     | "a line has to end with LF or CR LF"
   late_node       | "relays and devices have to be declared before anything happens"
-  bad_name        | "a name can't contain /, # or any kind of space"
+  bad_name        | "a name can't contain /, #, a comma or any kind of space"
   name_taken      | "another relay or device has that name"
   unknown_relay   | "no relay has that name"
   unknown_device  | "no device has that name"
@@ -84,10 +84,10 @@ fn Script.check_new_node(self, name: Str) {
   if @plan.has_node(name) { fail Problem.name_taken }
 }
 
-// `/` and `#` separate the parts of an update's identifier. A no-break space doesn't end a word,
-// but would make one name look like two.
+// `/` and `#` separate the parts of an update's identifier. A comma or a no-break space doesn't end
+// a word, but would make one name look like two.
 fn check_name(name: Str) {
-  if name.chars.any(c => c == '/' or c == '#' or c.is_space()) { fail Problem.bad_name }
+  if name.chars.any(c => c is '/' | '#' | ',' or c.is_space()) { fail Problem.bad_name }
 }
 
 fn Script.parse_write(self, line: Str) -> Action {
