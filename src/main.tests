@@ -158,3 +158,89 @@ test "a comment or an update's text may have commas" with scenarios {
     expect played.stdout.contains("  applied   checklist/ann#1  Call the clerk, then the judge\n")
   })
 }
+
+fn play_at_two_relays(steps: Str, options: Str = "") -> Text {
+  played = run_command("run - {options}", input: "{two_relays}\n{steps}")
+  expect played.exit_code == 0
+  played.stdout
+}
+
+fn writes(author: Str, case: Str, count: Int) -> Text { "write {author} {case} Hi\n".repeat(count) }
+
+// The rows under a title in Cal's part of the last report, with single spaces between their words.
+fn rows_of_cal(output: Str, title: Str) -> List<Text> {
+  part = output.split_text("cal at south sees checklist\n").last() else panic("there's a report")
+  var rows = List<Text>(), section = ""
+  for line in part.trim_end().lines() {
+    if not line[..12].is_blank() { section = line[..12].trim() }
+    if section == title { rows.push(line[12..].words().list().join(" ")) }
+  }
+
+  rows
+}
+
+const lose_first_note = "lose harbor/ann#1 to south\n"
+const eve_writes_later = "run 10\nwrite eve checklist Call the clerk\nrun 4\n"
+
+test "updates that are stuck between relays don't hold up an unrelated one" with scenarios {
+  stuck = each(
+    writes("ann", "harbor", 32),
+    "lose checklist/ann#1 to eve\n" + writes("ann", "harbor", 1) + writes("ann", "checklist", 40),
+  )
+  with_tool(() => {
+    output = play_at_two_relays(lose_first_note + stuck + eve_writes_later)
+    expect rows_of_cal(output, "received") == ["checklist/eve#1 after nothing"]
+    expect rows_of_cal(output, "applied") == ["checklist/eve#1 Call the clerk"]
+    expect rows_of_cal(output, "waiting") == ["nothing"]
+    expect output.contains("relay south has applied 1 update\n")
+  })
+}
+
+test "updates that are stuck on the way to a device don't hold up an unrelated one" with scenarios {
+  losses = "lose checklist/ann#1 to cal\nlose checklist/ann#1 to eve\n"
+  with_tool(() => {
+    output = play_at_two_relays(losses + writes("ann", "checklist", 40) + eve_writes_later)
+    expect rows_of_cal(output, "applied") == ["checklist/eve#1 Call the clerk"]
+    expect rows_of_cal(output, "waiting")
+      == List.filled_by(31, at => "checklist/ann#{at + 2} for checklist/ann#{at + 1}")
+  })
+}
+
+test "unrelated updates pass stuck ones after a crash too" with scenarios {
+  steps = lose_first_note
+    + writes("ann", "harbor", 100)
+    + "run 20\n"
+    + writes("eve", "checklist", 40)
+    + "run 2\ncrash north\nrun 3\nrestart north\nrun 300\n"
+  (ending, at_south) = each(("", 40), ("settle", 140))
+  with_tool(() => {
+    output = play_at_two_relays(steps + ending)
+    expect rows_of_cal(output, "applied") == List.filled_by(40, at => "checklist/eve#{at + 1} Hi")
+    expect output.contains("relay south has applied {at_south} updates\n")
+  })
+}
+
+test "a relay that's down is sent only an author's 32 oldest updates" with scenarios {
+  with_tool(() => {
+    output =
+      play_at_two_relays("crash south\n" + writes("ann", "harbor", 1000) + "run 200", "--trace")
+    sent = output.lines().filter_map(line => line.cut_text("north -> south: ").1)
+    expect Set.of(sent.map(message => "{message.cut(' ').0}"))
+      == Set.of(List.filled_by(32, at => "harbor/ann#{at + 1}"))
+  })
+}
+
+test "a relay waits for an update's hidden ancestor, and its report says so" with scenarios {
+  steps = lose_first_note + writes("ann", "harbor", 1) + writes("ann", "checklist", 1) + "run 20\n"
+  with_tool(() => {
+    stuck = play_at_two_relays(steps)
+    expect stuck.contains(
+      "south has applied 0 updates\n  waiting   checklist/ann#1  for harbor/ann#1\n"
+    )
+    expect rows_of_cal(stuck, "received") == ["nothing"]
+
+    settled = play_at_two_relays(steps + "settle")
+    expect rows_of_cal(settled, "received") == ["checklist/ann#1 after nothing"]
+    expect rows_of_cal(settled, "applied") == ["checklist/ann#1 Hi"]
+  })
+}
