@@ -173,3 +173,110 @@ test "the rules hold while long backlogs drain through crashes" (seed: Int) {
   model.check_devices(office)
   check_catching_up(edit office, edit model)
 }
+
+// What the events have shown of one node's link to a peer.
+data LinkModel {
+  from: Text,
+  to: Text,
+  visible: List<UpdateId> = [],  // What the node has applied and the peer may see, oldest first.
+  confirmed: Set<UpdateId> = Set(),
+  outstanding: Map<UpdateId, Int> = Map(),  // The tick at which each was last sent.
+  crashed_at: Int = 0,
+  due: Set<UpdateId> = Set(),  // What had to be sent at the last tick.
+}
+
+fn Model.may_get(self, node: Str, id: UpdateId) -> Bool {
+  not @cases_of.has(node) or @sees(node, id)
+}
+
+fn LinkModel.observe(edit self, model: Model, tick: Int, event: Event) {
+  match event {
+    :wrote(update) if update.id.author == @from => @visible.push(update.id)
+    :applied(node, id) if node == @from and model.may_get(@to, id) => @visible.push(id)
+    :crashed(node) if node == @from => @crashed_at = tick
+    :received(envelope) if envelope.from == @to and envelope.to == @from => {
+      @confirmed.add(envelope.message.subject())
+      @outstanding.swap_remove(envelope.message.subject())
+    }
+    else => {}
+  }
+}
+
+fn LinkModel.is_ready(self, model: Model, id: UpdateId) -> Bool {
+  model.ancestors[id].all(ancestor => @confirmed.has(ancestor) or not model.may_get(@to, ancestor))
+}
+
+fn LinkModel.due_at(self, model: Model, tick: Int) -> Set<UpdateId> {
+  needed = @visible.filter(id => not @confirmed.has(id))
+  var due = Set<UpdateId>()
+  for at, id in needed {
+    is_resting = @outstanding.get(id) is some(sent) and @crashed_at < sent and tick < sent + 5
+    if not is_resting and (at < 32 or @is_ready(model, id)) { due.add(id) }
+  }
+
+  due
+}
+
+// With no delays, what's sent at one tick arrives or is lost at the next.
+fn LinkModel.check_sent(edit self, tick: Int, next_events: [Event]) {
+  for event in next_events {
+    (:received(envelope) | :lost(envelope)) = event else continue
+    if envelope.from == @from and envelope.to == @to and envelope.message is :update(update) {
+      expect not @confirmed.has(update.id)
+      @outstanding[update.id] = tick
+      @due.swap_remove(update.id)
+    }
+  }
+
+  expect @due.keys() == []
+  for _, ids in @outstanding.keys().group_by(id => id.author) { expect ids.size <= 32 }
+}
+
+// A burst of writes, whose first update is kept from one or two nodes.
+fn stuck_burst(edit rng: random.Rng, plan: Plan, written: [UpdateId]) -> List<Action> {
+  author = pick(edit rng, plan.staff).name
+  case = pick(edit rng, cases)
+  number = 1 + written.count(id => id.author == author and id.case == case)
+  nodes = plan.relays + plan.staff.map(member => member.name)
+  first = UpdateId { case, author, number }
+  List.filled_by(2, _ => Action.block(:update_to(first, pick(edit rng, nodes))))
+    + List.filled(rng.between(25, 45), Action.write(author, case, "burst"))
+}
+
+test "whatever is stuck, each link sends what's ready, and at most 32 by one author" (seed: Int) {
+  var rng = random.new(seed)
+  plan = random_plan(edit rng)
+  nodes = plan.relays + plan.staff.map(member => member.name)
+  var office = Office(plan, seed), model = Model(plan)
+  var links = nodes.flat_map(from => {
+    nodes.filter(to => plan.are_linked(from, to)).map(to => LinkModel { from, to })
+  })
+
+  for round in 0..48 {
+    written = model.texts.keys()
+    var actions = if round % 12 == 0 { stuck_burst(edit rng, plan, written) } else { [] }
+    match random_action(edit rng, plan, written) {
+      :set_faults(faults) => actions.push(:set_faults(Faults { ..faults, delay: 0 }))
+      :run(_) => {}
+      other => actions.push(other)
+    }
+
+    var events = List<Event>(), ticks = List<Int>()
+    for action in actions + [:run(1)] {
+      office.perform(action, (tick, event) => {
+        events.push(event)
+        ticks.push(tick)
+      })
+    }
+
+    for event in events {
+      if event is :wrote(_) | :applied(_, _) { model.observe(event) }
+    }
+
+    for edit link in links {
+      link.check_sent(round, events)
+      for at, event in events { link.observe(model, ticks[at], event) }
+      if not office.is_down(link.from) { link.due = link.due_at(model, office.now) }
+    }
+  }
+}
