@@ -4,12 +4,8 @@
 - **May a hidden update hold up a shared one before it reaches my device?** For now it may, so rule
   3 covers only what a device has received. While a restricted note is being lost on its way to my
   relay, a shared update can be kept from me, and my report says that I'm waiting for nothing. The
-  delay ends once the note gets through. There are two ways:
-  - The shared update follows the note. A relay can't rewrite an update until it has all of its
-    ancestors. To avoid that, each update would have to carry a summary of its whole past.
-  - The shared update is unrelated, but 32 older ones are stuck on the link between two relays. If
-    Ann writes 32 Harbor notes at north and the first is lost, Eve's next checklist update there
-    doesn't reach Cal at south. A limit of 32 for each case would avoid that, with more resending.
+  delay ends once the note gets through. A relay can't rewrite an update until it has all of its
+  ancestors. To avoid that, each update would have to carry a summary of its whole past.
 - **May someone work out that a hidden update exists?** For now they may, since the spec requires
   the order that gives it away. In examples/two-offices.walls, Dee gets `orchard/bo#1 after
   checklist/ann#1`. If she knows that Bo can't see the checklist, she can tell that something hidden
@@ -33,14 +29,16 @@
    in my cases.
 6. The prerequisites that I'm sent depend only on the order among the updates that I can see. They
    are the same whether that order is direct or passes through something hidden.
+7. A lost update holds up only the updates that come after it.
+8. However long a peer is out of reach, no more than 32 of one author's updates are being sent to it.
 
 ## Other rules
 - An update comes after everything that its author's device had applied, in any case.
 - Each device talks to one relay, and is cut off while that relay is down.
 - A node has saved its own writes, the updates that it has applied, and what its peers have
   confirmed. A crash loses the rest, so updates that were waiting have to be sent again.
-- An update is acknowledged once it's applied. Until then it's sent every 5 ticks, with at most 32
-  outstanding to one peer.
+- An update is acknowledged once it's applied. Each link sends the 32 oldest updates of each author
+  that its peer may see and hasn't confirmed, at once and then every 5 ticks, even after a crash.
 - Nodes are trusted to be who they say they are. But a relay ignores a device's message that names a
   case which the device can't see, and doesn't answer it.
 - A write on a device that's down, or in a case that it's barred from, is refused. The run says so

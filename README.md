@@ -58,7 +58,8 @@ The nodes' rules are in these modules of src/. The rest is the simulator and the
 - journal.stet applies an update once, as soon as its prerequisites have been applied.
 - wall.stet replaces an update's prerequisites with its latest ancestors that a device can see.
   lineage.stet and frontier.stet let it skip the rest of the relay's history.
-- link.stet sends each permitted update until the peer has applied it.
+- link.stet sends each permitted update until the peer has applied it, 32 of each author's at a
+  time. backlog.stet queues the rest.
 - device.stet and relay.stet put those together.
 - wiring.stet links the nodes, and tells each relay what its devices may see.
 
@@ -89,7 +90,7 @@ crashes (src/promises.stet, and the claims in src/office.stet). The numbers are 
    hidden updates or other relays. An update's ancestors include all that its author had applied.
 3. A device holds an update back only while a visible ancestor is missing, and waits for nothing
    else. This covers only updates that have reached it. A lost hidden update can hold up a shared
-   one at a relay, even an unrelated one, until it gets through (see NOTES.md).
+   one that follows it, at a relay, until it gets through.
 4. No two writes get the same identifier, and no node applies an update twice.
 5. A device never loses what it wrote or applied. If `settle` finishes, every device has every
    update in its cases. That it does finish is only tested.
@@ -102,9 +103,9 @@ Also proved:
   author, case and text that were asked for. Nothing else makes an update.
 - A node acknowledges only what it has applied, and its peers never count an update as confirmed
   before then.
-- Each time that a node sends, it has in flight the 32 oldest updates that a peer may see and hasn't
-  confirmed, or all of them if there are fewer, even after a crash. Each goes out at once, and again
-  once five ticks have passed. Every ack that's due goes out too.
+- Each time that a node sends, it has in flight each author's 32 oldest updates that a peer may see
+  and hasn't confirmed, or all of them if there are fewer, even after a crash. Each goes out at
+  once, and again once five ticks have passed. Every ack that's due goes out too.
 - A relay takes nothing from a device's message that names a case which the device can't see.
 
 The proofs start from the parsed script and end at the office's state. They say nothing of a run

@@ -1,6 +1,7 @@
 // One node's end of its conversation with another. It sends each update that the peer may see
 // until the peer has applied it. Every message in the office is made here.
 import ./ancestry { is_part_of }
+import ./backlog { Backlog }
 import ./journal { Journal, is_in_order }
 import ./lineage { Lineage }
 import ./update { Envelope, Message, Update, UpdateId }
@@ -8,14 +9,15 @@ import ./wall
 
 const resend_ticks = 5
 
-// This keeps a peer that's unreachable from being sent its whole backlog again and again. The
-// oldest updates go first, so the peer can always apply at least one of them.
-const max_in_flight = 32
+// This keeps a peer that's unreachable from being sent its whole backlog again and again. An
+// author's updates each follow the last, and the oldest go first, so any that this holds back come
+// after one that the peer hasn't confirmed. A limit that authors shared would hold up others too.
+const max_per_author = 32
 
 // What the peer may see: everything if it's a relay, or its own cases if it's a device.
 pub type Clearance = every_case | only(Set<Text>)
 
-pub spec fn Clearance.covers(self, id: UpdateId) -> Bool {
+pub fn Clearance.covers(self, id: UpdateId) -> Bool {
   if self is :only(cases) { cases.has(id.case) } else { true }
 }
 
@@ -62,12 +64,24 @@ fn Clearance.allows(self, message: Message) -> Bool {
 // An update that the peer has yet to confirm, with its position in the journal.
 pub data Offer { update: Update, position: Size, send_at: Int }
 
+pub spec fn count_by(offers: [Offer], author: Text) -> Int {
+  offers.count(offer => offer.update.id.author == author)
+}
+
+// Whether the offers of this author's updates all come before this position.
+pub spec fn are_before(offers: [Offer], author: Text, position: Int) -> Bool {
+  every offer in offers {
+    offer.update.id.author != author or offer.position < position
+  }
+}
+
 pub type Link {
   pub readonly peer: Text,
   pub readonly clearance: Clearance,
   pub readonly confirmed: Set<UpdateId> = Set(),  // What the peer is known to have applied.
   pub readonly acks_owed: List<UpdateId> = [],
   pub readonly in_flight: List<Offer> = [],
+  backlog: Backlog = Backlog(),
   next_position: Size = 0,  // The first of the journal's updates that hasn't been considered.
 
   // What the node had applied when the link last looked.
@@ -87,12 +101,24 @@ pub type Link {
     every earlier in 0..at { @in_flight[earlier].position < offer.position }
   }
 
-  claim @in_flight.size <= 32
+  claim every author: Text { count_by(@in_flight, author) <= 32 }
+
+  // The backlog has updates that the peer may see, each behind its author's offers.
+  claim every author: Text {
+    every at: Int {
+      if @backlog.has(author, at) {
+        0 <= at < @next_position
+          and @history[at].id.author == author
+          and @clearance.covers(@history[at].id)
+          and are_before(@in_flight, author, at)
+      }
+    }
+  }
 
   // No update that the peer needs is skipped, even in a crash.
   claim every at, update in @history {
     if at < @next_position and @clearance.covers(update.id) and not @confirmed.has(update.id) {
-      any offer in @in_flight { offer.position == at }
+      @backlog.has(update.id.author, at) or any offer in @in_flight { offer.position == at }
     }
   }
 
@@ -130,13 +156,15 @@ pub fn Link.receive(edit self, edit journal: Journal, message: Message) {
   }
 }
 
-// The updates in flight are those that the peer may see and hasn't confirmed, or the 32 oldest.
+// The updates in flight are those that the peer may see and hasn't confirmed, or the 32 oldest of
+// an author who has more.
 pub spec fn Link.offers_oldest_needed(self, applied: [Update]) -> Bool {
   (every offer in @in_flight { not @confirmed.has(offer.update.id) })
     and every at, update in applied {
       if @clearance.covers(update.id) and not @confirmed.has(update.id) {
         (any offer in @in_flight { offer.update.id == update.id })
-          or (@in_flight.size == 32 and every offer in @in_flight { offer.position < at })
+          or (count_by(@in_flight, update.id.author) == 32
+            and are_before(@in_flight, update.id.author, at))
       }
     }
 }
@@ -211,8 +239,7 @@ fn Link.refill(edit self, journal: Journal, now: Int, lineage: Lineage) {
   proved require @history.is_prefix_of(journal.applied)
   proved require @clearance is :every_case or lineage.history == journal.applied
   claim @history == journal.applied
-  claim @in_flight.size == max_in_flight or @next_position == journal.applied.size
-  claim every offer in @in_flight { not @confirmed.has(offer.update.id) }
+  claim @offers_oldest_needed(journal.applied)
   claim every offer in @in_flight { (old @in_flight).has(offer) or offer.send_at == now }
 
   prove every offer in @in_flight { @clearance.is_true_copy(journal.applied, offer.update) } by {
@@ -221,18 +248,60 @@ fn Link.refill(edit self, journal: Journal, now: Int, lineage: Lineage) {
 
   @history = proof_only(journal.applied)
   @in_flight.retain(offer => not @confirmed.has(offer.update.id))
-  while @in_flight.size < max_in_flight and @next_position < journal.applied.size {
-    position = @next_position
-    @next_position += 1
-    if @confirmed.has(journal.applied[position].id) { continue }
-
-    update = match @clearance {
-      :every_case => journal.applied[position]
-      :only(cases) => wall.rewrite(journal, lineage, position, cases) else continue
+  while @next_position < journal.applied.size {
+    id = journal.applied[@next_position].id
+    if @clearance.covers(id) and not @confirmed.has(id) {
+      @backlog.push_newest(id.author, @next_position)
     }
 
-    @in_flight.push(Offer { update, position, send_at: now })
+    @next_position += 1
   }
+
+  if not @backlog.is_empty() { @offer_backlog(journal, now, lineage) }
+}
+
+// Puts as much of each author's backlog in flight as that author has room for.
+fn Link.offer_backlog(edit self, journal: Journal, now: Int, lineage: Lineage) {
+  proved require @history == journal.applied
+  proved require @clearance is :every_case or lineage.history == journal.applied
+  claim every author: Text {
+    every at: Int {
+      count_by(@in_flight, author) == 32 or not @backlog.has(author, at)
+    }
+  }
+
+  claim every offer in @in_flight {
+    (old @in_flight).has(offer) or (offer.send_at == now and not @confirmed.has(offer.update.id))
+  }
+
+  var counts = counts_by_author(@in_flight)
+  for author in @backlog.authors() {
+    while (counts.get(author) else 0) < max_per_author {
+      position = @backlog.pop_oldest(author) else break
+
+      // A relay can get an update from a third one, and send it here while it's in the backlog.
+      if @confirmed.has(journal.applied[position].id) { continue }
+
+      update = match @clearance {
+        :every_case => journal.applied[position]
+        :only(cases) => wall.rewrite(journal, lineage, position, cases)
+          else panic("the backlog has nothing hidden")
+      }
+
+      @in_flight.push(Offer { update, position, send_at: now })
+      counts.increment(author)
+    }
+  }
+
+  @in_flight.sort_by_int(offer => offer.position)
+}
+
+fn counts_by_author(offers: [Offer]) -> Map<Text, Int> {
+  claim every author: Text { (result.get(author) else 0) == count_by(offers, author) }
+
+  var counts = Map<Text, Int>()
+  for offer in offers { counts.increment(offer.update.id.author) }
+  counts
 }
 
 pub spec fn Link.has_all_confirmed(self, applied: [Update]) -> Bool {
@@ -245,15 +314,17 @@ pub spec fn Link.has_all_confirmed(self, applied: [Update]) -> Bool {
 pub fn Link.is_caught_up(self, journal: Journal) -> Bool {
   claim if result and @history.is_prefix_of(journal.applied) { @has_all_confirmed(journal.applied) }
 
-  @in_flight.is_empty() and @next_position == journal.applied.size
+  @in_flight.is_empty() and @backlog.is_empty() and @next_position == journal.applied.size
 }
 
-// Only what the peer has confirmed is on disk, so sending resumes at the first update that it
-// hasn't.
+// Only what the peer has confirmed is on disk, so sending resumes at each author's first update
+// that it hasn't. The backlog is kept, since it's only an index of what's on disk.
 pub fn Link.crash(edit self) {
   claim @in_flight.is_empty() and @acks_owed.is_empty()
 
-  if @in_flight.first() is some(oldest) { @next_position = oldest.position }
-  @in_flight.clear()
+  while @in_flight.pop() is some(offer) {
+    @backlog.push_oldest(offer.update.id.author, offer.position)
+  }
+
   @acks_owed.clear()
 }

@@ -107,6 +107,37 @@ test "hidden updates take up none of the 32, and a crash resends just the unconf
   expect link.poll(journal, 2) == carrying(visible[1..2] + visible[3..31] + visible[32..35])
 }
 
+fn by_eve(updates: [Update]) -> List<Update> {
+  updates.map(update => Update {
+    ..update,
+    id: UpdateId { ..update.id, author: "eve" },
+    after: update.after.map(id => UpdateId { ..id, author: "eve" }),
+  })
+}
+
+test "each author has 32 places, and what's due goes out oldest first, even after a crash" {
+  anns = chain(List.filled(40, false))
+  eves = by_eve(anns)
+  backlog = List.filled_by(80, at => if at % 2 == 0 { anns[at / 2] } else { eves[at / 2] })
+  var journal = journal_of(backlog), link = each(walled_link(), Link("south", :every_case))
+  expect link.poll(journal, 0) == carrying(backlog[..64])
+
+  link.receive(edit journal, :ack(eves[0].id))
+  expect link.poll(journal, 1) == [:update(eves[32])]
+
+  link.crash()
+  expect link.poll(journal, 2) == carrying([anns[0]] + backlog[2..64] + [eves[32]])
+}
+
+test "an update that's confirmed while it's in the backlog is never sent" {
+  backlog = chain(List.filled(34, false))
+  var journal = journal_of(backlog), link = Link("south", :every_case)
+  _ = link.poll(journal, 0)
+  link.receive(edit journal, :update(backlog[32]))
+  link.receive(edit journal, :ack(backlog[0].id))
+  expect link.poll(journal, 1) == [:ack(backlog[32].id), :update(backlog[33])]
+}
+
 test "an update that a crash made its node forget isn't acknowledged" {
   var journal = Journal(), link = Link("south", :every_case)
   link.receive(edit journal, :update(note()))
