@@ -22,6 +22,7 @@ pub type Journal {
   pub readonly applied: List<Update> = [],
   pub readonly waiting: List<Update> = [],
   positions: Map<UpdateId, Int> = Map(),  // Where each update is in `applied`.
+  waiting_ids: Set<UpdateId> = Set(),
 }
   claim is_in_order(@applied)
 
@@ -30,11 +31,14 @@ pub type Journal {
     any id in held.after { not @positions.has(id) }
   }
 
-  // Each update is kept once, and `positions` is an exact index.
+  // Each update is kept once, and both indexes are exact.
   claim every held in @waiting { not @positions.has(held.id) }
   claim has_no_repeats(@waiting)
   claim every at, update in @applied { @positions.get(update.id) == at }
   claim every id, at in @positions { 0 <= at < @applied.size and @applied[at].id == id }
+  claim every id: UpdateId {
+    @waiting_ids.has(id) == any held in @waiting { held.id == id }
+  }
 
 pub fn Journal.new() -> Journal { Journal {} }
 
@@ -68,8 +72,12 @@ pub fn Journal.prerequisites(self, position: Int) -> List<Int> {
   @applied[position].after.map(id => @positions[id])
 }
 
+fn is_ready(update: Update, positions: Map<UpdateId, Int>) -> Bool {
+  update.after.all(id => positions.has(id))
+}
+
 fn first_ready(waiting: [Update], positions: Map<UpdateId, Int>) -> Int? {
-  waiting.find_where(held => held.after.all(id => positions.has(id)))
+  waiting.find_where(held => is_ready(held, positions))
 }
 
 // Takes in an update, unless it's a repeat, and applies everything that's now ready.
@@ -90,8 +98,13 @@ pub fn Journal.receive(edit self, update: Update) {
     @applied == old @applied + [update] and @waiting == old @waiting
   }
 
-  is_repeat = @has_applied(update.id) or @waiting.any(held => held.id == update.id)
-  if not is_repeat { @waiting.push(update) }
+  if @has_applied(update.id) or @waiting_ids.has(update.id) { return }
+
+  @waiting.push(update)
+  @waiting_ids.add(update.id)
+
+  // Nothing else can be ready unless this is.
+  if not is_ready(update, @positions) { return }
 
   while first_ready(@waiting, @positions) is some(at) {
     invariant every held in @waiting { not @positions.has(held.id) }
@@ -101,6 +114,7 @@ pub fn Journal.receive(edit self, update: Update) {
     }
 
     ready = @waiting.remove(at)
+    @waiting_ids.swap_remove(ready.id)
     @positions[ready.id] = @applied.size
     @applied.push(ready)
   }
@@ -111,4 +125,5 @@ pub fn Journal.crash(edit self) {
   claim @applied == old @applied and @waiting.is_empty()
 
   @waiting.clear()
+  @waiting_ids.clear()
 }

@@ -79,7 +79,7 @@ pub type Link {
   pub readonly peer: Text,
   pub readonly clearance: Clearance,
   pub readonly confirmed: Set<UpdateId> = Set(),  // What the peer is known to have applied.
-  pub readonly acks_owed: List<UpdateId> = [],
+  pub readonly acks_owed: Set<UpdateId> = Set(),
   pub readonly in_flight: List<Offer> = [],
   backlog: Backlog = Backlog(),
   next_position: Size = 0,  // The first of the journal's updates that hasn't been considered.
@@ -144,7 +144,7 @@ pub fn Link.receive(edit self, edit journal: Journal, message: Message) {
   claim if message is :update(update) and @clearance.covers_update(update) {
     journal.holds(update.id) and @acks_owed.has(update.id)
   } else {
-    identical(journal, old journal) and @acks_owed == old @acks_owed
+    identical(journal, old journal) and identical(@acks_owed, old @acks_owed)
   }
 
   if not @clearance.allows(message) { return }
@@ -152,7 +152,7 @@ pub fn Link.receive(edit self, edit journal: Journal, message: Message) {
   @confirmed.add(message.subject())
   if message is :update(update) {
     journal.receive(update)
-    @acks_owed.push_unique(update.id)
+    @acks_owed.add(update.id)
   }
 }
 
