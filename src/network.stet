@@ -69,10 +69,13 @@ pub fn Network.arrivals(edit self, now: Int) -> List<Arrival> {
   }
 
   due = @in_transit.swap_remove(now) else return []
-  due.map(envelope => {
+  var arrivals = List<Arrival>()
+  for envelope in take due {
     is_lost = @rng.below(100) < @faults.loss or @blocks.any(block => block.stops(envelope))
-    if is_lost { Arrival.lost(envelope) } else { Arrival.delivered(envelope) }
-  })
+    arrivals.push(if is_lost { :lost(envelope) } else { :delivered(envelope) })
+  }
+
+  arrivals
 }
 
 // Ends every fault. Messages that are already late stay late.

@@ -192,8 +192,8 @@ fn Office.tick<E>(edit self, observe: fn(Int, Event) fails E) {
   nodes = @relays.keys() + @devices.keys()
   for node in nodes { @crash_or_restart_at_random(node) }
 
-  for arrival in @network.arrivals(@now) {
-    match arrival {
+  for arrival in take @network.arrivals(@now) {
+    match take arrival {
       :delivered(envelope) if not @is_down(envelope.to) => @deliver(envelope)
       :delivered(envelope) | :lost(envelope) => @events.push(:lost(envelope))
     }

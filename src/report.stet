@@ -17,7 +17,7 @@ pub fn Receipts.new() -> Receipts { Receipts {} }
 pub fn Receipts.record(edit self, event: Event) {
   if event is :received(envelope) and envelope.message is :update(update) {
     edit received = @by_node.get_or_insert(envelope.to, Map())
-    received.get_or_insert(update.id, Receipt { update }).copies += 1
+    received.get_or_insert_by(update.id, () => Receipt { update }).copies += 1
   }
 }
 
