@@ -14,6 +14,12 @@ pub spec fn Backlog.has(self, author: Text, position: Int) -> Bool {
   @queues.get(author) is some(queue) and queue.items().has(position)
 }
 
+pub spec fn Backlog.is_part_of(self, other: Backlog) -> Bool {
+  every author: Text {
+    every at: Int { other.has(author, at) or not @has(author, at) }
+  }
+}
+
 // Whether this has one more update than the other, and is otherwise the same.
 pub spec fn Backlog.extends(self, other: Backlog, author: Text, position: Int) -> Bool {
   @has(author, position) and not other.has(author, position) and every name: Text {
@@ -51,12 +57,20 @@ pub fn Backlog.push_newest(edit self, author: Text, position: Int) {
   proved require every at: Int { at < position or not @has(author, at) }
   claim @extends(old self, author, position)
 
+  prove if @queues.get(author) is some(queue) {
+    every at in queue.items() { @has(author, at) and at < position }
+  }
+
   @queues.get_or_insert(author, Deque()).push_back(position)
 }
 
 pub fn Backlog.push_oldest(edit self, author: Text, position: Int) {
   proved require every at: Int { position < at or not @has(author, at) }
   claim @extends(old self, author, position)
+
+  prove if @queues.get(author) is some(queue) {
+    every at in queue.items() { @has(author, at) and position < at }
+  }
 
   @queues.get_or_insert(author, Deque()).push_front(position)
 }

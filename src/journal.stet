@@ -108,6 +108,11 @@ pub fn Journal.receive(edit self, update: Update) {
 
   while first_ready(@waiting, @positions) is some(at) {
     invariant every held in @waiting { not @positions.has(held.id) }
+    invariant @positions.has(update.id) or @waiting.has(update)
+    invariant every id: UpdateId {
+      @waiting_ids.has(id) == any held in @waiting { held.id == id }
+    }
+
     invariant if goes_alone {
       (@applied == old @applied and @waiting == old @waiting + [update])
         or (@applied == old @applied + [update] and @waiting == old @waiting)

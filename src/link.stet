@@ -220,7 +220,11 @@ pub fn Link.send(
   }
 
   // An update that's only waiting isn't acknowledged, since a crash would lose it.
-  var messages = @acks_owed.filter(id => journal.has_applied(id)).map(id => Message.ack(id))
+  var messages = List<Message>()
+  for id in @acks_owed {
+    if journal.has_applied(id) { messages.push(:ack(id)) }
+  }
+
   @acks_owed.retain(id => not journal.has_applied(id))
 
   @refill(journal, now, lineage)
@@ -260,26 +264,65 @@ fn Link.refill(edit self, journal: Journal, now: Int, lineage: Lineage) {
   if not @backlog.is_empty() { @offer_backlog(journal, now, lineage) }
 }
 
+// Whether all of the author's 32 places are taken, or else they have no backlog.
+spec fn is_topped_up(offers: [Offer], backlog: Backlog, author: Text) -> Bool {
+  count_by(offers, author) == 32 or every at: Int { not backlog.has(author, at) }
+}
+
+// What's left of the offers' order while new ones are being added: each is a different update of
+// the history, and comes before its author's backlog.
+spec fn are_sortable(offers: [Offer], backlog: Backlog, history: [Update]) -> Bool {
+  (every at, offer in offers {
+    history.get(offer.position)?.id == offer.update.id
+      and every earlier in 0..at { offers[earlier].position != offer.position }
+  })
+    and every author: Text {
+      every at: Int {
+        are_before(offers, author, at) or not backlog.has(author, at)
+      }
+    }
+}
+
+spec fn are_counted(offers: [Offer], counts: Map<Text, Int>) -> Bool {
+  every author: Text { (counts.get(author) else 0) == count_by(offers, author) }
+}
+
 // Puts as much of each author's backlog in flight as that author has room for.
 fn Link.offer_backlog(edit self, journal: Journal, now: Int, lineage: Lineage) {
   proved require @history == journal.applied
   proved require @clearance is :every_case or lineage.history == journal.applied
-  claim every author: Text {
-    every at: Int {
-      count_by(@in_flight, author) == 32 or not @backlog.has(author, at)
-    }
-  }
+  claim every author: Text { is_topped_up(@in_flight, @backlog, author) }
 
   claim every offer in @in_flight {
     (old @in_flight).has(offer) or (offer.send_at == now and not @confirmed.has(offer.update.id))
   }
 
   var counts = counts_by_author(@in_flight)
-  for author in @backlog.authors() {
+  authors = @backlog.authors()
+  for done, author in authors {
+    invariant are_sortable(@in_flight, @backlog, @history)
+    invariant are_counted(@in_flight, counts)
+    invariant every name: Text { count_by(@in_flight, name) <= 32 }
+    invariant @backlog.is_part_of(old @backlog)
+    invariant every earlier in 0..done { is_topped_up(@in_flight, @backlog, authors[earlier]) }
+    invariant every offer in @in_flight {
+      (old @in_flight).has(offer) or (offer.send_at == now and not @confirmed.has(offer.update.id))
+    }
+
     while (counts.get(author) else 0) < max_per_author {
+      invariant are_sortable(@in_flight, @backlog, @history)
+      invariant are_counted(@in_flight, counts)
+      invariant every name: Text { count_by(@in_flight, name) <= 32 }
+      invariant @backlog.is_part_of(old @backlog)
+      invariant every earlier in 0..done { is_topped_up(@in_flight, @backlog, authors[earlier]) }
+      invariant every offer in @in_flight {
+        (old @in_flight).has(offer)
+          or (offer.send_at == now and not @confirmed.has(offer.update.id))
+      }
+
       position = @backlog.pop_oldest(author) else break
 
-      // A relay can get an update from a third one, and send it here while it's in the backlog.
+      // The peer may have got it from another relay while it was queued.
       if @confirmed.has(journal.applied[position].id) { continue }
 
       update = match @clearance {
@@ -288,7 +331,13 @@ fn Link.offer_backlog(edit self, journal: Journal, now: Int, lineage: Lineage) {
           else panic("the backlog has nothing hidden")
       }
 
+      spec before = @in_flight
+      prove update.id.author == author
       @in_flight.push(Offer { update, position, send_at: now })
+      prove every name: Text {
+        count_by(@in_flight, name) == count_by(before, name) + Int(name == author)
+      }
+
       counts.increment(author)
     }
   }
@@ -297,7 +346,7 @@ fn Link.offer_backlog(edit self, journal: Journal, now: Int, lineage: Lineage) {
 }
 
 fn counts_by_author(offers: [Offer]) -> Map<Text, Int> {
-  claim every author: Text { (result.get(author) else 0) == count_by(offers, author) }
+  claim are_counted(offers, result)
 
   var counts = Map<Text, Int>()
   for offer in offers { counts.increment(offer.update.id.author) }

@@ -240,12 +240,31 @@ fn Office.deliver(edit self, envelope: Envelope) {
   applied_before = @journal_of(node).applied.size
   if @relays.has(node) { @relays[node].receive(envelope) } else { @devices[node].receive(envelope) }
 
+  prove every name, was in old @relays {
+    every peer: Text {
+      if was.is_linked_to(peer) { @relays[name].is_linked_to(peer) }
+    }
+  }
+
   // No node has lost an update, so what was confirmed is still true.
   prove every name: Text {
     every id: UpdateId {
       if has_applied(old @relays, old @devices, name, id) {
         has_applied(@relays, @devices, name, id)
       }
+    }
+  }
+
+  prove has_applied(@relays, @devices, envelope.from, envelope.message.subject())
+  prove every _, relay in @relays {
+    every link in relay.links {
+      every id in link.confirmed { has_applied(old @relays, old @devices, link.peer, id) }
+    }
+  }
+
+  prove every _, device in @devices {
+    every id in device.link.confirmed {
+      has_applied(old @relays, old @devices, device.link.peer, id)
     }
   }
 
