@@ -96,6 +96,9 @@ crashes (src/promises.stet, and the claims in src/office.stet). The numbers are 
    update in its cases. That it does finish is only tested.
 6. If two offices order a device's visible updates alike, it's sent the same prerequisites for each
    of them, whatever happened behind the wall.
+7. Each time that a node sends, it has in flight every update that it has applied and a peer needs,
+   unless that peer has yet to confirm one of the update's ancestors that it may see.
+8. A node sends no update but those in flight, and has at most 32 by one author in flight to a peer.
 
 Also proved:
 
@@ -119,8 +122,10 @@ Only tested:
 
 - Progress: the simulator lets each running node send, and passes its messages on, so `settle`
   finishes and the network then falls silent. Random offices and long backlogs are run under every
-  kind of fault, against a separate model of the true order (src/rules.tests).
+  kind of fault, against a separate model of the true order (src/rules.tests). That also watches
+  what each link really sends at each tick, for rules 7 and 8.
 - Faults happen as the script asks, and a node that's down neither sends nor receives.
-- A run's time grows in step with its writes, even when devices fall far behind (test/growth.sh).
+- A run's time grows in step with its writes, even when devices fall far behind (test/growth.sh)
+  or a link is stuck (test/stuck-link.sh).
 - Reading scripts, including which cases each device sees, and playing their steps in order.
 - Reports, traces, `generate` and the exit codes.

@@ -58,6 +58,34 @@ pub proof fn past_is_fixed(history: [Update], longer: [Update], earlier: Int, la
   }
 }
 
+// Whether each update follows all of its author's earlier ones.
+pub spec fn has_author_chains(history: [Update]) -> Bool {
+  opaque
+
+  every later, update in history {
+    every earlier in 0..later {
+      if history[earlier].id.author == update.id.author { leads_to(history, earlier, later) }
+    }
+  }
+}
+
+pub proof fn author_chains_grow(history: [Update], longer: [Update]) {
+  require has_author_chains(history), history.is_prefix_of(longer), longer.size == history.size + 1
+  require every at, earlier in history {
+    if earlier.id.author == longer[history.size].id.author { leads_to(longer, at, history.size) }
+  }
+
+  claim has_author_chains(longer)
+
+  prove every later in 0..history.size {
+    every earlier in 0..later {
+      leads_to(history, earlier, later) == leads_to(longer, earlier, later)
+    }
+  } by {
+    past_is_fixed(history, longer, earlier, later)
+  }
+}
+
 // Whether each of the first `count` updates is a prerequisite of another.
 pub spec fn are_followed(updates: [Update], count: Int) -> Bool {
   every at, update in updates {

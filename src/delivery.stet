@@ -1,8 +1,9 @@
 // Why an office in which every link has caught up has delivered everything. Nothing here runs.
 import ./device { Device }
+import ./link { Link }
 import ./plan { Plan }
 import ./relay { Relay }
-import ./update { Update, UpdateId }
+import ./update { Envelope, Update, UpdateId }
 import ./wiring { is_wired }
 
 pub spec fn has_applied(
@@ -25,6 +26,41 @@ pub spec fn are_confirmations_true(relays: Map<Text, Relay>, devices: Map<Text, 
     and every _, device in devices {
       every id in device.link.confirmed { has_applied(relays, devices, device.link.peer, id) }
     }
+}
+
+spec fn confirms_only(before: Link, after: Link, envelope: Envelope) -> Bool {
+  after.peer == before.peer and every id in after.confirmed {
+    before.confirmed.has(id) or (after.peer == envelope.from and id == envelope.message.subject())
+  }
+}
+
+// A message confirms only what its sender has applied.
+pub proof fn confirmations_stay_true(
+  old_relays: Map<Text, Relay>,
+  old_devices: Map<Text, Device>,
+  relays: Map<Text, Relay>,
+  devices: Map<Text, Device>,
+  envelope: Envelope,
+) {
+  require are_confirmations_true(old_relays, old_devices)
+  require has_applied(old_relays, old_devices, envelope.from, envelope.message.subject())
+  require every name: Text {
+    every id: UpdateId {
+      if has_applied(old_relays, old_devices, name, id) { has_applied(relays, devices, name, id) }
+    }
+  }
+
+  require every name, relay in relays {
+    old_relays.get(name) is some(was)
+      and was.links.size == relay.links.size
+      and every at, link in relay.links { confirms_only(was.links[at], link, envelope) }
+  }
+
+  require every name, device in devices {
+    old_devices.get(name) is some(was) and confirms_only(was.link, device.link, envelope)
+  }
+
+  claim are_confirmations_true(relays, devices)
 }
 
 // Every device has applied every update in its cases.

@@ -131,6 +131,9 @@ pub fn Device.send(edit self, now: Int) -> List<Envelope> {
     }
   }
 
+  // No update goes out but those in flight.
+  claim every envelope in result { @link.accounts_for(envelope.message) }
+
   // The relay is sent the updates and acks that are due to it.
   claim @link.offers_oldest_needed(@journal.applied)
   claim @link.has_sent_due_offers(old @link, @name, now, result)

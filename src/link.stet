@@ -156,12 +156,23 @@ pub fn Link.receive(edit self, edit journal: Journal, message: Message) {
   }
 }
 
+pub spec fn Link.needs(self, id: UpdateId) -> Bool {
+  @clearance.covers(id) and not @confirmed.has(id)
+}
+
+// Whether the message is an ack, or else carries one of the updates in flight.
+pub spec fn Link.accounts_for(self, message: Message) -> Bool {
+  if message is :update(update) {
+    any offer in @in_flight { offer.update == update }
+  }
+}
+
 // The updates in flight are those that the peer may see and hasn't confirmed, or the 32 oldest of
 // an author who has more.
 pub spec fn Link.offers_oldest_needed(self, applied: [Update]) -> Bool {
   (every offer in @in_flight { not @confirmed.has(offer.update.id) })
     and every at, update in applied {
-      if @clearance.covers(update.id) and not @confirmed.has(update.id) {
+      if @needs(update.id) {
         (any offer in @in_flight { offer.update.id == update.id })
           or (count_by(@in_flight, update.id.author) == 32
             and are_before(@in_flight, update.id.author, at))
@@ -204,6 +215,7 @@ pub fn Link.send(
   }
 
   claim every message in result { journal.has_applied(message.subject()) }
+  claim every message in result { @accounts_for(message) }
 
   // An update that the peer sent is acknowledged once it's applied, and not before.
   claim every id: UpdateId {

@@ -2,15 +2,15 @@
 part promises
 
 import random { Rng }
-import ./ancestry { leads_to }
+import ./ancestry { has_author_chains, leads_to }
 import ./delivery { are_confirmations_true, has_applied, is_all_delivered }
 import ./device { Device }
 import ./journal { Journal, is_in_order }
-import ./link
+import ./link { Link }
 import ./network { Block, Faults, Network }
 import ./plan { Member, Plan }
 import ./relay { Relay }
-import ./secrecy { have_same_visible_order }
+import ./secrecy { have_same_visible_order, is_ancestor }
 import ./truth { is_true_device, is_true_message, is_true_relay }
 import ./update { Envelope, Update, UpdateId }
 import ./wall { has_visible_ancestors }
@@ -61,6 +61,8 @@ pub type Office {
   claim every update in @written {
     @devices.get(update.id.author) is some(author) and author.journal.applied.has(update)
   }
+
+  claim has_author_chains(@written)
 
   // All that a node holds, or has ever been sent, is true to what was written.
   claim every _, relay in @relays { is_true_relay(@written, relay) }
@@ -181,6 +183,13 @@ fn Office.write(edit self, author: Str, case: Str, text: Str) {
     prove is_in_order(@written + [update])
     proof truth.copies_stay_true(@written, update)
     @written = proof_only(@written + [update])
+    prove every at, earlier in old @written {
+      if earlier.id.author == author { leads_to(@written, at, count) }
+    } by {
+      truth.last_follows_all(@written, @devices[author], at, count)
+    }
+
+    proof ancestry.author_chains_grow(old @written, @written)
     @events.push(:wrote(update))
   } else {
     @events.push(:refused(author, case, :barred))
@@ -255,18 +264,7 @@ fn Office.deliver(edit self, envelope: Envelope) {
     }
   }
 
-  prove has_applied(@relays, @devices, envelope.from, envelope.message.subject())
-  prove every _, relay in @relays {
-    every link in relay.links {
-      every id in link.confirmed { has_applied(old @relays, old @devices, link.peer, id) }
-    }
-  }
-
-  prove every _, device in @devices {
-    every id in device.link.confirmed {
-      has_applied(old @relays, old @devices, device.link.peer, id)
-    }
-  }
+  proof delivery.confirmations_stay_true(old @relays, old @devices, @relays, @devices, envelope)
 
   journal = @journal_of(node)
   var events: List<Event> = [:received(envelope)]

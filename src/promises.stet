@@ -78,3 +78,89 @@ pub proof fn only_visible_order_shows(
     secrecy.prerequisites_show_only_visible_order(one.written, other.written, cases, first, second)
   }
 }
+
+// Each applied update that the peer needs is in flight, unless it has an ancestor that the peer may
+// see and hasn't confirmed.
+spec fn offers_all_that_is_ready(written: [Update], applied: [Update], to_peer: Link) -> Bool {
+  every update in applied {
+    if to_peer.needs(update.id) {
+      (any offer in to_peer.in_flight { offer.update.id == update.id }) or any other in applied {
+        to_peer.needs(other.id) and is_ancestor(written, other.id, update.id)
+      }
+    }
+  }
+}
+
+// A lost update holds up only the updates that come after it. The `require` on the link is what
+// `Relay.send` claims, so this holds whenever a relay has sent.
+pub proof fn relay_offers_all_that_is_ready(office: Office, name: Text, to_peer: Link) {
+  require office.relays.has(name), office.relays[name].links.has(to_peer)
+
+  spec applied = office.relays[name].journal.applied
+
+  require to_peer.offers_oldest_needed(applied)
+
+  claim offers_all_that_is_ready(office.written, applied, to_peer)
+
+  prove every later, update in applied {
+    every earlier in 0..later {
+      not is_ancestor(office.written, update.id, applied[earlier].id)
+    }
+  } by {
+    if office.written.find(applied[earlier]) is some(there) {
+      ancestry.past_is_shared(applied, earlier, office.written, there)
+    }
+  }
+
+  oldest_include_ready(office.written, applied, to_peer)
+}
+
+// The same holds after `Device.send`.
+pub proof fn device_offers_all_that_is_ready(office: Office, name: Text) {
+  require office.devices.has(name)
+
+  spec device = office.devices[name]
+  spec applied = device.journal.applied
+
+  require device.link.offers_oldest_needed(applied)
+
+  claim offers_all_that_is_ready(office.written, applied, device.link)
+
+  truth.holds_what_was_written(office.written, device)
+  prove every later, update in applied {
+    every earlier in 0..later {
+      not is_ancestor(office.written, update.id, applied[earlier].id)
+    }
+  } by {
+    order_is_kept(office, name, earlier)
+  }
+
+  oldest_include_ready(office.written, applied, device.link)
+}
+
+// An update is left out only for older ones by its own author, and those are its ancestors.
+proof fn oldest_include_ready(written: [Update], applied: [Update], to_peer: Link) {
+  require is_in_order(written), is_in_order(applied), has_author_chains(written)
+  require to_peer.history.is_prefix_of(applied), to_peer.offers_oldest_needed(applied)
+  require every update in applied {
+    any original in written { original.id == update.id }
+  }
+
+  require every later, update in applied {
+    every earlier in 0..later { not is_ancestor(written, update.id, applied[earlier].id) }
+  }
+
+  claim offers_all_that_is_ready(written, applied, to_peer)
+
+  prove every later, update in applied {
+    every earlier in 0..later {
+      if applied[earlier].id.author == update.id.author {
+        is_ancestor(written, applied[earlier].id, update.id)
+      }
+    }
+  }
+
+  prove every offer in to_peer.in_flight {
+    applied[offer.position].id == offer.update.id and to_peer.needs(offer.update.id)
+  }
+}

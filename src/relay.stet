@@ -94,6 +94,13 @@ pub fn Relay.send(edit self, now: Int) -> List<Envelope> {
     envelope.from == @name and @journal.has_applied(envelope.message.subject())
   }
 
+  // No update goes out but those in flight, of which a link has at most 32 by one author.
+  claim every envelope in result {
+    any link in @links {
+      link.peer == envelope.to and link.accounts_for(envelope.message)
+    }
+  }
+
   // Every peer is sent the updates and acks that are due to it.
   claim every link in @links { link.offers_oldest_needed(@journal.applied) }
   claim every at, link in @links {
