@@ -1,23 +1,7 @@
 # Notes
 
 ## Open questions
-- **May a hidden update hold up a shared one before it reaches my device?** For now it may, so rule
-  3 covers only what a device has received. While a restricted note is being lost on its way to my
-  relay, a shared update can be kept from me, and my report says that I'm waiting for nothing. The
-  delay ends once the note gets through. A relay can't rewrite an update until it has all of its
-  ancestors. To avoid that, each update would have to carry a summary of its whole past.
-- **May someone work out that a hidden update exists?** For now they may, since the spec requires
-  the order that gives it away. In examples/two-offices.walls, Dee gets `orchard/bo#1 after
-  checklist/ann#1`. If she knows that Bo can't see the checklist, she can tell that something hidden
-  links the two. Hiding that would mean dropping real prerequisites or adding false ones, against
-  rules 2 and 3.
-- **Can a wall go up or come down later?** The spec doesn't say, and a device can't unsee a case.
-  For now, the cases that a device sees are fixed for a whole run.
-- **What if someone types a restricted fact into a shared update?** Text belongs to the case that
-  it was written in, and relays don't read it.
-- **Should a script declare its cases?** For now any word after `sees` makes one. So a slip such as
-  `sees cheklist` silently bars that device from the checklist, and gives it a case named
-  `cheklist`. With a line for each case, that could be refused.
+None.
 
 ## Rules that must always hold
 1. No message to my device has text or an identifier from a case that I can't see.
@@ -43,6 +27,7 @@
   case which the device can't see, and doesn't answer it.
 - A write on a device that's down, or in a case that it's barred from, is refused. The run says so
   and goes on. A case that no device sees is taken for a mistake in the script.
+- The comma that a name can't contain is `,`. A look-alike, such as `，`, is accepted.
 - A node that crashes at random restarts after 1 to 10 ticks. One that a script crashes stays down
   until `restart` or `settle`.
 - A message is lost or not when it's due to arrive, so a cut also catches those already on their way.

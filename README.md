@@ -75,9 +75,20 @@ These aren't secret:
   `orchard/bo#1 after checklist/ann#1`. If she knows that Bo can't see the checklist, she can tell
   that something hidden links the two. If she knows everyone's walls, she can tell that Ann wrote
   it, in the Harbor case.
-- **When messages arrive, and in what sequence.** A late hidden update can delay a shared one.
+- **When messages arrive, and in what sequence.** A late hidden update can delay a shared one that
+  follows it.
 - **What someone types into a shared update.**
 - **The report and the trace,** which are an observer's view of every case.
+
+## Limits
+
+- A relay may wait for an update's true ancestors, hidden ones included, since it needs them to get
+  the order right. The relay's part of the report shows that wait, and the device's doesn't.
+- Someone who knows the walls may work out from the order that a hidden update exists.
+- Text belongs to the case that it was written in, whatever it says.
+- Scripts don't declare their cases, so a misspelled case after `sees` is another case.
+- Walls are fixed for a run.
+- `generate` has no limit on size.
 
 ## What's proved, and what's tested
 
