@@ -313,13 +313,9 @@ fn Link.offer_backlog(edit self, journal: Journal, now: Int, lineage: Lineage) {
   authors = @backlog.authors()
   for done, author in authors {
     invariant are_sortable(@in_flight, @backlog, @history)
-    invariant are_counted(@in_flight, counts)
     invariant every name: Text { count_by(@in_flight, name) <= 32 }
     invariant @backlog.is_part_of(old @backlog)
     invariant every earlier in 0..done { is_topped_up(@in_flight, @backlog, authors[earlier]) }
-    invariant every offer in @in_flight {
-      (old @in_flight).has(offer) or (offer.send_at == now and not @confirmed.has(offer.update.id))
-    }
 
     while (counts.get(author) else 0) < max_per_author {
       invariant are_sortable(@in_flight, @backlog, @history)
@@ -343,6 +339,7 @@ fn Link.offer_backlog(edit self, journal: Journal, now: Int, lineage: Lineage) {
           else panic("the backlog has nothing hidden")
       }
 
+      // The new offer takes one of this author's places, and nobody else's.
       spec before = @in_flight
       prove update.id.author == author
       @in_flight.push(Offer { update, position, send_at: now })

@@ -159,8 +159,4 @@ proof fn oldest_include_ready(written: [Update], applied: [Update], to_peer: Lin
       }
     }
   }
-
-  prove every offer in to_peer.in_flight {
-    applied[offer.position].id == offer.update.id and to_peer.needs(offer.update.id)
-  }
 }

@@ -117,6 +117,7 @@ pub fn Relay.send(edit self, now: Int) -> List<Envelope> {
 
   var envelopes = List<Envelope>()
   for at, edit link in @links {
+    // A later link only adds envelopes, so what the earlier ones sent is still there.
     invariant every done in 0..at {
       @links[done].has_sent_due_offers((old @links)[done], @name, now, envelopes)
     }
