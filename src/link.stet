@@ -17,7 +17,7 @@ const max_per_author = 32
 // What the peer may see: everything if it's a relay, or its own cases if it's a device.
 pub type Clearance = every_case | only(Set<Text>)
 
-pub fn Clearance.covers(self, id: UpdateId) -> Bool {
+pub spec fn Clearance.covers(self, id: UpdateId) -> Bool {
   if self is :only(cases) { cases.has(id.case) } else { true }
 }
 
@@ -50,6 +50,15 @@ pub proof fn stays_true_copy(
   claim clearance.is_true_copy(whole, update)
 
   if clearance is :only(cases) { wall.stays_rewritten(history, whole, cases, update) }
+}
+
+fn Clearance.sees(self, id: UpdateId) -> Bool {
+  claim result == @covers(id)
+
+  match self {
+    :every_case => true
+    :only(cases) => cases.has(id.case)
+  }
 }
 
 fn Clearance.allows(self, message: Message) -> Bool {
@@ -266,7 +275,7 @@ fn Link.refill(edit self, journal: Journal, now: Int, lineage: Lineage) {
   @in_flight.retain(offer => not @confirmed.has(offer.update.id))
   while @next_position < journal.applied.size {
     id = journal.applied[@next_position].id
-    if @clearance.covers(id) and not @confirmed.has(id) {
+    if @clearance.sees(id) and not @confirmed.has(id) {
       @backlog.push_newest(id.author, @next_position)
     }
 
