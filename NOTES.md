@@ -14,7 +14,8 @@ None.
 6. The prerequisites that I'm sent depend only on the order among the updates that I can see. They
    are the same whether that order is direct or passes through something hidden.
 7. A lost update holds up only the updates that come after it.
-8. However long a peer is out of reach, no more than 32 of one author's updates are being sent to it.
+8. However long a peer is out of reach, no more than 32 of one author's updates are being sent to
+   it.
 
 ## Other rules
 - An update comes after everything that its author's device had applied, in any case.

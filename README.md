@@ -89,6 +89,8 @@ These aren't secret:
 - Scripts don't declare their cases, so a misspelled case after `sees` is another case.
 - Walls are fixed for a run.
 - `generate` has no limit on size.
+- A stuck or very lossy link resends up to 32 updates for each author, so such a run takes longer
+  the more authors it has.
 
 ## What's proved, and what's tested
 
