@@ -4,33 +4,48 @@
 None.
 
 ## Rules that must always hold
-1. No message to my device has text or an identifier from a case that I can't see.
-2. My device applies an update only after every earlier one that I can see, even if the only link
-   between them is hidden from me.
-3. My device never waits for an update that I can't see, or for one that didn't come first.
-4. No update is applied twice, however often it arrives.
-5. Nothing that I wrote or applied is lost in a crash, and once the faults end, I have every update
-   in my cases.
-6. The prerequisites that I'm sent depend only on the order among the updates that I can see. They
-   are the same whether that order is direct or passes through something hidden.
+"Can see" means at that moment, since `bar` and `admit` change the walls during a run.
+
+1. No message to my device has text or an identifier from a case that I can't see. That holds from
+   the moment I'm barred, even for a message that was already on its way.
+2. However walls change, my device applies nobody else's update before an ancestor that I can see,
+   even if the only link between them is hidden from me, or is an update that I've already applied.
+   My own writes apply at once, even before the history of a case that I've been admitted to.
+3. My device never waits for an update that I can't see, for one that it has applied, or for one
+   that didn't come first.
+4. No update is applied twice, however often it arrives, and however often it's sealed.
+5. Nothing that I wrote or applied is lost in a crash or a change of walls. Once the faults end, I
+   have every update in my present cases, even one that its author wrote just before being barred.
+6. The prerequisites that I'm sent depend only on the order among the updates that I can see, and on
+   which cases I've been admitted to. They are the same whether that order is direct or passes
+   through something hidden.
 7. A lost update holds up only the updates that come after it.
 8. However long a peer is out of reach, no more than 32 of one author's updates are being sent to
    it.
 
 ## Other rules
-- An update comes after everything that its author's device had applied, in any case.
+- An update comes after everything that its author's device had applied, in any case, sealed or not.
 - Each device talks to one relay, and is cut off while that relay is down.
-- A node has saved its own writes, the updates that it has applied, and what its peers have
-  confirmed. A crash loses the rest, so updates that were waiting have to be sent again.
+- A node has saved its own writes, the updates that it has applied, what its peers have confirmed,
+  and the walls. A crash loses the rest, so updates that were waiting have to be sent again.
 - An update is acknowledged once it's applied. Each link sends the 32 oldest updates of each author
   that its peer may see and hasn't confirmed, at once and then every 5 ticks, even after a crash.
-- Nodes are trusted to be who they say they are. But a relay ignores a device's message that names a
-  case which the device can't see, and doesn't answer it.
+- A device's sealed write can't be named in an ack, so its relay says how many of the device's
+  writes it has applied in all. The trace shows that as `ack your first 40 writes`.
+- A bar drops each update that names the case, even as a prerequisite, if it's waiting on the device
+  or on its way there, and so too an ack that names it. An admit drops every update that's waiting
+  or on its way. These don't show in the trace. The relay then starts again from what the device has
+  confirmed, so an update that wasn't dropped may come twice.
+- A device that has been admitted to a case is sent more prerequisites for as long as it sees that
+  case: each update also names its latest ancestors there. If the device wrote one of those, the
+  latest that others wrote are named too.
+- Nodes are trusted to be who they say they are, and to refuse their own barred writes. But a relay
+  ignores a device's message that names a case which the device has never seen, and doesn't answer.
 - A write on a device that's down, or in a case that it's barred from, is refused. The run says so
-  and goes on. A case that no device sees is taken for a mistake in the script.
+  and goes on. A case that no `device` line names is taken for a mistake in the script.
 - The comma that a name can't contain is `,`. A look-alike, such as `，`, is accepted.
 - A node that crashes at random restarts after 1 to 10 ticks. One that a script crashes stays down
   until `restart` or `settle`.
 - A message is lost or not when it's due to arrive, so a cut also catches those already on their way.
 - The report and the trace are an observer's view, and show every case. A device's `received` list
-  counts every copy that reached it, even one that it then forgot in a crash.
+  counts every copy that reached it, even one that it then forgot in a crash or a change of walls.
