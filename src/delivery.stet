@@ -67,7 +67,7 @@ pub proof fn confirmations_stay_true(
 pub spec fn is_all_delivered(written: [Update], devices: Map<Text, Device>) -> Bool {
   every update in written {
     every _, device in devices {
-      if device.cases.has(update.id.case) { device.journal.has_applied(update.id) }
+      if device.access.cases.has(update.id.case) { device.journal.has_applied(update.id) }
     }
   }
 }

@@ -1,4 +1,5 @@
 // A staff member's device. It knows only its own cases, and talks only to its relay.
+import ./access { Access }
 import ./ancestry { all_lead_to_last, are_followed, leads_to }
 import ./journal { Journal }
 import ./link { Link }
@@ -6,7 +7,7 @@ import ./update { Envelope, Update, UpdateId }
 
 pub type Device {
   pub readonly name: Text,
-  pub readonly cases: Set<Text>,
+  pub readonly access: Access,
   pub readonly link: Link,
   pub readonly journal: Journal = Journal(),
   pub readonly write_counts: Map<Text, Int> = Map(),  // By case.
@@ -14,7 +15,7 @@ pub type Device {
 }
   claim @link.clearance is :every_case
   claim every method {
-    @name == old @name and identical(@cases, old @cases) and @link.peer == old @link.peer
+    @name == old @name and identical(@access, old @access) and @link.peer == old @link.peer
   }
   claim @link.history.is_prefix_of(@journal.applied)
   claim @last_write <= @journal.applied.size and are_followed(@journal.applied, @last_write)
@@ -37,13 +38,13 @@ spec fn names_unwritten(author: Text, write_counts: Map<Text, Int>, update: Upda
 }
 
 pub fn Device.new(name: Str, relay: Str, take cases: Set<Text>) -> Device {
-  Device { name, cases, link: Link(relay, :every_case) }
+  Device { name, access: Access(name, cases), link: Link(relay, :every_case) }
 }
 
 // Makes and applies an update that follows everything the device has applied. Returns none if the
 // case isn't one of its own.
 pub fn Device.write(edit self, case: Str, text: Str) -> Update? {
-  claim (result is not none) == @cases.has(case)
+  claim (result is not none) == @access.cases.has(case)
   claim if result is none { identical(self, old self) }
   claim identical(@link, old @link) and @journal.waiting == old @journal.waiting
   claim if result is some(update) {
@@ -77,7 +78,7 @@ pub fn Device.write(edit self, case: Str, text: Str) -> Update? {
     }
   }
 
-  if not @cases.has(case) { return none }
+  if not @access.cases.has(case) { return none }
 
   @write_counts.get_or_insert(case, 0) += 1
   id = UpdateId { case, author: @name, number: @write_counts[case] }

@@ -1,5 +1,6 @@
 // One node's end of its conversation with another. It sends each update that the peer may see
 // until the peer has applied it. Every message in the office is made here.
+import ./access { Access }
 import ./ancestry { is_part_of }
 import ./backlog { Backlog }
 import ./journal { Journal, is_in_order }
@@ -15,10 +16,10 @@ const resend_ticks = 5
 const max_per_author = 32
 
 // What the peer may see: everything if it's a relay, or its own cases if it's a device.
-pub type Clearance = every_case | only(Set<Text>)
+pub type Clearance = every_case | only(Access)
 
 pub spec fn Clearance.covers(self, id: UpdateId) -> Bool {
-  if self is :only(cases) { cases.has(id.case) } else { true }
+  if self is :only(access) { access.cases.has(id.case) } else { true }
 }
 
 pub spec fn Clearance.covers_update(self, update: Update) -> Bool {
@@ -36,7 +37,7 @@ pub spec fn Clearance.covers_message(self, message: Message) -> Bool {
 pub spec fn Clearance.is_true_copy(self, history: [Update], update: Update) -> Bool {
   match self {
     :every_case => history.has(update)
-    :only(cases) => wall.is_rewritten(history, cases, update)
+    :only(access) => wall.is_rewritten(history, access.cases, update)
   }
 }
 
@@ -49,7 +50,7 @@ pub proof fn stays_true_copy(
   require is_part_of(history, whole), clearance.is_true_copy(history, update)
   claim clearance.is_true_copy(whole, update)
 
-  if clearance is :only(cases) { wall.stays_rewritten(history, whole, cases, update) }
+  if clearance is :only(access) { wall.stays_rewritten(history, whole, access.cases, update) }
 }
 
 fn Clearance.sees(self, id: UpdateId) -> Bool {
@@ -57,7 +58,7 @@ fn Clearance.sees(self, id: UpdateId) -> Bool {
 
   match self {
     :every_case => true
-    :only(cases) => cases.has(id.case)
+    :only(access) => access.sees(id)
   }
 }
 
@@ -66,7 +67,7 @@ fn Clearance.allows(self, message: Message) -> Bool {
 
   match self {
     :every_case => true
-    :only(cases) => message.is_within(cases)
+    :only(access) => message.names_only(id => access.sees(id))
   }
 }
 
@@ -344,7 +345,7 @@ fn Link.offer_backlog(edit self, journal: Journal, now: Int, lineage: Lineage) {
 
       update = match @clearance {
         :every_case => journal.applied[position]
-        :only(cases) => wall.rewrite(journal, lineage, position, cases)
+        :only(access) => wall.rewrite(journal, lineage, position, access.cases)
           else panic("the backlog has nothing hidden")
       }
 

@@ -5,7 +5,7 @@ fn Link.poll(edit self, journal: Journal, now: Int) -> List<Message> {
   @send(journal, now, lineage_of(journal))
 }
 
-fn walled_link() -> Link { Link("cal", :only(Set.of(["checklist"]))) }
+fn walled_link() -> Link { Link("cal", :only(Access("cal", Set.of(["checklist"])))) }
 
 test "a relay is sent every update, and a device only its own cases, rewritten" {
   journal = journal_of([opening(), note(), follow_up()])

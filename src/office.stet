@@ -108,7 +108,7 @@ pub fn Office.perform<E>(edit self, action: Action, observe: fn(Int, Event) fail
   claim if action is :write(author, case, text)
       and not (old @outages).has(author)
       and (old @devices).get(author) is some(device)
-      and device.cases.has(case) {
+      and device.access.cases.has(case) {
     @written.size == count + 1
       and (old @written).is_prefix_of(@written)
       and @written[count].id.author == author
@@ -155,7 +155,12 @@ fn Office.write(edit self, author: Str, case: Str, text: Str) {
   spec count = old @written.size
   claim (old @written).is_prefix_of(@written)
   claim @written.size
-    == if not @is_down(author) and @devices[author].cases.has(case) { count + 1 } else { count }
+    == if not @is_down(author) and @devices[author].access.cases.has(case) {
+      count + 1
+    } else {
+      count
+    }
+
   claim if @written.get(count) is some(update) {
     update.id.author == author and update.id.case == case and update.text == text
   }
@@ -243,7 +248,7 @@ fn Office.deliver(edit self, envelope: Envelope) {
 
   node = envelope.to
   proof if @devices.get(node) is some(device) and envelope.message is :update(update) {
-    truth.names_what_was_written(@written, device.cases, update)
+    truth.names_what_was_written(@written, device.access.cases, update)
   }
 
   applied_before = @journal_of(node).applied.size

@@ -28,10 +28,10 @@ pub proof fn order_is_kept(office: Office, name: Text, at: Int) {
     original.id == applied[at].id and original.text == applied[at].text
   }
 
-  claim has_visible_ancestors(office.written, device.cases, applied[at].id, applied, at)
+  claim has_visible_ancestors(office.written, device.access.cases, applied[at].id, applied, at)
 
   truth.holds_faithful_copies(office.written, device)
-  wall.applies_in_causal_order(office.written, device.cases, device.journal, at)
+  wall.applies_in_causal_order(office.written, device.access.cases, device.journal, at)
 }
 
 // My device holds an update back only while it lacks an ancestor that I can see, and all that it
@@ -41,14 +41,16 @@ pub proof fn no_wait_is_needless(office: Office, name: Text, held: Update) {
 
   spec device = office.devices[name]
   spec applied = device.journal.applied
-  claim not has_visible_ancestors(office.written, device.cases, held.id, applied, applied.size)
+  claim not has_visible_ancestors(
+    office.written, device.access.cases, held.id, applied, applied.size,
+  )
   claim any position, original in office.written {
     original.id == held.id
-      and ancestry.are_visible_ancestors(office.written, position, device.cases, held.after)
+      and ancestry.are_visible_ancestors(office.written, position, device.access.cases, held.after)
   }
 
   truth.holds_faithful_copies(office.written, device)
-  wall.waits_only_for_visible_ancestors(office.written, device.cases, device.journal, held)
+  wall.waits_only_for_visible_ancestors(office.written, device.access.cases, device.journal, held)
 }
 
 // The prerequisites that I'm sent depend only on the order among the updates that I can see.
@@ -61,9 +63,9 @@ pub proof fn only_visible_order_shows(
   require one.network.sent.has(in_one), other.network.sent.has(in_other)
   require one.devices.has(in_one.to), other.devices.has(in_other.to)
 
-  spec cases = one.devices[in_one.to].cases
+  spec cases = one.devices[in_one.to].access.cases
 
-  require identical(cases, other.devices[in_other.to].cases)
+  require identical(cases, other.devices[in_other.to].access.cases)
   require have_same_visible_order(one.written, other.written, cases)
 
   claim if in_one.message is :update(first)

@@ -1,11 +1,12 @@
+import ./access { Access }
 import ./samples { follow_up, note, opening }
 import ./update { Message, Update }
 
 fn south() -> Relay {
   var relay = Relay("south")
   relay.connect(Link("north", :every_case))
-  relay.connect(Link("cal", :only(Set.of(["checklist"]))))
-  relay.connect(Link("dee", :only(Set.of(["harbor"]))))
+  relay.connect(Link("cal", :only(Access("cal", Set.of(["checklist"])))))
+  relay.connect(Link("dee", :only(Access("dee", Set.of(["harbor"])))))
   relay
 }
 

@@ -43,7 +43,12 @@ fn relay_lines(office: Office, relay: Relay) -> List<Text> {
 }
 
 fn device_lines(office: Office, device: Device, receipts: Receipts) -> List<Text> {
-  cases = if device.cases.is_empty() { "nothing" } else { device.cases.keys().join(", ") }
+  cases = if device.access.cases.is_empty() {
+    "nothing"
+  } else {
+    device.access.cases.keys().join(", ")
+  }
+
   var lines: List<Text> = ["{node_name(office, device.name)} at {device.link.peer} sees {cases}"]
   lines += section("received", received_rows(receipts, device.name))
   lines += section("applied", device.journal.applied.map(update => row(update.id, update.text)))

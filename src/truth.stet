@@ -21,10 +21,10 @@ pub spec fn is_true_relay(written: [Update], relay: Relay) -> Bool {
 
 // A device holds its own writes, and rewritten copies that it knows better than to send back.
 pub spec fn may_hold(written: [Update], device: Device, held: Update) -> Bool {
-  (is_rewritten(written, device.cases, held) and device.link.confirmed.has(held.id))
+  (is_rewritten(written, device.access.cases, held) and device.link.confirmed.has(held.id))
     or (written.has(held)
-      and device.cases.has(held.id.case)
-      and every id in held.after { device.cases.has(id.case) })
+      and device.access.cases.has(held.id.case)
+      and every id in held.after { device.access.cases.has(id.case) })
 }
 
 pub spec fn is_true_device(written: [Update], device: Device) -> Bool {
@@ -58,15 +58,16 @@ pub proof fn copies_stay_true(written: [Update], update: Update) {
 pub proof fn holds_what_was_written(written: [Update], device: Device) {
   require is_true_device(written, device)
   claim every held in device.journal.held() {
-    device.cases.has(held.id.case) and any update in written { update.id == held.id }
+    device.access.cases.has(held.id.case) and any update in written { update.id == held.id }
   }
 }
 
 pub proof fn holds_faithful_copies(written: [Update], device: Device) {
   require is_in_order(written), is_true_device(written, device)
-  claim every held in device.journal.held() { is_faithful(written, device.cases, held) } by {
-    if not is_rewritten(written, device.cases, held) and written.find(held) is some(position) {
-      wall.own_update_is_faithful(written, device.cases, position)
+  claim every held in device.journal.held() { is_faithful(written, device.access.cases, held) } by {
+    if not is_rewritten(written, device.access.cases, held)
+        and written.find(held) is some(position) {
+      wall.own_update_is_faithful(written, device.access.cases, position)
     }
   }
 }
@@ -127,5 +128,5 @@ pub proof fn last_follows_all(written: [Update], device: Device, earlier: Int, l
   claim if device.journal.has_applied(written[earlier].id) { leads_to(written, earlier, last) }
 
   holds_faithful_copies(written, device)
-  past_is_true(written, device.cases, applied, applied.size - 1, last)
+  past_is_true(written, device.access.cases, applied, applied.size - 1, last)
 }

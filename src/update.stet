@@ -28,11 +28,11 @@ pub fn Message.subject(self) -> UpdateId {
   }
 }
 
-// Whether everything in the message comes from these cases. Its text belongs to its update's case.
-pub fn Message.is_within(self, cases: Set<Text>) -> Bool {
+// Whether every identifier in the message passes a test. Its text belongs to its update's case.
+pub inline fn Message.names_only(self, is_fit: fn(UpdateId) -> Bool) -> Bool {
   match self {
-    :update(update) => cases.has(update.id.case) and update.after.all(id => cases.has(id.case))
-    :ack(id) => cases.has(id.case)
+    :update(update) => is_fit(update.id) and update.after.all(id => is_fit(id))
+    :ack(id) => is_fit(id)
   }
 }
 

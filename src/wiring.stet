@@ -1,4 +1,5 @@
 // Makes a plan's relays and devices, and links them. This is where each wall is put up.
+import ./access { Access }
 import ./device { Device }
 import ./link { Clearance, Link }
 import ./plan { Member, Plan }
@@ -6,7 +7,7 @@ import ./relay { Relay }
 
 // What a node may be sent.
 pub spec fn clearance_of(devices: Map<Text, Device>, node: Text) -> Clearance {
-  if devices.get(node) is some(device) { :only(device.cases) } else { :every_case }
+  if devices.get(node) is some(device) { :only(device.access) } else { :every_case }
 }
 
 // Each member has a device, which sees exactly that member's cases.
@@ -14,7 +15,7 @@ spec fn has_devices(staff: [Member], devices: Map<Text, Device>) -> Bool {
   every member in staff {
     devices.get(member.name) is some(device)
       and device.link.peer == member.relay
-      and every case: Text { device.cases.has(case) == member.cases.has(case) }
+      and every case: Text { device.access.cases.has(case) == member.cases.has(case) }
   }
 }
 
@@ -77,7 +78,7 @@ pub fn set_up(plan: Plan) -> (Map<Text, Relay>, Map<Text, Device>) {
     cases = Set.of(member.cases)
 
     // allow(slow-guard): it runs only while the office is set up.
-    relays[member.relay].connect(Link(member.name, :only(cases)))
+    relays[member.relay].connect(Link(member.name, :only(Access(member.name, cases))))
     devices[member.name] = Device(member.name, member.relay, cases)
   }
 
