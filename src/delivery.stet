@@ -30,7 +30,7 @@ pub spec fn are_confirmations_true(relays: Map<Text, Relay>, devices: Map<Text, 
 
 spec fn confirms_only(before: Link, after: Link, envelope: Envelope) -> Bool {
   after.peer == before.peer and every id in after.confirmed {
-    before.confirmed.has(id) or (after.peer == envelope.from and id == envelope.message.subject())
+    before.confirmed.has(id) or (after.peer == envelope.from and envelope.message.subject() == id)
   }
 }
 
@@ -43,7 +43,10 @@ pub proof fn confirmations_stay_true(
   envelope: Envelope,
 ) {
   require are_confirmations_true(old_relays, old_devices)
-  require has_applied(old_relays, old_devices, envelope.from, envelope.message.subject())
+  require if envelope.message.subject() is some(id) {
+    has_applied(old_relays, old_devices, envelope.from, id)
+  }
+
   require every name: Text {
     every id: UpdateId {
       if has_applied(old_relays, old_devices, name, id) { has_applied(relays, devices, name, id) }

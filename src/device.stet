@@ -3,7 +3,7 @@ import ./access { Access }
 import ./ancestry { all_lead_to_last, are_followed, leads_to }
 import ./journal { Journal }
 import ./link { Link }
-import ./update { Envelope, Update, UpdateId }
+import ./update { Envelope, Message, Update, UpdateId }
 
 pub type Device {
   pub readonly name: Text,
@@ -11,6 +11,8 @@ pub type Device {
   pub readonly link: Link,
   pub readonly journal: Journal = Journal(),
   pub readonly write_counts: Map<Text, Int> = Map(),  // By case.
+  pub readonly writes: List<UpdateId> = [],  // In all cases, oldest first.
+  tallied: Size = 0,  // How many of those a tally has acknowledged.
   last_write: Size = 0,  // Its position in the journal, or 0 before the first.
 }
   claim @link.clearance is :every_case
@@ -85,6 +87,7 @@ pub fn Device.write(edit self, case: Str, text: Str) -> Update? {
 
   // The last write already follows everything before it.
   update = Update { id, text, after: latest(@journal.applied[@last_write..]) }
+  @writes.push(id)
   @last_write = @journal.applied.size
   @journal.receive(update)
   proof all_lead_to_last(@journal.applied, 0)
@@ -117,10 +120,27 @@ pub fn Device.receive(edit self, envelope: Envelope) {
   }
 
   claim every id: UpdateId {
-    @link.confirmed.has(id) == ((old @link.confirmed).has(id) or id == envelope.message.subject())
+    @link.confirmed.has(id)
+      == ((old @link.confirmed).has(id) or @is_confirmed_by(envelope.message, id))
   }
 
-  @link.receive(edit @journal, envelope.message)
+  if envelope.message is :tally(count) {
+    while @tallied < count {
+      @link.receive(edit @journal, :ack(@writes[@tallied]))
+      @tallied += 1
+    }
+  } else {
+    @link.receive(edit @journal, envelope.message)
+  }
+}
+
+// Whether a message says that the relay has applied this update.
+pub spec fn Device.is_confirmed_by(self, message: Message, id: UpdateId) -> Bool {
+  if message is :tally(count) {
+    any at, own in @writes { at < count and own == id }
+  } else {
+    message.subject() == id
+  }
 }
 
 pub fn Device.send(edit self, now: Int) -> List<Envelope> {
@@ -129,6 +149,7 @@ pub fn Device.send(edit self, now: Int) -> List<Envelope> {
     envelope.from == @name and envelope.to == @link.peer and match envelope.message {
       :update(update) => @journal.applied.has(update) and not @link.confirmed.has(update.id)
       :ack(id) => @journal.has_applied(id)
+      :tally(_) => false
     }
   }
 

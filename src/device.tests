@@ -35,3 +35,15 @@ test "a write survives a crash, and its number isn't used again" {
   expect ann.send(0) == [Envelope { from: "ann", to: "north", message: :update(opening()) }]
   expect ann.write("checklist", "Booked")?.id.number == 2
 }
+
+test "a tally confirms just the device's earliest writes, even if a smaller one comes later" {
+  var bo = device_for("bo")
+  bo.hear(opening())
+  for case in ["harbor", "checklist", "harbor"] { _ = bo.write(case, "Hi") }
+  for count in [2, 1] {
+    bo.receive(Envelope { from: "north", to: "bo", message: :tally(count) })
+  }
+
+  expect bo.send(0).map(envelope => envelope.message)
+    == [:ack(opening().id), :update(bo.journal.applied[3])]
+}

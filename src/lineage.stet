@@ -24,8 +24,9 @@ spec fn are_exact(entries: [Entry], history: [Update]) -> Bool {
 }
 
 pub type Lineage {
-  entries: List<Entry> = [],  // By position in the history.
-  tips: List<Size> = [],      // The position of each chain's last update.
+  entries: List<Entry> = [],       // By position in the history.
+  tips: List<Size> = [],           // The position of each chain's last update.
+  counts: Map<Text, Int> = Map(),  // By author.
   pub readonly history: ProofOnly<List<Update>> = proof_only([]),
 }
   claim @entries.size == @history.size and are_exact(@entries, @history)
@@ -33,6 +34,14 @@ pub type Lineage {
   claim every at, entry in @entries {
     entry.reach.size <= @tips.size and entry.chain < @tips.size and at <= @tips[entry.chain]
   }
+
+  claim every author: Text {
+    (@counts.get(author) else 0) == count_written_by(@history, author)
+  }
+
+pub spec fn count_written_by(history: [Update], author: Text) -> Int {
+  history.count(update => update.id.author == author)
+}
 
 pub fn Lineage.new() -> Lineage {
   claim result.history.is_empty()
@@ -45,6 +54,12 @@ pub fn Lineage.leads_to(self, earlier: Int, later: Int) -> Bool {
   claim result == leads_to(@history, earlier, later)
 
   earlier < reach_in(@entries[later].reach, @entries[earlier].chain)
+}
+
+pub fn Lineage.count_by(self, author: Text) -> Int {
+  claim result == count_written_by(@history, author)
+
+  @counts.get(author) else 0
 }
 
 // Takes in the updates that the journal has applied since the last call.
@@ -82,6 +97,7 @@ fn Lineage.add_next(edit self, journal: Journal) {
   entry = Entry { chain, reach }
   proof stay_exact(@entries, entry, @history, journal.applied)
   @entries.push(entry)
+  @counts.increment(author)
   @history = proof_only(journal.applied[..position + 1])
 }
 

@@ -1,10 +1,10 @@
 // One node's end of its conversation with another. It sends each update that the peer may see
 // until the peer has applied it. Every message in the office is made here.
-import ./access { Access }
+import ./access { Access, WallChange }
 import ./ancestry { is_part_of }
 import ./backlog { Backlog }
 import ./journal { Journal, is_in_order }
-import ./lineage { Lineage }
+import ./lineage { Lineage, count_written_by }
 import ./update { Envelope, Message, Update, UpdateId }
 import ./wall
 
@@ -30,6 +30,21 @@ pub spec fn Clearance.covers_message(self, message: Message) -> Bool {
   match message {
     :update(update) => @covers_update(update)
     :ack(id) => @covers(id)
+    :tally(_) => true
+  }
+}
+
+// A device may name the cases that it used to see, since its writes there still have to get out,
+// and its later ones follow them.
+pub spec fn Clearance.has_covered(self, id: UpdateId) -> Bool {
+  if self is :only(access) { access.cases.has(id.case) or access.changed.has(id.case) }
+}
+
+pub spec fn Clearance.accepts(self, message: Message) -> Bool {
+  match message {
+    :update(update) => @has_covered(update.id) and every id in update.after { @has_covered(id) }
+    :ack(id) => @has_covered(id)
+    :tally(_) => true
   }
 }
 
@@ -63,11 +78,11 @@ fn Clearance.sees(self, id: UpdateId) -> Bool {
 }
 
 fn Clearance.allows(self, message: Message) -> Bool {
-  claim result == @covers_message(message)
+  claim result == @accepts(message)
 
   match self {
     :every_case => true
-    :only(access) => message.names_only(id => access.sees(id))
+    :only(access) => message.names_only(id => access.has_seen(id))
   }
 }
 
@@ -97,7 +112,7 @@ pub type Link {
   // What the node had applied when the link last looked.
   pub readonly history: ProofOnly<List<Update>> = proof_only([]),
 }
-  claim every id in @acks_owed { @clearance.covers(id) }
+  claim every id in @acks_owed { @clearance.has_covered(id) }
   claim every offer in @in_flight { @clearance.covers_update(offer.update) }
 
   // The offers are the history's updates, oldest first.
@@ -134,24 +149,24 @@ pub type Link {
 
   claim every method except [receive] { identical(@confirmed, old @confirmed) }
   claim every method except [send, refill] { @history == old @history }
-  claim every method { @peer == old @peer and identical(@clearance, old @clearance) }
+  claim every method { @peer == old @peer }
+  claim every method except [change_wall] { identical(@clearance, old @clearance) }
 
 pub fn Link.new(peer: Str, take clearance: Clearance) -> Link { Link { peer, clearance } }
 
-// A message that goes beyond the peer's clearance is ignored, since even an ack would tell the peer
-// that an identifier it had guessed was real.
+// A message that names a case which the peer has never seen is ignored, since even an ack would
+// tell the peer that an identifier it had guessed was real.
 pub fn Link.receive(edit self, edit journal: Journal, message: Message) {
   // Only the peer's word confirms an update.
   claim every id: UpdateId {
     @confirmed.has(id)
-      == ((old @confirmed).has(id)
-        or (@clearance.covers_message(message) and id == message.subject()))
+      == ((old @confirmed).has(id) or (@clearance.accepts(message) and message.subject() == id))
   }
 
   claim @in_flight == old @in_flight
   claim (old journal.applied).is_prefix_of(journal.applied)
   claim every held in journal.held() { (old journal).held().has(held) or message == :update(held) }
-  claim if message is :update(update) and @clearance.covers_update(update) {
+  claim if message is :update(update) and @clearance.accepts(message) {
     journal.holds(update.id) and @acks_owed.has(update.id)
   } else {
     identical(journal, old journal) and identical(@acks_owed, old @acks_owed)
@@ -159,7 +174,7 @@ pub fn Link.receive(edit self, edit journal: Journal, message: Message) {
 
   if not @clearance.allows(message) { return }
 
-  @confirmed.add(message.subject())
+  if message.subject() is some(id) { @confirmed.add(id) }
   if message is :update(update) {
     journal.receive(update)
     @acks_owed.add(update.id)
@@ -168,6 +183,11 @@ pub fn Link.receive(edit self, edit journal: Journal, message: Message) {
 
 pub spec fn Link.needs(self, id: UpdateId) -> Bool {
   @clearance.covers(id) and not @confirmed.has(id)
+}
+
+// Whether the message answers this update: by name if the peer may see it, or else with a tally.
+pub spec fn Link.acknowledges(self, message: Message, id: UpdateId) -> Bool {
+  if @clearance.covers(id) { message == :ack(id) } else { message is :tally(_) }
 }
 
 // Whether the message is an ack, or else carries one of the updates in flight.
@@ -204,8 +224,8 @@ pub spec fn Link.has_sent_due_offers(
   }
 }
 
-// Returns the messages to send to the peer at this tick. Only a link that rewrites updates needs
-// the journal's lineage.
+// Returns the messages to send to the peer at this tick. Only a link to a device needs the
+// journal's lineage.
 pub fn Link.send(
   edit self,
   journal: Journal,
@@ -224,15 +244,31 @@ pub fn Link.send(
     }
   }
 
-  claim every message in result { journal.has_applied(message.subject()) }
+  claim every message in result {
+    if message.subject() is some(id) { journal.has_applied(id) }
+  }
+
   claim every message in result { @accounts_for(message) }
 
   // An update that the peer sent is acknowledged once it's applied, and not before.
   claim every id: UpdateId {
-    result.has(:ack(id)) == ((old @acks_owed).has(id) and journal.has_applied(id))
+    result.has(:ack(id))
+      == ((old @acks_owed).has(id) and journal.has_applied(id) and @clearance.covers(id))
   }
 
-  claim every id in old @acks_owed { result.has(:ack(id)) or @acks_owed.has(id) }
+  claim every message in result {
+    if message is :tally(count) {
+      @clearance is :only(_) and count == count_written_by(journal.applied, @peer)
+    }
+  }
+
+  claim every id in old @acks_owed {
+    if journal.has_applied(id) {
+      any message in result { @acknowledges(message, id) }
+    } else {
+      @acks_owed.has(id)
+    }
+  }
 
   // An update goes out as soon as it's in flight, and then every five ticks until it's confirmed.
   claim @offers_oldest_needed(journal.applied)
@@ -242,11 +278,13 @@ pub fn Link.send(
   }
 
   // An update that's only waiting isn't acknowledged, since a crash would lose it.
-  var messages = List<Message>()
+  var messages = List<Message>(), owes_tally = false
   for id in @acks_owed {
-    if journal.has_applied(id) { messages.push(:ack(id)) }
+    if not journal.has_applied(id) { continue }
+    if @clearance.sees(id) { messages.push(:ack(id)) } else { owes_tally = true }
   }
 
+  if owes_tally { messages.push(:tally(lineage.count_by(@peer))) }
   @acks_owed.retain(id => not journal.has_applied(id))
 
   @refill(journal, now, lineage)
@@ -383,6 +421,16 @@ pub fn Link.is_caught_up(self, journal: Journal) -> Bool {
   claim if result and @history.is_prefix_of(journal.applied) { @has_all_confirmed(journal.applied) }
 
   @in_flight.is_empty() and @backlog.is_empty() and @next_position == journal.applied.size
+}
+
+// What's in flight and queued was chosen and rewritten for the old walls, so the link goes through
+// the journal again, for whatever the device now sees and hasn't confirmed.
+pub fn Link.change_wall(edit self, change: WallChange) {
+  :only(access) = edit @clearance else panic("only a device has walls")
+  access.apply(change)
+  @in_flight.clear()
+  @backlog = Backlog()
+  @next_position = 0
 }
 
 // Only what the peer has confirmed is on disk, so sending resumes at each author's first update

@@ -177,3 +177,27 @@ test "through any acks and crashes, the 32 oldest unconfirmed updates go out eve
     }
   }
 }
+
+fn link_to(device: Str) -> Link {
+  Link(device, :only(Access(device, Set.of(["checklist", "harbor"]))))
+}
+
+test "after a bar, what's unconfirmed goes out again at once, without the case" {
+  journal = journal_of([opening(), note(), follow_up()])
+  var link = link_to("cal")
+  expect link.poll(journal, 0) == carrying(journal.applied)
+
+  link.change_wall(:bar("harbor"))
+  expect link.poll(journal, 1) == carrying(shared_part(journal.applied))
+}
+
+test "a barred device's earlier write is taken in, and is answered with a tally once it's applied" {
+  var journal = Journal(), link = link_to("bo")
+  link.change_wall(:bar("harbor"))
+  for update in [note(), follow_up()] { link.receive(edit journal, :update(update)) }
+  expect link.poll(journal, 0).is_empty()
+
+  link.receive(edit journal, :update(opening()))
+  expect link.poll(journal, 1) == [:ack(follow_up().id), :ack(opening().id), :tally(2)]
+  expect link.poll(journal, 10).is_empty()
+}

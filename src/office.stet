@@ -73,7 +73,7 @@ pub type Office {
 
   // A node sends or acknowledges only what it has applied, so no link stops sending too soon.
   claim every envelope in @network.sent {
-    has_applied(@relays, @devices, envelope.from, envelope.message.subject())
+    if envelope.message.subject() is some(id) { has_applied(@relays, @devices, envelope.from, id) }
   }
   claim are_confirmations_true(@relays, @devices)
 

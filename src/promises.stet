@@ -9,6 +9,7 @@ pub proof fn nothing_hidden_is_sent(office: Office, member: Member, envelope: En
     envelope.to == member.name
   claim match envelope.message {
     :ack(id) => member.cases.has(id.case)
+    :tally(_) => true
     :update(update) => member.cases.has(update.id.case)
       and (every id in update.after { member.cases.has(id.case) })
       and any original in office.written {

@@ -1,6 +1,7 @@
 // An office relay. It holds every case, and passes updates on to other relays and its own devices.
+import ./access { WallChange }
 import ./journal { Journal }
-import ./lineage { Lineage }
+import ./lineage { Lineage, count_written_by }
 import ./link { Link }
 import ./update { Envelope }
 
@@ -26,12 +27,16 @@ pub type Relay {
       and every at, link in @links { identical(link.confirmed, (old @links)[at].confirmed) }
   }
 
-  // Its name never changes, and nor does a link's peer or clearance.
+  // Its name never changes, and nor does a link's peer. Only a change of walls alters a clearance.
   claim every method { @name == old @name }
   claim every method except [connect] {
-    @links.size == old @links.size and every at, link in @links {
-      link.peer == (old @links)[at].peer and identical(link.clearance, (old @links)[at].clearance)
-    }
+    @links.size == old @links.size
+      and every at, link in @links { link.peer == (old @links)[at].peer }
+  }
+
+  claim every method except [connect, change_wall] {
+    @links.size == old @links.size
+      and every at, link in @links { identical(link.clearance, (old @links)[at].clearance) }
   }
 
 pub fn Relay.new(name: Str) -> Relay { Relay { name } }
@@ -48,9 +53,9 @@ pub fn Relay.connect(edit self, take link: Link) {
 }
 
 pub fn Relay.receive(edit self, envelope: Envelope) {
-  // It takes in an update that's within its sender's clearance, and nothing else.
+  // It takes in an update that names only cases which its sender has seen, and nothing else.
   spec is_allowed = any link in old @links {
-    link.peer == envelope.from and link.clearance.covers_message(envelope.message)
+    link.peer == envelope.from and link.clearance.accepts(envelope.message)
   }
 
   claim if is_allowed and envelope.message is :update(update) {
@@ -67,7 +72,7 @@ pub fn Relay.receive(edit self, envelope: Envelope) {
   claim every at, link in @links {
     every id in link.confirmed {
       (old @links)[at].confirmed.has(id)
-        or (link.peer == envelope.from and id == envelope.message.subject())
+        or (link.peer == envelope.from and envelope.message.subject() == id)
     }
   }
 
@@ -91,7 +96,11 @@ pub fn Relay.send(edit self, now: Int) -> List<Envelope> {
   }
 
   claim every envelope in result {
-    envelope.from == @name and @journal.has_applied(envelope.message.subject())
+    envelope.from == @name and match envelope.message {
+      :update(update) => @journal.has_applied(update.id)
+      :ack(id) => @journal.has_applied(id)
+      :tally(count) => count == count_written_by(@journal.applied, envelope.to)
+    }
   }
 
   // No update goes out but those in flight, of which a link has at most 32 by one author.
@@ -110,7 +119,9 @@ pub fn Relay.send(edit self, now: Int) -> List<Envelope> {
   claim every link in old @links {
     every id in link.acks_owed {
       if @journal.has_applied(id) {
-        result.has(Envelope { from: @name, to: link.peer, message: :ack(id) })
+        any envelope in result {
+          envelope.to == link.peer and link.acknowledges(envelope.message, id)
+        }
       }
     }
   }
@@ -128,6 +139,12 @@ pub fn Relay.send(edit self, now: Int) -> List<Envelope> {
   }
 
   envelopes
+}
+
+pub fn Relay.change_wall(edit self, device: Str, change: WallChange) {
+  edit link = @links.first_where(each => each.peer == device)
+    else panic("a relay has a link to each of its devices")
+  link.change_wall(change)
 }
 
 // Forgets what isn't on disk.

@@ -34,5 +34,6 @@ test "a relay passes an update on only once it knows what that follows" {
   expect messages_to("cal", relay.send(0)) == [:update(opening())]
 
   relay.hear(note())
-  expect messages_to("cal", relay.send(1)).map(message => message.subject()) == [follow_up().id]
+  expect messages_to("cal", relay.send(1)).map(message => message.subject())
+    == [some(follow_up().id)]
 }

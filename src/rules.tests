@@ -62,6 +62,7 @@ fn Model.record_applied(edit self, device: Str, id: UpdateId) {
 fn Model.check_message(self, envelope: Envelope) {
   match envelope.message {
     :ack(id) => expect @sees(envelope.to, id)
+    :tally(_) => panic("no wall has changed")
     :update(update) => {
       expect @sees(envelope.to, update.id) and update.text == @texts[update.id]
 
@@ -195,8 +196,9 @@ fn LinkModel.observe(edit self, model: Model, tick: Int, event: Event) {
     :applied(node, id) if node == @from and model.may_get(@to, id) => @visible.push(id)
     :crashed(node) if node == @from => @crashed_at = tick
     :received(envelope) if envelope.from == @to and envelope.to == @from => {
-      @confirmed.add(envelope.message.subject())
-      @outstanding.swap_remove(envelope.message.subject())
+      id = envelope.message.subject() else panic("no wall has changed")
+      @confirmed.add(id)
+      @outstanding.swap_remove(id)
     }
     else => {}
   }

@@ -24,6 +24,7 @@ fn route(envelope: Envelope) -> Text {
   contents = match envelope.message {
     :update(update) => "{update.id} after {list_ids(update.after)}"
     :ack(id) => "ack {id}"
+    :tally(count) => "ack your first {count.with_noun("write", "writes")}"
   }
 
   "{envelope.from} -> {envelope.to}: {contents}"

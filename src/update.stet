@@ -18,13 +18,16 @@ pub fn list_ids(ids: [UpdateId]) -> Text {
 pub data Update { id: UpdateId, text: Text, after: List<UpdateId> }
 
 // A node sends an update only after applying it, and answers with an `ack` once it has applied one.
-pub type Message = update(Update) | ack(UpdateId)
+// A barred device's own writes can't be named to it, so its relay answers those with a `tally`: how
+// many of the device's writes it has applied, in all cases. They're always its earliest ones.
+pub type Message = update(Update) | ack(UpdateId) | tally(Int)
 
-// The update that a message carries or acknowledges.
-pub fn Message.subject(self) -> UpdateId {
+// The update that a message carries or acknowledges by name.
+pub fn Message.subject(self) -> UpdateId? {
   match self {
     :update(update) => update.id
     :ack(id) => id
+    :tally(_) => none
   }
 }
 
@@ -33,6 +36,7 @@ pub inline fn Message.names_only(self, is_fit: fn(UpdateId) -> Bool) -> Bool {
   match self {
     :update(update) => is_fit(update.id) and update.after.all(id => is_fit(id))
     :ack(id) => is_fit(id)
+    :tally(_) => true
   }
 }
 
