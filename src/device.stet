@@ -1,5 +1,5 @@
 // A staff member's device. It knows only its own cases, and talks only to its relay.
-import ./access { Access }
+import ./access { Access, WallChange }
 import ./ancestry { all_lead_to_last, are_followed, leads_to }
 import ./journal { Journal }
 import ./link { Link }
@@ -16,9 +16,8 @@ pub type Device {
   last_write: Size = 0,  // Its position in the journal, or 0 before the first.
 }
   claim @link.clearance is :every_case
-  claim every method {
-    @name == old @name and identical(@access, old @access) and @link.peer == old @link.peer
-  }
+  claim every method { @name == old @name and @link.peer == old @link.peer }
+  claim every method except [change_wall] { identical(@access, old @access) }
   claim @link.history.is_prefix_of(@journal.applied)
   claim @last_write <= @journal.applied.size and are_followed(@journal.applied, @last_write)
 
@@ -168,6 +167,14 @@ pub fn Device.send(edit self, now: Int) -> List<Envelope> {
 
   messages = @link.send(@journal, now)
   messages.map(message => Envelope { from: @name, to: @link.peer, message })
+}
+
+// What the device has applied stays in its journal, where later writes follow it. It's sealed for
+// as long as its case is hidden.
+pub fn Device.change_wall(edit self, change: WallChange) {
+  @access.apply(change)
+  @journal.drop_outdated(change)
+  @link.forget_dropped(@journal)
 }
 
 // Forgets what isn't on disk.

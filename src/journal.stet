@@ -1,5 +1,6 @@
 // The causal order rule, which devices and relays both follow: an update is applied once, as soon
 // as its prerequisites have been.
+import ./access { WallChange }
 import ./ancestry { is_prerequisite }
 import ./update { Update, UpdateId }
 
@@ -47,6 +48,8 @@ pub fn Journal.has_applied(self, id: UpdateId) -> Bool {
 
   @positions.has(id)
 }
+
+pub fn Journal.is_waiting(self, id: UpdateId) -> Bool { @waiting_ids.has(id) }
 
 pub spec fn Journal.held(self) -> [Update] { @applied + @waiting }
 
@@ -98,7 +101,7 @@ pub fn Journal.receive(edit self, update: Update) {
     @applied == old @applied + [update] and @waiting == old @waiting
   }
 
-  if @has_applied(update.id) or @waiting_ids.has(update.id) { return }
+  if @has_applied(update.id) or @is_waiting(update.id) { return }
 
   @waiting.push(update)
   @waiting_ids.add(update.id)
@@ -123,6 +126,18 @@ pub fn Journal.receive(edit self, update: Update) {
     @positions[ready.id] = @applied.size
     @applied.push(ready)
   }
+}
+
+// Drops the waiting updates that a change of walls has outdated. They haven't been acknowledged, so
+// the relay sends again those that are still visible, with their new prerequisites.
+pub fn Journal.drop_outdated(edit self, change: WallChange) {
+  claim @applied == old @applied
+  claim every held: Update {
+    @waiting.has(held) == ((old @waiting).has(held) and not change.outdates(:update(held)))
+  }
+
+  @waiting.retain(held => not change.outdates(:update(held)))
+  @waiting_ids = Set.of(@waiting.map(held => held.id))
 }
 
 // Applied updates are on disk, but those that are waiting are only in memory.

@@ -433,6 +433,11 @@ pub fn Link.change_wall(edit self, change: WallChange) {
   @next_position = 0
 }
 
+// An update that the journal has dropped may never be applied, so its ack would be owed for good.
+pub fn Link.forget_dropped(edit self, journal: Journal) {
+  @acks_owed.retain(id => journal.has_applied(id) or journal.is_waiting(id))
+}
+
 // Only what the peer has confirmed is on disk, so sending resumes at each author's first update
 // that it hasn't. The backlog is kept, since it's only an index of what's on disk.
 pub fn Link.crash(edit self) {

@@ -34,8 +34,11 @@ fn play(script: Script, options: RunOptions, print: fn(Str) fails io.Error) {
       :act(action) => office.perform(action, (tick, event) => {
         receipts.record(event)
 
-        // A refused write leaves no mark on the report, so it's always printed.
-        if options.trace or event is :refused(_, _, _) { print(timeline.line(tick, event)) }
+        // The report doesn't show a refused write, or when a wall changed, so they're always
+        // printed.
+        if options.trace or event is :refused(_, _, _) | :changed_wall(_, _) {
+          print(timeline.line(tick, event))
+        }
       })
       :show => {
         for line in report.describe(office, receipts) { print(line) }

@@ -167,11 +167,11 @@ fn play_at_two_relays(steps: Str, options: Str = "") -> Text {
 
 fn writes(author: Str, case: Str, count: Int) -> Text { "write {author} {case} Hi\n".repeat(count) }
 
-// The rows under a title in Cal's part of the last report, with single spaces between their words.
-fn rows_of_cal(output: Str, title: Str) -> List<Text> {
-  part = output.split_text("cal at south sees checklist\n").last() else panic("there's a report")
+// The rows under a title in a device's part of the last report, with single spaces between words.
+fn rows_of(device: Str, output: Str, title: Str) -> List<Text> {
+  part = output.split_text("\n\n{device} at ").last() else panic("there's a report")
   var rows = List<Text>(), section = ""
-  for line in part.trim_end().lines() {
+  for line in part.cut_text("\n\n").0.lines()[1..] {
     if not line[..12].is_blank() { section = line[..12].trim() }
     if section == title { rows.push(line[12..].words().list().join(" ")) }
   }
@@ -189,9 +189,9 @@ test "updates that are stuck between relays don't hold up an unrelated one" with
   )
   with_tool(() => {
     output = play_at_two_relays(lose_first_note + stuck + eve_writes_later)
-    expect rows_of_cal(output, "received") == ["checklist/eve#1 after nothing"]
-    expect rows_of_cal(output, "applied") == ["checklist/eve#1 Call the clerk"]
-    expect rows_of_cal(output, "waiting") == ["nothing"]
+    expect rows_of("cal", output, "received") == ["checklist/eve#1 after nothing"]
+    expect rows_of("cal", output, "applied") == ["checklist/eve#1 Call the clerk"]
+    expect rows_of("cal", output, "waiting") == ["nothing"]
     expect output.contains("relay south has applied 1 update\n")
   })
 }
@@ -200,8 +200,8 @@ test "updates that are stuck on the way to a device don't hold up an unrelated o
   losses = "lose checklist/ann#1 to cal\nlose checklist/ann#1 to eve\n"
   with_tool(() => {
     output = play_at_two_relays(losses + writes("ann", "checklist", 40) + eve_writes_later)
-    expect rows_of_cal(output, "applied") == ["checklist/eve#1 Call the clerk"]
-    expect rows_of_cal(output, "waiting")
+    expect rows_of("cal", output, "applied") == ["checklist/eve#1 Call the clerk"]
+    expect rows_of("cal", output, "waiting")
       == List.filled_by(31, at => "checklist/ann#{at + 2} for checklist/ann#{at + 1}")
   })
 }
@@ -215,7 +215,8 @@ test "unrelated updates pass stuck ones after a crash too" with scenarios {
   (ending, at_south) = each(("", 40), ("settle", 140))
   with_tool(() => {
     output = play_at_two_relays(steps + ending)
-    expect rows_of_cal(output, "applied") == List.filled_by(40, at => "checklist/eve#{at + 1} Hi")
+    expect rows_of("cal", output, "applied")
+      == List.filled_by(40, at => "checklist/eve#{at + 1} Hi")
     expect output.contains("relay south has applied {at_south} updates\n")
   })
 }
@@ -237,10 +238,114 @@ test "a relay waits for an update's hidden ancestor, and its report says so" wit
     expect stuck.contains(
       "south has applied 0 updates\n  waiting   checklist/ann#1  for harbor/ann#1\n"
     )
-    expect rows_of_cal(stuck, "received") == ["nothing"]
+    expect rows_of("cal", stuck, "received") == ["nothing"]
 
     settled = play_at_two_relays(steps + "settle")
-    expect rows_of_cal(settled, "received") == ["checklist/ann#1 after nothing"]
-    expect rows_of_cal(settled, "applied") == ["checklist/ann#1 Hi"]
+    expect rows_of("cal", settled, "received") == ["checklist/ann#1 after nothing"]
+    expect rows_of("cal", settled, "applied") == ["checklist/ann#1 Hi"]
+  })
+}
+
+const one_relay = """
+  relay north
+  device ann at north sees checklist harbor
+  device cal at north sees checklist harbor
+  device dee at north sees checklist
+  device eve at north sees checklist
+  """
+
+fn play_at_one_relay(steps: [Str], options: Str = "") -> Text {
+  played = run_command("run - {options}", input: "{one_relay}\n{steps.join("\n")}")
+  expect played.exit_code == 0
+  played.stdout
+}
+
+fn applied_by(device: Str, output: Str) -> List<Text> {
+  rows_of(device, output, "applied").map(row => "{row.cut(' ').0}")
+}
+
+test "after a bar, nothing that names the case arrives, even if it was on its way" with scenarios {
+  steps = ["write ann harbor Hi", "write ann checklist Hi", "run 2", "bar cal harbor", "settle"]
+  with_tool(() => {
+    output = play_at_one_relay(steps, each("", "--trace"))
+    expect output.contains("   2  cal is barred from harbor\n")
+    expect rows_of("cal", output, "received") == ["checklist/ann#1 after nothing"]
+    expect applied_by("cal", output) == ["checklist/ann#1"] and not output.contains("sealed")
+  })
+}
+
+test "a barred device stops waiting for the case, but not for what's behind it" with scenarios {
+  steps = "lose checklist/ann#1 to cal\nlose harbor/ann#1 to cal\n"
+    + "write ann checklist Hi\nwrite ann harbor Hi\n".repeat(2)
+    + "run 5"
+  with_tool(() => {
+    expect rows_of("cal", play_at_one_relay([steps]), "waiting")
+      == ["checklist/ann#2 for harbor/ann#1", "harbor/ann#2 for checklist/ann#2"]
+    expect rows_of("cal", play_at_one_relay([steps, "bar cal harbor", "show"]), "waiting")
+      == ["nothing"]
+
+    later = play_at_one_relay([steps, "bar cal harbor", "run 20"])
+    expect applied_by("cal", later) == ["nothing"]
+    expect rows_of("cal", later, "waiting") == ["checklist/ann#2 for checklist/ann#1"]
+
+    settled = play_at_one_relay([steps, "bar cal harbor", "run 20", "settle"])
+    expect applied_by("cal", settled) == ["checklist/ann#1", "checklist/ann#2"]
+    expect not settled.contains("sealed")
+  })
+}
+
+test "a bar leaves a waiting update that doesn't name the case" with scenarios {
+  steps = ["lose checklist/ann#1 to cal", writes("ann", "checklist", 2), "run 5", "bar cal harbor"]
+  with_tool(() => {
+    expect rows_of("cal", play_at_one_relay(steps), "waiting")
+      == ["checklist/ann#2 for checklist/ann#1"]
+  })
+}
+
+test "writes that hadn't left a barred device get out, and then all is silent" with scenarios {
+  steps = "cut north cal\n"
+    + writes("cal", "harbor", 40)
+    + "write cal checklist Hi\nrun 5\nbar cal harbor\ncrash cal\nsettle\nrun 20"
+  notes = List.filled_by(40, at => "harbor/cal#{at + 1}")
+  with_tool(() => {
+    output = play_at_one_relay([steps], "--trace")
+    expect applied_by("ann", output) == notes + ["checklist/cal#1"]
+    for device in ["cal", "dee", "eve"] { expect applied_by(device, output) == ["checklist/cal#1"] }
+    expect rows_of("cal", output, "sealed") == notes
+    expect not output.lines().any(line => line.contains("-> cal") and line.contains("harbor"))
+    expect output.contains("north -> cal: ack your first 32 writes\n")
+
+    longer = play_at_one_relay([steps, "run 20"], "--trace")
+    expect longer.cut_text("== Tick").0 == output.cut_text("== Tick").0
+  })
+}
+
+test "a barred device's later writes still follow its sealed ones" with scenarios {
+  steps = """
+    lose harbor/cal#1 to ann
+    write cal harbor Hi
+    run 10
+    bar cal harbor
+    write cal checklist Hi
+    run 20
+    """
+  with_tool(() => {
+    output = play_at_one_relay([steps])
+    expect applied_by("dee", output) == ["checklist/cal#1"]
+    expect applied_by("ann", output) == ["nothing"]
+    expect rows_of("ann", output, "waiting") == ["checklist/cal#1 for harbor/cal#1"]
+  })
+}
+
+test "a change of walls that's miswritten is refused, and nothing is run" with scenarios {
+  (line, problem) = each(
+    ("bar cal harbour", "no device sees that case"),
+    ("bar north harbor", "no device has that name"),
+    ("bar cal", "this isn't a command, or its words are wrong"),
+    ("bar cal harbor checklist", "this isn't a command, or its words are wrong"),
+  )
+  with_tool(() => {
+    expect run_command("run -", input: "{one_relay}\n{line}")
+      == CommandResult { exit_code: 1, stderr: "walls: line 6: {problem}\n" }
   })
 }

@@ -1,5 +1,6 @@
 // A simulated network that loses, repeats and reorders messages. The same seed gives the same run.
 import random { Rng }
+import ./access { WallChange }
 import ./update { Envelope, UpdateId }
 
 pub type Percent = Int where 0 <= it <= 100
@@ -31,13 +32,13 @@ pub type Network {
   rng: Rng,
   in_transit: Map<Int, List<Envelope>> = Map(),  // By the tick at which they arrive.
 
-  // Every message that it has ever been given.
+  // Every message that it has ever been given, but for those that have been withdrawn.
   pub readonly sent: ProofOnly<List<Envelope>> = proof_only([]),
 }
   claim every _, due in @in_transit {
     every envelope in due { @sent.has(envelope) }
   }
-  claim every method except [send] { @sent == old @sent }
+  claim every method except [send, withdraw] { @sent == old @sent }
 
 pub fn Network.new(take rng: Rng) -> Network { Network { rng } }
 
@@ -76,6 +77,22 @@ pub fn Network.arrivals(edit self, now: Int) -> List<Arrival> {
   }
 
   arrivals
+}
+
+// Takes back the messages on their way to a device that a change of its walls has outdated.
+pub fn Network.withdraw(edit self, device: Str, change: WallChange) {
+  claim every envelope: Envelope {
+    @sent.has(envelope) == ((old @sent).has(envelope) and not is_outdated(envelope, device, change))
+  }
+
+  @sent = proof_only(@sent.filter(envelope => not is_outdated(envelope, device, change)))
+  for _, edit due in @in_transit {
+    due.retain(envelope => not is_outdated(envelope, device, change))
+  }
+}
+
+fn is_outdated(envelope: Envelope, device: Str, change: WallChange) -> Bool {
+  envelope.to == device and change.outdates(envelope.message)
 }
 
 // Ends every fault. Messages that are already late stay late.

@@ -2,6 +2,7 @@
 part promises
 
 import random { Rng }
+import ./access { WallChange }
 import ./ancestry { has_author_chains, leads_to }
 import ./delivery { are_confirmations_true, has_applied, is_all_delivered }
 import ./device { Device }
@@ -20,6 +21,7 @@ const longest_outage = 10  // In ticks, for a node that crashes at random.
 
 pub type Action =
   | write(author: Text, case: Text, text: Text)
+  | change_wall(device: Text, WallChange)
   | run(ticks: Size)
   | set_faults(Faults)
   | block(Block)
@@ -33,6 +35,7 @@ pub type Refusal = down | barred
 pub type Event =
   | wrote(Update)
   | refused(author: Text, case: Text, Refusal)
+  | changed_wall(device: Text, WallChange)
   | received(Envelope)
   | lost(Envelope)
   | repeated(Envelope)
@@ -120,6 +123,7 @@ pub fn Office.perform<E>(edit self, action: Action, observe: fn(Int, Event) fail
 
   match action {
     :write(author, case, text) => @write(author, case, text)
+    :change_wall(device, change) => @change_wall(device, change)
     :run(ticks) => for _ in 0..ticks { @tick(observe) }
     :set_faults(faults) => @network.faults = faults
     :block(block) => @network.blocks.push(block)
@@ -199,6 +203,16 @@ fn Office.write(edit self, author: Str, case: Str, text: Str) {
   } else {
     @events.push(:refused(author, case, :barred))
   }
+}
+
+// This takes effect at once, even on a node that's down or cut off.
+fn Office.change_wall(edit self, name: Str, change: WallChange) {
+  if not @devices[name].access.is_changed_by(change) { return }
+
+  @devices[name].change_wall(change)
+  @relays[@devices[name].link.peer].change_wall(name, change)
+  @network.withdraw(name, change)
+  @events.push(:changed_wall(name, change))
 }
 
 fn Office.tick<E>(edit self, observe: fn(Int, Event) fails E) {

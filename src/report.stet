@@ -51,7 +51,9 @@ fn device_lines(office: Office, device: Device, receipts: Receipts) -> List<Text
 
   var lines: List<Text> = ["{node_name(office, device.name)} at {device.link.peer} sees {cases}"]
   lines += section("received", received_rows(receipts, device.name))
-  lines += section("applied", device.journal.applied.map(update => row(update.id, update.text)))
+  lines += section("applied", applied_rows(device))
+  sealed = sealed_rows(device)
+  if not sealed.is_empty() { lines += section("sealed", sealed) }
   lines += section("waiting", waiting_rows(device.journal))
   lines
 }
@@ -65,6 +67,18 @@ fn received_rows(receipts: Receipts, node: Str) -> List<List<Text>> {
   received.map((id, receipt) => {
     copies = if receipt.copies > 1 { " ({receipt.copies} copies)" } else { "" }
     row(id, "after {list_ids(receipt.update.after)}{copies}")
+  })
+}
+
+fn applied_rows(device: Device) -> List<List<Text>> {
+  device.journal.applied.filter_map(update => {
+    if device.access.sees(update.id) { row(update.id, update.text) } else { none }
+  })
+}
+
+fn sealed_rows(device: Device) -> List<List<Text>> {
+  device.journal.applied.filter_map(update => {
+    if device.access.sees(update.id) { none } else { ["{update.id}"] }
   })
 }
 

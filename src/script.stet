@@ -92,20 +92,24 @@ fn check_name(name: Str) {
 
 fn Script.parse_write(self, line: Str) -> Action {
   ["write", author, case, _, ..] = line.words().list() else fail Problem.no_text
-  @check_author_and_case(author, case)
+  @check_device_and_case(author, case)
 
   var text = line
   for word in ["write", author, case] { text = text.trim_prefix(word).trim_start() }
   :write(author, case, text)
 }
 
-fn Script.check_author_and_case(self, author: Str, case: Str) {
-  if @plan.member(author) is none { fail Problem.unknown_device }
+fn Script.check_device_and_case(self, device: Str, case: Str) {
+  if @plan.member(device) is none { fail Problem.unknown_device }
   if not @plan.staff.any(member => member.cases.has(case)) { fail Problem.unknown_case }
 }
 
 fn Script.parse_action(self, words: [Str]) -> Action {
   match words {
+    ["bar", device, case] => {
+      @check_device_and_case(device, case)
+      :change_wall(device, :bar(case))
+    }
     ["run", ticks] => :run(parse_ticks(ticks))
     ["faults", ..] => :set_faults(parse_faults(words[1..]))
     ["cut", one, other] => {
@@ -131,7 +135,7 @@ fn Script.parse_id(self, word: Str) -> UpdateId {
   (author, some(digits)) = rest.cut('#') else fail Problem.bad_id
   number = digits.to_int() else fail Problem.bad_id
   if number < 1 { fail Problem.bad_id }
-  @check_author_and_case(author, case)
+  @check_device_and_case(author, case)
   UpdateId { case, author, number }
 }
 
