@@ -2,7 +2,7 @@
 // have a copy on disk, and a change is made to both at once.
 import ./update { Message, UpdateId }
 
-pub type WallChange = bar(case: Text)
+pub type WallChange = bar(case: Text) | admit(case: Text)
 
 pub type Access {
   pub readonly device: Text,
@@ -17,9 +17,20 @@ pub fn Access.sees(self, id: UpdateId) -> Bool { @cases.has(id.case) }
 // Whether the device sees this update's case now, or did before a bar.
 pub fn Access.has_seen(self, id: UpdateId) -> Bool { @sees(id) or @changed.has(id.case) }
 
+// Whether the device is sure to have applied an update's ancestor, if it has applied the update.
+//
+// That always holds in a case that it has seen from the start. In one that it was admitted to, the
+// update may have been applied while the ancestor was hidden, unless they share the case. Even then
+// the device's own write shows nothing about what others wrote, since it didn't wait for that.
+pub fn Access.can_stand_for(self, update: UpdateId, ancestor: UpdateId) -> Bool {
+  if @sees(ancestor) and not @changed.has(ancestor.case) { return true }
+  update.case == ancestor.case and (update.author != @device or ancestor.author == @device)
+}
+
 pub fn Access.is_changed_by(self, change: WallChange) -> Bool {
   match change {
     :bar(case) => @cases.has(case)
+    :admit(case) => not @cases.has(case)
   }
 }
 
@@ -31,6 +42,10 @@ pub fn Access.apply(edit self, change: WallChange) {
       @cases.retain(each => each != case)
       @changed.add(case)
     }
+    :admit(case) => {
+      @cases.add(case)
+      @changed.add(case)
+    }
   }
 }
 
@@ -38,5 +53,8 @@ pub fn Access.apply(edit self, change: WallChange) {
 pub fn WallChange.outdates(self, message: Message) -> Bool {
   match self {
     :bar(case) => not message.names_only(id => id.case != case)
+
+    // Its prerequisites leave out any ancestors in the new case.
+    :admit(_) => message is :update(_)
   }
 }

@@ -4,6 +4,7 @@
 // the start of each chain, so it's enough to record where they stop: a vector clock. Each author
 // needs just one chain, since a write follows all of its author's earlier ones.
 import ./ancestry { leads_to, past_is_fixed }
+import ./case_index { CaseIndex }
 import ./journal { Journal }
 import ./update { Update }
 
@@ -24,8 +25,9 @@ spec fn are_exact(entries: [Entry], history: [Update]) -> Bool {
 }
 
 pub type Lineage {
-  entries: List<Entry> = [],       // By position in the history.
-  tips: List<Size> = [],           // The position of each chain's last update.
+  entries: List<Entry> = [],  // By position in the history.
+  tips: List<Size> = [],      // The position of each chain's last update.
+  by_case: CaseIndex = CaseIndex(),
   counts: Map<Text, Int> = Map(),  // By author.
   pub readonly history: ProofOnly<List<Update>> = proof_only([]),
 }
@@ -54,6 +56,18 @@ pub fn Lineage.leads_to(self, earlier: Int, later: Int) -> Bool {
   claim result == leads_to(@history, earlier, later)
 
   earlier < reach_in(@entries[later].reach, @entries[earlier].chain)
+}
+
+// Each chain's latest ancestor in this case, of the update at `position`.
+pub fn Lineage.last_ancestors_in(self, case: Text, position: Int) -> List<Int> {
+  proved require 0 <= position < @history.size
+
+  var ancestors = List<Int>()
+  for chain, end in @entries[position].reach {
+    if @by_case.last_before(case, chain, min(end, position)) is some(at) { ancestors.push(at) }
+  }
+
+  ancestors
 }
 
 pub fn Lineage.count_by(self, author: Text) -> Int {
@@ -97,6 +111,7 @@ fn Lineage.add_next(edit self, journal: Journal) {
   entry = Entry { chain, reach }
   proof stay_exact(@entries, entry, @history, journal.applied)
   @entries.push(entry)
+  @by_case.push(journal.applied[position].id.case, chain, position)
   @counts.increment(author)
   @history = proof_only(journal.applied[..position + 1])
 }

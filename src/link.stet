@@ -383,7 +383,7 @@ fn Link.offer_backlog(edit self, journal: Journal, now: Int, lineage: Lineage) {
 
       update = match @clearance {
         :every_case => journal.applied[position]
-        :only(access) => wall.rewrite(journal, lineage, position, access.cases)
+        :only(access) => wall.rewrite(journal, lineage, position, access)
           else panic("the backlog has nothing hidden")
       }
 

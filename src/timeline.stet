@@ -11,6 +11,7 @@ fn sentence(event: Event) -> Text {
     :refused(author, case, :down) => "{author} can't write in {case}: the device is down"
     :refused(author, case, :barred) => "{author} can't write in {case}: it's behind a wall"
     :changed_wall(device, :bar(case)) => "{device} is barred from {case}"
+    :changed_wall(device, :admit(case)) => "{device} is admitted to {case}"
     :received(envelope) => route(envelope)
     :lost(envelope) => "{route(envelope)} (lost)"
     :repeated(envelope) => "the network makes a copy of {route(envelope)}"

@@ -3,6 +3,7 @@
 // A history is a relay's applied updates, in the order in which it applied them.
 part guarantees
 
+import ./access { Access }
 import ./ancestry {
   are_concurrent, are_visible_ancestors, imply_visible_ancestors, is_prerequisite, leads_to,
   leads_to_any, is_part_of, past_is_shared, has_same_past,
@@ -12,13 +13,14 @@ import ./journal { Journal, is_in_order }
 import ./lineage { Lineage }
 import ./update { Update, UpdateId }
 
-// Returns the update at `position` as a device that sees `cases` should get it, or none if it's
-// hidden from that device.
-pub fn rewrite(journal: Journal, lineage: Lineage, position: Int, cases: Set<Text>) -> Update? {
+// Returns the update at `position` as a device should get it, or none if it's hidden from that
+// device.
+pub fn rewrite(journal: Journal, lineage: Lineage, position: Int, access: Access) -> Update? {
   require 0 <= position < journal.applied.size
   proved require lineage.history == journal.applied
 
   spec history = journal.applied
+  spec cases = access.cases
   claim (result is not none) == cases.has(history[position].id.case)
   claim if result is some(sent) {
     sent.id == history[position].id and sent.text == history[position].text
@@ -27,28 +29,31 @@ pub fn rewrite(journal: Journal, lineage: Lineage, position: Int, cases: Set<Tex
   claim if result is some(sent) { is_rewritten(history, cases, sent) }
 
   update = journal.applied[position]
-  if not cases.has(update.id.case) { return none }
+  if not access.sees(update.id) { return none }
 
   // Sorting hides the order of the history, which hidden updates can affect.
-  Update { ..update, after: nearest_visible(journal, lineage, position, cases).sorted() }
+  Update { ..update, after: nearest_visible(journal, lineage, position, access).sorted() }
 }
 
-// Finds the visible ancestors of an update that no other visible ancestor follows. Leaving out the
-// rest isn't only tidy, since a needless prerequisite would show that a hidden update was replaced.
+// Finds the visible ancestors of an update that no later one can stand for. Until the device is
+// admitted to a case, those are just the latest. Leaving out the rest isn't only tidy, since a
+// needless prerequisite would show that a hidden update was replaced.
 //
 // The walk takes the latest ancestor first, so it meets each after all that follow it. It goes on
 // only through hidden ones, and never looks at the unrelated updates in between, of which there are
-// many if the author was far behind.
+// many if the author was far behind. An admitted case's ancestors can be any distance behind the
+// visible ones, so they're looked up.
 fn nearest_visible(
   journal: Journal,
   lineage: Lineage,
   position: Int,
-  cases: Set<Text>,
+  access: Access,
 ) -> List<UpdateId> {
   require 0 <= position < journal.applied.size
   proved require lineage.history == journal.applied
 
   spec history = journal.applied
+  spec cases = access.cases
   claim are_visible_ancestors(history, position, cases, result)
   claim imply_visible_ancestors(history, position, cases, result)
   claim are_concurrent(history, result)
@@ -59,6 +64,10 @@ fn nearest_visible(
   var nearest = List<Int>()
   var open = Frontier()  // Ancestors that the walk has yet to account for.
   open.extend(journal.prerequisites(position))
+  for case in access.changed {
+    if access.cases.has(case) { open.extend(lineage.last_ancestors_in(case, position)) }
+  }
+
   loop {
     invariant every at: Int {
       if open.has(at) { 0 <= at < position and leads_to(history, at, position) }
@@ -100,9 +109,16 @@ fn nearest_visible(
       ancestry.chains_join(history, earlier, at, found)
     }
 
-    if nearest.any(found => lineage.leads_to(at, found)) { continue }
+    id = journal.applied[at].id
+    is_visible = access.sees(id)
+    is_accounted_for = nearest.any(found => {
+      lineage.leads_to(at, found)
+        and (not is_visible or access.can_stand_for(journal.applied[found].id, id))
+    })
 
-    if cases.has(journal.applied[at].id.case) {
+    if is_accounted_for { continue }
+
+    if is_visible {
       nearest.push(at)
     } else {
       prerequisites = journal.prerequisites(at)

@@ -3,8 +3,12 @@ import ./samples { follow_up, journal_of, lineage_of, note, opening }
 const shared_only: Set<Text> = Set.of(["checklist"])
 
 fn rewrite_in(history: [Update], position: Int, cases: Set<Text>) -> Update? {
+  rewrite_for(Access("cal", cases), history, position)
+}
+
+fn rewrite_for(access: Access, history: [Update], position: Int) -> Update? {
   journal = journal_of(history)
-  rewrite(journal, lineage_of(journal), position, cases)
+  rewrite(journal, lineage_of(journal), position, access)
 }
 
 test "an order that passes through a hidden note is kept, without naming the note" {
@@ -63,4 +67,34 @@ test "in every history of five updates, the prerequisites are the latest visible
       expect rewrite_in(history, 4, shared_only) == Update { ..last, after }
     }
   }
+}
+
+fn admitted_to_harbor(device: Str) -> Access {
+  var access = Access(device, shared_only)
+  access.apply(:admit("harbor"))
+  access
+}
+
+// A chain of updates, from their cases and authors.
+fn chain_of(writes: [(Str, Str)]) -> List<Update> {
+  var history = List<Update>()
+  for at, (case, author) in writes {
+    after = history.last_items(1).map(last => last.id)
+    history.push(Update { id: UpdateId { case, author, number: at + 1 }, text: "Hi", after })
+  }
+
+  history
+}
+
+test "an admitted device is told of the case's latest ancestor, even behind a visible one" {
+  history =
+    chain_of([("harbor", "ann"), ("harbor", "bo"), ("checklist", "bo"), ("checklist", "bo")])
+  expect rewrite_for(admitted_to_harbor("dee"), history, 3)?.after == [history[2].id, history[1].id]
+}
+
+test "a device's own write doesn't stand for the history that it didn't wait for" {
+  history =
+    chain_of([("harbor", "ann"), ("checklist", "ann"), ("harbor", "dee"), ("harbor", "ann")])
+  expect rewrite_for(admitted_to_harbor("dee"), history, 3)?.after == [history[0].id, history[2].id]
+  expect rewrite_for(admitted_to_harbor("eve"), history, 3)?.after == [history[2].id]
 }
