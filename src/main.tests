@@ -337,10 +337,118 @@ test "a barred device's later writes still follow its sealed ones" with scenario
   })
 }
 
+test "a case is handed over from one device to another" with scenarios {
+  steps = """
+    write ann harbor One
+    run 10
+    bar cal harbor
+    admit dee harbor
+    write cal harbor Refused
+    write ann harbor Two
+    settle
+    """
+  beginning = """
+      10  cal is barred from harbor
+      10  dee is admitted to harbor
+      10  cal can't write in harbor: it's behind a wall
+    == Tick
+    """
+  cal_and_dee = """
+    cal at north sees checklist
+      received  harbor/ann#1  after nothing
+      applied   nothing
+      sealed    harbor/ann#1
+      waiting   nothing
+
+    dee at north sees checklist, harbor
+    """
+  with_tool(() => {
+    output = play_at_one_relay([steps])
+    expect output.starts_with(beginning) and output.contains("\n{cal_and_dee}\n")
+    expect rows_of("dee", output, "applied") == ["harbor/ann#1 One", "harbor/ann#2 Two"]
+  })
+}
+
+test "an admitted device waits for history that's behind what it has applied" with scenarios {
+  steps = """
+    cut north eve
+    write eve checklist Hi
+    write ann harbor Hi
+    write ann checklist Hi
+    run 10
+    heal
+    lose harbor/ann#1 to dee
+    admit dee harbor
+    write dee harbor Hi
+    write ann checklist Hi
+    run 30
+    """
+  at_first: List<Text> = ["checklist/ann#1", "harbor/dee#1", "checklist/eve#1"]
+  with_tool(() => {
+    stuck = play_at_one_relay([steps])
+    expect applied_by("dee", stuck) == at_first
+    expect rows_of("dee", stuck, "waiting") == ["checklist/ann#2 for harbor/ann#1"]
+    expect applied_by("dee", play_at_one_relay([steps, "settle"]))
+      == at_first + ["harbor/ann#1", "checklist/ann#2"]
+  })
+}
+
+test "an update that was on its way or waiting at an admit waits for the new case" with scenarios {
+  steps = """
+    lose harbor/ann#1 to dee
+    write ann checklist Hi
+    write ann harbor Hi
+    write ann checklist Hi
+    """
+  pause = each("run 2", "lose checklist/ann#1 to dee\nrun 5\nheal\nlose harbor/ann#1 to dee")
+  with_tool(() => {
+    output = play_at_one_relay([steps, pause, "admit dee harbor", "run 20"])
+    expect applied_by("dee", output) == ["checklist/ann#1"]
+    expect rows_of("dee", output, "waiting") == ["checklist/ann#2 for harbor/ann#1"]
+  })
+}
+
+test "a device that's let back in has its sealed updates again, in their places" with scenarios {
+  out = """
+    write cal harbor One
+    write cal checklist Two
+    settle
+    crash north
+    bar cal harbor
+    restart north
+    write ann harbor Three
+    settle
+    """
+  back_in = "crash cal\nadmit cal harbor\nsettle\nwrite cal harbor Four\nsettle"
+  with_tool(() => {
+    barred = play_at_one_relay([out])
+    expect applied_by("cal", barred) == ["checklist/cal#1"]
+    expect rows_of("cal", barred, "sealed") == ["harbor/cal#1"]
+    expect rows_of("cal", barred, "received") == ["nothing"]
+
+    admitted = play_at_one_relay([out, back_in])
+    expect rows_of("cal", admitted, "applied")
+      == ["harbor/cal#1 One", "checklist/cal#1 Two", "harbor/ann#1 Three", "harbor/cal#2 Four"]
+    expect not admitted.contains("sealed")
+  })
+}
+
+test "a bar or an admit that changes no wall changes nothing else" with scenarios {
+  before = each("", "write ann harbor Hi\nwrite ann checklist Hi\nrun 2")
+  after = each("", "settle")
+  options = each("", "--trace")
+  with_tool(() => {
+    expect play_at_one_relay([before, "bar dee harbor", "admit cal harbor", after], options)
+      == play_at_one_relay([before, after], options)
+  })
+}
+
 test "a change of walls that's miswritten is refused, and nothing is run" with scenarios {
   (line, problem) = each(
     ("bar cal harbour", "no device sees that case"),
+    ("admit dee orchard", "no device sees that case"),
     ("bar north harbor", "no device has that name"),
+    ("admit zed harbor", "no device has that name"),
     ("bar cal", "this isn't a command, or its words are wrong"),
     ("bar cal harbor checklist", "this isn't a command, or its words are wrong"),
   )

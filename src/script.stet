@@ -106,9 +106,9 @@ fn Script.check_device_and_case(self, device: Str, case: Str) {
 
 fn Script.parse_action(self, words: [Str]) -> Action {
   match words {
-    ["bar", device, case] => {
+    [verb, device, case] if verb is "bar" | "admit" => {
       @check_device_and_case(device, case)
-      :change_wall(device, :bar(case))
+      :change_wall(device, if verb == "bar" { :bar(case) } else { :admit(case) })
     }
     ["run", ticks] => :run(parse_ticks(ticks))
     ["faults", ..] => :set_faults(parse_faults(words[1..]))
