@@ -1,6 +1,7 @@
 // Checks the rules in NOTES.md on whole offices, under every kind of fault. The model works out the
 // true order from what each author had applied when they wrote, and not from any prerequisites.
 import random
+import ./access { WallChange }
 import ./network { Faults }
 import ./office { Action, Event, Office }
 import ./plan { Member, Plan }
@@ -9,6 +10,7 @@ import ./update { Envelope, Update, UpdateId }
 data Model {
   cases_of: Map<Text, List<Text>>,
   applied: Map<Text, List<UpdateId>>,
+  admitted: Set<(Text, Text)> = Set(),  // Each device, and a case that it has been let into.
   ancestors: Map<UpdateId, Set<UpdateId>> = Map(),
   texts: Map<UpdateId, Text> = Map(),
   waits: Int = 0,
@@ -23,6 +25,8 @@ fn Model.new(plan: Plan) -> Model {
 
 fn Model.sees(self, device: Str, id: UpdateId) -> Bool { @cases_of[device].has(id.case) }
 
+fn Model.was_admitted(self, device: Text, id: UpdateId) -> Bool { @admitted.has((device, id.case)) }
+
 fn Model.visible_ancestors(self, device: Str, id: UpdateId) -> List<UpdateId> {
   @ancestors[id].keys().filter(ancestor => @sees(device, ancestor))
 }
@@ -30,6 +34,11 @@ fn Model.visible_ancestors(self, device: Str, id: UpdateId) -> List<UpdateId> {
 fn Model.observe(edit self, event: Event) {
   match event {
     :wrote(update) => @record_write(update)
+    :changed_wall(device, :bar(case)) => @cases_of[device].retain(each => each != case)
+    :changed_wall(device, :admit(case)) => {
+      @cases_of[device].push(case)
+      @admitted.add((device, case))
+    }
     :received(envelope) | :lost(envelope) if @cases_of.has(envelope.to) => @check_message(envelope)
     :applied(node, id) if @cases_of.has(node) => @record_applied(node, id)
     :held(node, id, missing) if @cases_of.has(node) => {
@@ -55,29 +64,47 @@ fn Model.record_write(edit self, update: Update) {
 
 fn Model.record_applied(edit self, device: Str, id: UpdateId) {
   expect @sees(device, id) and not @applied[device].has(id)
-  expect @visible_ancestors(device, id).all(ancestor => @applied[device].has(ancestor))
+
+  // Only a device's own write can go ahead of history, and only in a case that it was admitted to.
+  expect @visible_ancestors(device, id).all(ancestor => {
+    @applied[device].has(ancestor) or (id.author == device and @was_admitted(device, ancestor))
+  })
+
   @applied[device].push(id)
 }
 
 fn Model.check_message(self, envelope: Envelope) {
   match envelope.message {
     :ack(id) => expect @sees(envelope.to, id)
-    :tally(_) => panic("no wall has changed")
+    :tally(count) => expect count <= @texts.count((id, _) => id.author == envelope.to)
     :update(update) => {
       expect @sees(envelope.to, update.id) and update.text == @texts[update.id]
 
       visible = @visible_ancestors(envelope.to, update.id)
-      latest = visible.filter(id => not visible.any(other => @ancestors[other].has(id)))
-      expect update.after == latest.sorted()
+      var expected = Set.of(@latest(visible))
+      for _, in_case in visible
+          .filter(id => @was_admitted(envelope.to, id))
+          .group_by(id => id.case) {
+        expected.extend(@latest(in_case))
+        expected.extend(@latest(in_case.filter(id => id.author != envelope.to)))
+      }
+
+      expect update.after == expected.keys().sorted()
     }
   }
+}
+
+fn Model.latest(self, ids: [UpdateId]) -> List<UpdateId> {
+  ids.filter(id => not ids.any(other => @ancestors[other].has(id)))
 }
 
 fn Model.check_devices(self, office: Office) {
   for name, device in office.devices {
     expect device.journal.applied.map(update => update.id) == @applied[name]
     expect device.journal.applied.all(update => update.text == @texts[update.id])
+    expect device.access.cases.keys() == @cases_of[name]
     for held in device.journal.waiting {
+      expect @sees(name, held.id) and held.after.all(id => @sees(name, id))
       expect @visible_ancestors(name, held.id).any(id => not @applied[name].has(id))
     }
   }
@@ -118,13 +145,24 @@ fn random_action(edit rng: random.Rng, plan: Plan, written: [UpdateId]) -> Actio
   }
 }
 
-// Returns how many times a device had to wait.
-fn check_random_run(seed: Int) -> ignorable Int {
+fn random_wall_change(edit rng: random.Rng, plan: Plan) -> Action {
+  case = pick(edit rng, cases)
+  change: WallChange = if rng.chance(0.5) { :bar(case) } else { :admit(case) }
+  :change_wall(pick(edit rng, plan.staff).name, change)
+}
+
+// Returns how many times a device had to wait. Walls change at every nth action, if at all.
+fn check_random_run(seed: Int, change_every: Int? = none) -> ignorable Int {
   var rng = random.new(seed)
   plan = random_plan(edit rng)
   var office = Office(plan, seed), model = Model(plan)
-  for _ in 0..120 {
-    action = random_action(edit rng, plan, model.texts.keys())
+  for step in 1..=120 {
+    action = if change_every is some(nth) and step % nth == 0 {
+      random_wall_change(edit rng, plan)
+    } else {
+      random_action(edit rng, plan, model.texts.keys())
+    }
+
     office.perform(action, (_, event) => model.observe(event))
     model.check_devices(office)
   }
@@ -136,7 +174,8 @@ fn check_random_run(seed: Int) -> ignorable Int {
 fn check_catching_up(edit office: Office, edit model: Model) {
   office.perform(:settle, (_, event) => model.observe(event))
   for name, applied in model.applied {
-    expect applied.sorted() == model.texts.keys().filter(id => model.sees(name, id)).sorted()
+    expect applied.filter(id => model.sees(name, id)).sorted()
+      == model.texts.keys().filter(id => model.sees(name, id)).sorted()
   }
 
   // Once the late copies have arrived and been answered, the network falls silent.
@@ -151,8 +190,17 @@ test "the rules hold in 200 fixed runs, and in most of them a device has to wait
   expect List.filled_by(200, seed => check_random_run(seed)).count(waits => waits > 0) > 100
 }
 
+test "the rules hold in a random office whose walls change" (seed: Int) {
+  check_random_run(seed, 6)
+}
+
+test "the rules hold in 300 fixed runs whose walls change, seldom or often" {
+  change_every = each(3, 8, 25)
+  for seed in 0..100 { check_random_run(seed, change_every) }
+}
+
 // The random offices seldom have 32 updates outstanding on one link, so this one is given more.
-test "the rules hold while long backlogs drain through crashes" (seed: Int) {
+fn check_long_backlogs(seed: Int, changes_per_burst: Int) {
   staff: List<Member> = [
     Member { name: "ann", relay: "north", cases: ["checklist", "harbor"] },
     Member { name: "bo", relay: "south", cases: ["harbor", "orchard"] },
@@ -167,6 +215,10 @@ test "the rules hold while long backlogs drain through crashes" (seed: Int) {
       actions.push(:write(member.name, pick(edit rng, member.cases), "text {actions.size}"))
     }
 
+    for _ in 0..changes_per_burst {
+      actions += [random_wall_change(edit rng, plan), :run(rng.below(3))]
+    }
+
     actions.push(:run(rng.between(1, 20)))
   }
 
@@ -175,11 +227,19 @@ test "the rules hold while long backlogs drain through crashes" (seed: Int) {
   check_catching_up(edit office, edit model)
 }
 
+test "the rules hold while long backlogs drain through crashes" (seed: Int) {
+  check_long_backlogs(seed, 0)
+}
+
+test "the rules hold while long backlogs drain through changes of walls" (seed: Int) {
+  check_long_backlogs(seed, 4)
+}
+
 // What the events have shown of one node's link to a peer.
 data LinkModel {
   from: Text,
   to: Text,
-  visible: List<UpdateId> = [],  // What the node has applied and the peer may see, oldest first.
+  applied: List<UpdateId> = [],  // By the node, oldest first.
   confirmed: Set<UpdateId> = Set(),
   outstanding: Map<UpdateId, Int> = Map(),  // The tick at which each was last sent.
   crashed_at: Int = 0,
@@ -190,18 +250,28 @@ fn Model.may_get(self, node: Str, id: UpdateId) -> Bool {
   not @cases_of.has(node) or @sees(node, id)
 }
 
-fn LinkModel.observe(edit self, model: Model, tick: Int, event: Event) {
+fn LinkModel.observe(edit self, tick: Int, event: Event) {
   match event {
-    :wrote(update) if update.id.author == @from => @visible.push(update.id)
-    :applied(node, id) if node == @from and model.may_get(@to, id) => @visible.push(id)
+    :wrote(update) if update.id.author == @from => @applied.push(update.id)
+    :applied(node, id) if node == @from => @applied.push(id)
+    :changed_wall(device, _) if device == @to => @outstanding.clear()
     :crashed(node) if node == @from => @crashed_at = tick
     :received(envelope) if envelope.from == @to and envelope.to == @from => {
-      id = envelope.message.subject() else panic("no wall has changed")
-      @confirmed.add(id)
-      @outstanding.swap_remove(id)
+      match envelope.message {
+        :update(update) => @confirm(update.id)
+        :ack(id) => @confirm(id)
+        :tally(count) => for id in @applied.filter(each => each.author == @from)[..count] {
+          @confirm(id)
+        }
+      }
     }
     else => {}
   }
+}
+
+fn LinkModel.confirm(edit self, id: UpdateId) {
+  @confirmed.add(id)
+  @outstanding.swap_remove(id)
 }
 
 fn LinkModel.is_ready(self, model: Model, id: UpdateId) -> Bool {
@@ -209,7 +279,7 @@ fn LinkModel.is_ready(self, model: Model, id: UpdateId) -> Bool {
 }
 
 fn LinkModel.due_at(self, model: Model, tick: Int) -> Set<UpdateId> {
-  needed = @visible.filter(id => not @confirmed.has(id))
+  needed = @applied.filter(id => model.may_get(@to, id) and not @confirmed.has(id))
   var due = Set<UpdateId>()
   for at, id in needed {
     is_resting = @outstanding.get(id) is some(sent) and @crashed_at < sent and tick < sent + 5
@@ -219,9 +289,11 @@ fn LinkModel.due_at(self, model: Model, tick: Int) -> Set<UpdateId> {
   due
 }
 
-// With no delays, what's sent at one tick arrives or is lost at the next.
+// With no delays, what's sent at one tick arrives or is lost at the next, unless a change of walls
+// withdraws it in between.
 fn LinkModel.check_sent(edit self, tick: Int, next_events: [Event]) {
   for event in next_events {
+    if event is :changed_wall(device, _) and device == @to { @due.clear() }
     (:received(envelope) | :lost(envelope)) = event else continue
     if envelope.from == @from and envelope.to == @to and envelope.message is :update(update) {
       expect not @confirmed.has(update.id)
@@ -245,7 +317,7 @@ fn stuck_burst(edit rng: random.Rng, plan: Plan, written: [UpdateId]) -> List<Ac
     + List.filled(rng.between(25, 45), Action.write(author, case, "burst"))
 }
 
-test "whatever is stuck, each link sends what's ready, and at most 32 by one author" (seed: Int) {
+fn check_links(seed: Int, do_walls_change: Bool) {
   var rng = random.new(seed)
   plan = random_plan(edit rng)
   nodes = plan.relays + plan.staff.map(member => member.name)
@@ -263,6 +335,8 @@ test "whatever is stuck, each link sends what's ready, and at most 32 by one aut
       other => actions.push(other)
     }
 
+    if do_walls_change and round % 3 == 1 { actions.push(random_wall_change(edit rng, plan)) }
+
     var events = List<Event>(), ticks = List<Int>()
     for action in actions + [:run(1)] {
       office.perform(action, (tick, event) => {
@@ -272,13 +346,19 @@ test "whatever is stuck, each link sends what's ready, and at most 32 by one aut
     }
 
     for event in events {
-      if event is :wrote(_) | :applied(_, _) { model.observe(event) }
+      if event is :wrote(_) | :applied(_, _) | :changed_wall(_, _) { model.observe(event) }
     }
 
     for edit link in links {
       link.check_sent(round, events)
-      for at, event in events { link.observe(model, ticks[at], event) }
+      for at, event in events { link.observe(ticks[at], event) }
       if not office.is_down(link.from) { link.due = link.due_at(model, office.now) }
     }
   }
 }
+
+test "whatever is stuck, each link sends what's ready, and at most 32 by one author" (seed: Int) {
+  check_links(seed, false)
+}
+
+test "links keep to those rules while walls change" (seed: Int) { check_links(seed, true) }
