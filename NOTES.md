@@ -37,8 +37,7 @@ None.
   or on its way. These don't show in the trace. The relay then starts again from what the device has
   confirmed, so an update that wasn't dropped may come twice.
 - A device that has been admitted to a case is sent more prerequisites for as long as it sees that
-  case: each update also names its latest ancestors there. If the device wrote one of those, the
-  latest that others wrote are named too.
+  case: each update also names the latest of its ancestors that others wrote there.
 - Nodes are trusted to be who they say they are, and to refuse their own barred writes. But a relay
   ignores a device's message that names a case which the device has never seen, and doesn't answer.
 - A write on a device that's down, or in a case that it's barred from, is refused. The run says so

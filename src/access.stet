@@ -19,12 +19,14 @@ pub fn Access.has_seen(self, id: UpdateId) -> Bool { @sees(id) or @changed.has(i
 
 // Whether the device is sure to have applied an update's ancestor, if it has applied the update.
 //
-// That always holds in a case that it has seen from the start. In one that it was admitted to, the
-// update may have been applied while the ancestor was hidden, unless they share the case. Even then
-// the device's own write shows nothing about what others wrote, since it didn't wait for that.
+// That always holds of its own writes, and in a case that it has seen from the start. In one that
+// it was admitted to, the update may have been applied while the ancestor was hidden, unless they
+// share the case. Even then it doesn't hold if the device wrote the update, since a write never
+// waits.
 pub fn Access.can_stand_for(self, update: UpdateId, ancestor: UpdateId) -> Bool {
-  if @sees(ancestor) and not @changed.has(ancestor.case) { return true }
-  update.case == ancestor.case and (update.author != @device or ancestor.author == @device)
+  ancestor.author == @device
+    or (@sees(ancestor) and not @changed.has(ancestor.case))
+    or (update.case == ancestor.case and update.author != @device)
 }
 
 pub fn Access.is_changed_by(self, change: WallChange) -> Bool {

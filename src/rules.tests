@@ -85,7 +85,6 @@ fn Model.check_message(self, envelope: Envelope) {
       for _, in_case in visible
           .filter(id => @was_admitted(envelope.to, id))
           .group_by(id => id.case) {
-        expected.extend(@latest(in_case))
         expected.extend(@latest(in_case.filter(id => id.author != envelope.to)))
       }
 
