@@ -17,27 +17,62 @@ pub fn Access.sees(self, id: UpdateId) -> Bool { @cases.has(id.case) }
 // Whether the device sees this update's case now, or did before a bar.
 pub fn Access.has_seen(self, id: UpdateId) -> Bool { @sees(id) or @changed.has(id.case) }
 
+// Whether the device has seen this case from the start, with no break.
+pub spec fn Access.has_always_seen(self, case: Text) -> Bool {
+  @cases.has(case) and not @changed.has(case)
+}
+
 // Whether the device is sure to have applied an update's ancestor, if it has applied the update.
 //
-// That always holds of its own writes, and in a case that it has seen from the start. In one that
-// it was admitted to, the update may have been applied while the ancestor was hidden, unless they
-// share the case. Even then it doesn't hold if the device wrote the update, since a write never
-// waits.
-pub fn Access.can_stand_for(self, update: UpdateId, ancestor: UpdateId) -> Bool {
+// That holds of its own writes, and in a case that it has always seen. In one that it was admitted
+// to, the update may have been applied while the ancestor was hidden, unless they share the case.
+// Even then it doesn't hold if the device wrote the update, since a write never waits.
+pub spec fn Access.implies(self, update: UpdateId, ancestor: UpdateId) -> Bool {
   ancestor.author == @device
-    or (@sees(ancestor) and not @changed.has(ancestor.case))
+    or @has_always_seen(ancestor.case)
     or (update.case == ancestor.case and update.author != @device)
 }
 
+// Whether it's enough to name `update` as a prerequisite, and leave out this ancestor of it.
+pub fn Access.can_stand_for(self, update: UpdateId, ancestor: UpdateId) -> Bool {
+  claim result == @implies(update, ancestor)
+
+  if @sees(ancestor) and not @changed.has(ancestor.case) { return true }
+  ancestor.author == @device or (update.case == ancestor.case and update.author != @device)
+}
+
+// Whether the wall already stands as this change would leave it.
+pub spec fn Access.agrees_with(self, change: WallChange) -> Bool {
+  match change {
+    :bar(case) => not @cases.has(case)
+    :admit(case) => @cases.has(case)
+  }
+}
+
 pub fn Access.is_changed_by(self, change: WallChange) -> Bool {
+  claim result != @agrees_with(change)
+
   match change {
     :bar(case) => @cases.has(case)
     :admit(case) => not @cases.has(case)
   }
 }
 
+// Whether this differs from `before` by just the one change.
+pub spec fn Access.results_from(self, before: Access, change: WallChange) -> Bool {
+  @device == before.device and every each: Text {
+    match change {
+      :bar(case) => @cases.has(each) == (before.cases.has(each) and each != case)
+        and @changed.has(each) == (before.changed.has(each) or each == case)
+      :admit(case) => @cases.has(each) == (before.cases.has(each) or each == case)
+        and @changed.has(each) == (before.changed.has(each) or each == case)
+    }
+  }
+}
+
 pub fn Access.apply(edit self, change: WallChange) {
   require @is_changed_by(change)
+  claim @results_from(old self, change)
 
   match change {
     :bar(case) => {

@@ -2,6 +2,7 @@
 //
 // A history is a list of updates as their authors wrote them, hidden ones included, such as those
 // that a relay has applied. A number is a position in it.
+import ./access { Access }
 import ./journal { is_in_order }
 import ./update { Update, UpdateId }
 
@@ -20,10 +21,26 @@ pub spec fn leads_to(history: [Update], earlier: Int, later: Int) -> Bool {
   }
 }
 
-// Whether an update is one of these, or an ancestor of one.
-pub spec fn leads_to_any(history: [Update], earlier: Int, ids: [UpdateId]) -> Bool {
+pub spec fn is_ancestor(history: [Update], first: UpdateId, second: UpdateId) -> Bool {
   any later in 0..history.size {
-    ids.has(history[later].id) and leads_to(history, earlier, later)
+    history[later].id == second and any earlier in 0..later {
+      history[earlier].id == first and leads_to(history, earlier, later)
+    }
+  }
+}
+
+// Whether an update is one of these, or an ancestor of one that implies it for this device.
+pub spec fn is_implied_by_any(
+  history: [Update],
+  access: Access,
+  earlier: Int,
+  ids: [UpdateId],
+) -> Bool {
+  any later in 0..history.size {
+    ids.has(history[later].id)
+      and leads_to(history, earlier, later)
+      and 0 <= earlier
+      and access.implies(history[later].id, history[earlier].id)
   }
 }
 
@@ -55,6 +72,49 @@ pub proof fn past_is_fixed(history: [Update], longer: [Update], earlier: Int, la
       and is_prerequisite(history, step, later) == is_prerequisite(longer, step, later)
   } by {
     past_is_fixed(history, longer, earlier, step)
+  }
+}
+
+pub proof fn ancestors_are_fixed(history: [Update], longer: [Update]) {
+  require history.is_prefix_of(longer), is_in_order(longer)
+  claim every update in history {
+    every id: UpdateId {
+      is_ancestor(history, id, update.id) == is_ancestor(longer, id, update.id)
+    }
+  }
+
+  prove every later in 0..history.size {
+    every earlier in 0..later {
+      leads_to(history, earlier, later) == leads_to(longer, earlier, later)
+    }
+  } by {
+    past_is_fixed(history, longer, earlier, later)
+  }
+}
+
+pub proof fn ancestors_join(history: [Update], first: UpdateId, middle: UpdateId, last: UpdateId) {
+  require is_in_order(history)
+  claim if is_ancestor(history, first, middle) and is_ancestor(history, middle, last) {
+    is_ancestor(history, first, last)
+  }
+}
+
+// An update's ancestors are its prerequisites and theirs.
+pub proof fn has_just_its_prerequisites(history: [Update], position: Int) {
+  require is_in_order(history), 0 <= position < history.size
+
+  spec update = history[position]
+  claim every id in update.after { is_ancestor(history, id, update.id) }
+  claim every id: UpdateId {
+    if is_ancestor(history, id, update.id) {
+      any step in update.after { step == id or is_ancestor(history, id, step) }
+    }
+  }
+
+  prove every step in 0..position {
+    if is_prerequisite(history, step, position) {
+      leads_to(history, step, step) and leads_to(history, step, position)
+    }
   }
 }
 
@@ -122,26 +182,28 @@ pub spec fn are_visible_ancestors(
   }
 }
 
-// Each ancestor of the update at `position` that's in one of the cases leads to one of these.
+// Each ancestor of the update at `position` that the device can see is implied by one of these.
 pub spec fn imply_visible_ancestors(
   history: [Update],
   position: Int,
-  cases: Set<Text>,
+  access: Access,
   ids: [UpdateId],
 ) -> Bool {
   every at in 0..history.size {
-    if at < position and cases.has(history[at].id.case) and leads_to(history, at, position) {
-      leads_to_any(history, at, ids)
+    if at < position and access.cases.has(history[at].id.case) and leads_to(history, at, position) {
+      is_implied_by_any(history, access, at, ids)
     }
   }
 }
 
-// None of these is an ancestor of another.
-pub spec fn are_concurrent(history: [Update], ids: [UpdateId]) -> Bool {
+// None of these is implied by another. Until the device is admitted to a case, that means that no
+// visible one is an ancestor of another.
+pub spec fn are_all_needed(history: [Update], access: Access, ids: [UpdateId]) -> Bool {
   every later in 0..history.size {
     every earlier in 0..later {
       if ids.has(history[earlier].id) and ids.has(history[later].id) {
-        not leads_to(history, earlier, later)
+        not (leads_to(history, earlier, later)
+          and access.implies(history[later].id, history[earlier].id))
       }
     }
   }
@@ -200,5 +262,24 @@ pub proof fn past_is_shared(history: [Update], here: Int, whole: [Update], there
         }
       }
     }
+  }
+}
+
+pub proof fn has_all_ancestors(history: [Update], whole: [Update]) {
+  require is_part_of(history, whole)
+  claim every update in history {
+    every id: UpdateId {
+      if is_ancestor(whole, id, update.id) {
+        any ancestor in history { ancestor.id == id }
+      }
+    }
+  }
+
+  prove every here in 0..history.size {
+    every there in 0..whole.size {
+      if history[here].id == whole[there].id { has_same_past(history, here, whole, there) }
+    }
+  } by {
+    past_is_shared(history, here, whole, there)
   }
 }

@@ -28,9 +28,31 @@ pub spec fn are_confirmations_true(relays: Map<Text, Relay>, devices: Map<Text, 
     }
 }
 
-spec fn confirms_only(before: Link, after: Link, envelope: Envelope) -> Bool {
+// Whether the sender has applied what the message carries or acknowledges.
+pub spec fn is_borne_out(
+  relays: Map<Text, Relay>,
+  devices: Map<Text, Device>,
+  envelope: Envelope,
+) -> Bool {
+  match envelope.message {
+    :update(update) => has_applied(relays, devices, envelope.from, update.id)
+    :ack(id) => has_applied(relays, devices, envelope.from, id)
+    :tally(count) => devices.get(envelope.to) is some(device)
+      and count <= device.writes.size
+      and every at, id in device.writes {
+        at >= count or has_applied(relays, devices, envelope.from, id)
+      }
+  }
+}
+
+spec fn confirms_only(
+  before: Link,
+  after: Link,
+  relays: Map<Text, Relay>,
+  devices: Map<Text, Device>,
+) -> Bool {
   after.peer == before.peer and every id in after.confirmed {
-    before.confirmed.has(id) or (after.peer == envelope.from and envelope.message.subject() == id)
+    before.confirmed.has(id) or has_applied(relays, devices, after.peer, id)
   }
 }
 
@@ -40,13 +62,8 @@ pub proof fn confirmations_stay_true(
   old_devices: Map<Text, Device>,
   relays: Map<Text, Relay>,
   devices: Map<Text, Device>,
-  envelope: Envelope,
 ) {
   require are_confirmations_true(old_relays, old_devices)
-  require if envelope.message.subject() is some(id) {
-    has_applied(old_relays, old_devices, envelope.from, id)
-  }
-
   require every name: Text {
     every id: UpdateId {
       if has_applied(old_relays, old_devices, name, id) { has_applied(relays, devices, name, id) }
@@ -56,11 +73,14 @@ pub proof fn confirmations_stay_true(
   require every name, relay in relays {
     old_relays.get(name) is some(was)
       and was.links.size == relay.links.size
-      and every at, link in relay.links { confirms_only(was.links[at], link, envelope) }
+      and every at, link in relay.links {
+        confirms_only(was.links[at], link, old_relays, old_devices)
+      }
   }
 
   require every name, device in devices {
-    old_devices.get(name) is some(was) and confirms_only(was.link, device.link, envelope)
+    old_devices.get(name) is some(was)
+      and confirms_only(was.link, device.link, old_relays, old_devices)
   }
 
   claim are_confirmations_true(relays, devices)
@@ -114,5 +134,36 @@ pub proof fn all_is_delivered(
 
   prove every update in written {
     every _, relay in relays { relay.journal.has_applied(update.id) }
+  }
+
+  prove every name, device in devices {
+    every update in written {
+      if device.access.cases.has(update.id.case) { device.journal.has_applied(update.id) }
+    }
+  } by {
+    reaches_device(plan, relays, devices, name, update.id)
+  }
+}
+
+proof fn reaches_device(
+  plan: Plan,
+  relays: Map<Text, Relay>,
+  devices: Map<Text, Device>,
+  name: Text,
+  id: UpdateId,
+) {
+  require is_wired(plan, relays, devices), are_confirmations_true(relays, devices)
+  require devices.has(name), devices[name].access.cases.has(id.case)
+  require every _, relay in relays {
+    relay.journal.has_applied(id)
+      and every link in relay.links { link.has_all_confirmed(relay.journal.applied) }
+  }
+
+  claim devices[name].journal.has_applied(id)
+
+  spec relay = relays[devices[name].link.peer]
+  prove relay.is_linked_to(name) and not relays.has(name)
+  prove every link in relay.links {
+    if link.peer == name { link.clearance.covers(id) and link.confirmed.has(id) }
   }
 }

@@ -14,16 +14,25 @@ pub type Device {
   pub readonly writes: List<UpdateId> = [],  // In all cases, oldest first.
   tallied: Size = 0,  // How many of those a tally has acknowledged.
   last_write: Size = 0,  // Its position in the journal, or 0 before the first.
+
+  // How many updates it had applied when its walls last changed.
+  pub readonly applied_at_change: ProofOnly<Int> = proof_only(0),
 }
-  claim @link.clearance is :every_case
+  claim @link.clearance is :every_case and @access.device == @name
   claim every method { @name == old @name and @link.peer == old @link.peer }
-  claim every method except [change_wall] { identical(@access, old @access) }
+  claim every method except [change_wall] {
+    identical(@access, old @access) and @applied_at_change == old @applied_at_change
+  }
+  claim @applied_at_change <= @journal.applied.size
   claim @link.history.is_prefix_of(@journal.applied)
   claim @last_write <= @journal.applied.size and are_followed(@journal.applied, @last_write)
 
   // It holds no mention of a write that it has yet to make.
   claim every held in @journal.held() { not names_unwritten(@name, @write_counts, held) }
-  claim every method except [write] { identical(@write_counts, old @write_counts) }
+  claim every method except [write] {
+    identical(@write_counts, old @write_counts) and @writes == old @writes
+  }
+  claim @tallied <= @writes.size and every id in @writes[..@tallied] { @link.confirmed.has(id) }
 
   // Nothing that it has applied is ever lost or changed.
   claim every method { (old @journal.applied).is_prefix_of(@journal.applied) }
@@ -53,6 +62,7 @@ pub fn Device.write(edit self, case: Str, text: Str) -> Update? {
       and update.id.author == @name
       and update.text == text
       and @journal.applied == old @journal.applied + [update]
+      and @writes == old @writes + [update.id]
   }
 
   // Its identifier is new, and counts only the author's writes in this case.
@@ -125,6 +135,13 @@ pub fn Device.receive(edit self, envelope: Envelope) {
 
   if envelope.message is :tally(count) {
     while @tallied < count {
+      invariant identical(@journal, old @journal)
+      invariant old @tallied <= @tallied <= @writes.size
+        and (@tallied == old @tallied or @tallied <= count)
+      invariant every id: UpdateId {
+        @link.confirmed.has(id) == ((old @link.confirmed).has(id) or @writes[..@tallied].has(id))
+      }
+
       @link.receive(edit @journal, :ack(@writes[@tallied]))
       @tallied += 1
     }
@@ -172,6 +189,17 @@ pub fn Device.send(edit self, now: Int) -> List<Envelope> {
 // What the device has applied stays in its journal, where later writes follow it. It's sealed for
 // as long as its case is hidden.
 pub fn Device.change_wall(edit self, change: WallChange) {
+  claim @access.results_from(old @access, change)
+  claim @journal.applied == old @journal.applied and @applied_at_change == @journal.applied.size
+  claim identical(@link.confirmed, old @link.confirmed)
+
+  // Just the outdated updates stop waiting.
+  claim every held: Update {
+    @journal.waiting.has(held)
+      == ((old @journal.waiting).has(held) and not change.outdates(:update(held)))
+  }
+
+  @applied_at_change = proof_only(@journal.applied.size)
   @access.apply(change)
   @journal.drop_outdated(change)
   @link.forget_dropped(@journal)

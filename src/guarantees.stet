@@ -1,26 +1,24 @@
-// What a device gets from the wall and its journal together. The first two theorems are about a
-// journal that holds faithful copies of a history's updates. The next two, with the claims of
-// `rewrite`, say which copies are faithful.
+// What a rewritten copy of an update tells a device, and for how long it stays right.
 part of wall
 
-// Whether a device that sees `cases` can use `held` in place of the history's update with its id.
-pub spec fn is_faithful(history: [Update], cases: Set<Text>, held: Update) -> Bool {
+// Whether a device can use `held` in place of the history's update with its id.
+pub spec fn is_faithful(history: [Update], access: Access, held: Update) -> Bool {
   any position in 0..history.size {
     history[position].id == held.id
-      and are_visible_ancestors(history, position, cases, held.after)
-      and imply_visible_ancestors(history, position, cases, held.after)
+      and are_visible_ancestors(history, position, access.cases, held.after)
+      and imply_visible_ancestors(history, position, access, held.after)
   }
 }
 
-// Whether this is a visible update of the history, with its own text, and with its latest visible
-// ancestors, in order of identifier, as its prerequisites.
-pub spec fn is_rewritten(history: [Update], cases: Set<Text>, sent: Update) -> Bool {
+// Whether this is a visible update of the history, with its own text, and with just the visible
+// ancestors that no later one implies, in order of identifier, as its prerequisites.
+pub spec fn is_rewritten(history: [Update], access: Access, sent: Update) -> Bool {
   opaque
 
-  cases.has(sent.id.case)
+  access.cases.has(sent.id.case)
     and (any original in history { original.id == sent.id and original.text == sent.text })
-    and is_faithful(history, cases, sent)
-    and are_concurrent(history, sent.after)
+    and is_faithful(history, access, sent)
+    and are_all_needed(history, access, sent.after)
     and sent.after.strictly_sorted((one, other) => one < other)
 }
 
@@ -43,47 +41,63 @@ pub spec fn has_visible_ancestors(
   }
 }
 
-// An update is applied after all of its visible ancestors, whatever links them.
-pub proof fn applies_in_causal_order(
-  history: [Update],
-  cases: Set<Text>,
-  device: Journal,
-  at: Int,
-) {
-  require is_in_order(history), 0 <= at < device.applied.size
-  require every held in device.applied { is_faithful(history, cases, held) }
-  decreases at
-  claim has_visible_ancestors(history, cases, device.applied[at].id, device.applied, at)
-
-  prove every before in 0..at {
-    has_visible_ancestors(history, cases, device.applied[before].id, device.applied, before)
-  } by {
-    applies_in_causal_order(history, cases, device, before)
+// What `is_rewritten` says, in terms of identifiers alone.
+pub proof fn names_latest_visible(history: [Update], access: Access, sent: Update) {
+  require is_in_order(history), is_rewritten(history, access, sent)
+  claim access.cases.has(sent.id.case)
+    and sent.after.strictly_sorted((first, second) => first < second)
+  claim any original in history { original.id == sent.id and original.text == sent.text }
+  claim every id in sent.after {
+    access.cases.has(id.case) and is_ancestor(history, id, sent.id)
   }
+
+  claim every id in sent.after {
+    every other in sent.after {
+      not (is_ancestor(history, id, other) and access.implies(other, id))
+    }
+  }
+
+  claim every id: UpdateId {
+    if access.cases.has(id.case) and is_ancestor(history, id, sent.id) {
+      any latest in sent.after {
+        id == latest or (is_ancestor(history, id, latest) and access.implies(latest, id))
+      }
+    }
+  }
+
+  unfold is_rewritten(history, access, sent)
 }
 
 // An update waits only while one of its visible ancestors hasn't been applied.
 pub proof fn waits_only_for_visible_ancestors(
   history: [Update],
-  cases: Set<Text>,
+  access: Access,
   device: Journal,
   held: Update,
 ) {
-  require device.waiting.has(held), is_faithful(history, cases, held)
-  claim not has_visible_ancestors(history, cases, held.id, device.applied, device.applied.size)
+  require device.waiting.has(held), is_faithful(history, access, held)
+  claim not has_visible_ancestors(
+    history, access.cases, held.id, device.applied, device.applied.size,
+  )
 }
 
-// What a device wrote itself names only its own cases, so it needs no rewriting.
-pub proof fn own_update_is_faithful(history: [Update], cases: Set<Text>, position: Int) {
-  require is_in_order(history), 0 <= position < history.size
-  require every id in history[position].after { cases.has(id.case) }
-  claim is_faithful(history, cases, history[position])
+// A copy that a change of walls doesn't outdate is just what the relay would now send.
+pub proof fn survives_change(
+  history: [Update],
+  before: Access,
+  after: Access,
+  change: WallChange,
+  sent: Update,
+) {
+  require is_rewritten(history, before, sent), after.results_from(before, change)
+  require not change.outdates(:update(sent))
+  claim is_rewritten(history, after, sent)
 }
 
 // A copy that's right for what one relay had applied is right for any history that includes that.
-pub proof fn stays_rewritten(history: [Update], whole: [Update], cases: Set<Text>, sent: Update) {
-  require is_part_of(history, whole), is_rewritten(history, cases, sent)
-  claim is_rewritten(whole, cases, sent)
+pub proof fn stays_rewritten(history: [Update], whole: [Update], access: Access, sent: Update) {
+  require is_part_of(history, whole), is_rewritten(history, access, sent)
+  claim is_rewritten(whole, access, sent)
 
   prove every here in 0..history.size {
     every there in 0..whole.size {
@@ -94,12 +108,14 @@ pub proof fn stays_rewritten(history: [Update], whole: [Update], cases: Set<Text
   }
 
   // So the three things that are asked of its prerequisites carry over.
-  prove are_concurrent(whole, sent.after)
+  prove are_all_needed(whole, access, sent.after)
   prove every there in 0..whole.size {
-    if whole[there].id == sent.id { are_visible_ancestors(whole, there, cases, sent.after) }
+    if whole[there].id == sent.id {
+      are_visible_ancestors(whole, there, access.cases, sent.after)
+    }
   }
 
   prove every there in 0..whole.size {
-    if whole[there].id == sent.id { imply_visible_ancestors(whole, there, cases, sent.after) }
+    if whole[there].id == sent.id { imply_visible_ancestors(whole, there, access, sent.after) }
   }
 }

@@ -37,6 +37,22 @@ pub type Lineage {
     entry.reach.size <= @tips.size and entry.chain < @tips.size and at <= @tips[entry.chain]
   }
 
+  claim every at, entry in @entries {
+    @history[at].id.author == @history[@tips[entry.chain]].id.author
+  }
+
+  // Both indexes are exact.
+  claim every at, entry in @entries { @by_case.has(@history[at].id.case, entry.chain, at) }
+  claim every case: Text {
+    every chain: Size {
+      every at: Int {
+        if @by_case.has(case, chain, at) {
+          0 <= at < @entries.size and @entries[at].chain == chain and @history[at].id.case == case
+        }
+      }
+    }
+  }
+
   claim every author: Text {
     (@counts.get(author) else 0) == count_written_by(@history, author)
   }
@@ -61,10 +77,42 @@ pub fn Lineage.leads_to(self, earlier: Int, later: Int) -> Bool {
 // Each chain's latest ancestor in this case, of the update at `position`.
 pub fn Lineage.last_ancestors_in(self, case: Text, position: Int) -> List<Int> {
   proved require 0 <= position < @history.size
+  claim every at in result {
+    0 <= at < position and @history[at].id.case == case and leads_to(@history, at, position)
+  }
+
+  claim every earlier in 0..position {
+    if @history[earlier].id.case == case and leads_to(@history, earlier, position) {
+      any at in result {
+        @history[at].id.author == @history[earlier].id.author and leads_to(@history, earlier, at)
+      }
+    }
+  }
 
   var ancestors = List<Int>()
   for chain, end in @entries[position].reach {
+    invariant every at in ancestors {
+      0 <= at < position and @history[at].id.case == case and leads_to(@history, at, position)
+    }
+
+    invariant every earlier in 0..position {
+      if @entries[earlier].chain < chain
+          and @history[earlier].id.case == case
+          and leads_to(@history, earlier, position) {
+        any at in ancestors {
+          earlier <= at and @entries[at].chain == @entries[earlier].chain
+        }
+      }
+    }
+
     if @by_case.last_before(case, chain, min(end, position)) is some(at) { ancestors.push(at) }
+  }
+
+  // Each update of a chain leads to the later ones.
+  prove every at in ancestors {
+    leads_to(@history, at, at) and every earlier in 0..at + 1 {
+      if @entries[at].chain == @entries[earlier].chain { leads_to(@history, earlier, at) }
+    }
   }
 
   ancestors

@@ -1,6 +1,6 @@
 // One node's end of its conversation with another. It sends each update that the peer may see
 // until the peer has applied it. Every message in the office is made here.
-import ./access { Access, WallChange }
+import ./access { Access }
 import ./ancestry { is_part_of }
 import ./backlog { Backlog }
 import ./journal { Journal, is_in_order }
@@ -52,7 +52,7 @@ pub spec fn Clearance.accepts(self, message: Message) -> Bool {
 pub spec fn Clearance.is_true_copy(self, history: [Update], update: Update) -> Bool {
   match self {
     :every_case => history.has(update)
-    :only(access) => wall.is_rewritten(history, access.cases, update)
+    :only(access) => wall.is_rewritten(history, access, update)
   }
 }
 
@@ -65,7 +65,7 @@ pub proof fn stays_true_copy(
   require is_part_of(history, whole), clearance.is_true_copy(history, update)
   claim clearance.is_true_copy(whole, update)
 
-  if clearance is :only(access) { wall.stays_rewritten(history, whole, access.cases, update) }
+  if clearance is :only(access) { wall.stays_rewritten(history, whole, access, update) }
 }
 
 fn Clearance.sees(self, id: UpdateId) -> Bool {
@@ -150,7 +150,7 @@ pub type Link {
   claim every method except [receive] { identical(@confirmed, old @confirmed) }
   claim every method except [send, refill] { @history == old @history }
   claim every method { @peer == old @peer }
-  claim every method except [change_wall] { identical(@clearance, old @clearance) }
+  claim every method except [set_access] { identical(@clearance, old @clearance) }
 
 pub fn Link.new(peer: Str, take clearance: Clearance) -> Link { Link { peer, clearance } }
 
@@ -277,24 +277,66 @@ pub fn Link.send(
       or ((old @in_flight).has(offer) and now < offer.send_at)
   }
 
-  // An update that's only waiting isn't acknowledged, since a crash would lose it.
-  var messages = List<Message>(), owes_tally = false
-  for id in @acks_owed {
-    if not journal.has_applied(id) { continue }
-    if @clearance.sees(id) { messages.push(:ack(id)) } else { owes_tally = true }
-  }
-
-  if owes_tally { messages.push(:tally(lineage.count_by(@peer))) }
-  @acks_owed.retain(id => not journal.has_applied(id))
-
+  var messages = @take_acks(journal, lineage)
+  spec acks = messages
   @refill(journal, now, lineage)
   for edit offer in @in_flight {
+    invariant acks.is_prefix_of(messages)
+    invariant every message in messages { message is :update(_) or acks.has(message) }
+
     if offer.send_at <= now {
       messages.push(:update(offer.update))
       offer.send_at = now + resend_ticks
     }
   }
 
+  messages
+}
+
+// An update that's only waiting isn't acknowledged, since a crash would lose it.
+fn Link.take_acks(edit self, journal: Journal, lineage: Lineage) -> List<Message> {
+  proved require @clearance is :every_case or lineage.history == journal.applied
+  claim @in_flight == old @in_flight
+  claim every message in result {
+    match message {
+      :update(_) => false
+      :ack(id) => (old @acks_owed).has(id) and journal.has_applied(id) and @clearance.covers(id)
+      :tally(count) => @clearance is :only(_) and count == count_written_by(journal.applied, @peer)
+    }
+  }
+
+  claim every id in old @acks_owed {
+    if not journal.has_applied(id) {
+      @acks_owed.has(id)
+    } else if @clearance.covers(id) {
+      result.has(:ack(id))
+    } else {
+      result.last() is some(:tally(_))
+    }
+  }
+
+  var messages = List<Message>(), owes_tally = false
+  for id in @acks_owed {
+    invariant not (owes_tally and @clearance is :every_case)
+    invariant every message in messages {
+      message is :ack(done)
+        and @acks_owed.has(done)
+        and journal.has_applied(done)
+        and @clearance.covers(done)
+    }
+
+    invariant every done in @acks_owed {
+      if journal.has_applied(done) and not _rest.has(done) {
+        if @clearance.covers(done) { messages.has(:ack(done)) } else { owes_tally }
+      }
+    }
+
+    if not journal.has_applied(id) { continue }
+    if @clearance.sees(id) { messages.push(:ack(id)) } else { owes_tally = true }
+  }
+
+  if owes_tally { messages.push(:tally(lineage.count_by(@peer))) }
+  @acks_owed.retain(id => not journal.has_applied(id))
   messages
 }
 
@@ -425,9 +467,11 @@ pub fn Link.is_caught_up(self, journal: Journal) -> Bool {
 
 // What's in flight and queued was chosen and rewritten for the old walls, so the link goes through
 // the journal again, for whatever the device now sees and hasn't confirmed.
-pub fn Link.change_wall(edit self, change: WallChange) {
-  :only(access) = edit @clearance else panic("only a device has walls")
-  access.apply(change)
+pub fn Link.set_access(edit self, take access: Access) {
+  proved require every id in @acks_owed { Clearance.only(access).has_covered(id) }
+  claim identical(@clearance, :only(old access))
+
+  @clearance = :only(access)
   @in_flight.clear()
   @backlog = Backlog()
   @next_position = 0

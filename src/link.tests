@@ -182,18 +182,25 @@ fn link_to(device: Str) -> Link {
   Link(device, :only(Access(device, Set.of(["checklist", "harbor"]))))
 }
 
+fn Link.bar_from(edit self, case: Str) {
+  :only(before) = @clearance else panic("only a device has walls")
+  var access = copy before
+  access.apply(:bar(case))
+  @set_access(access)
+}
+
 test "after a bar, what's unconfirmed goes out again at once, without the case" {
   journal = journal_of([opening(), note(), follow_up()])
   var link = link_to("cal")
   expect link.poll(journal, 0) == carrying(journal.applied)
 
-  link.change_wall(:bar("harbor"))
+  link.bar_from("harbor")
   expect link.poll(journal, 1) == carrying(shared_part(journal.applied))
 }
 
 test "a barred device's earlier write is taken in, and is answered with a tally once it's applied" {
   var journal = Journal(), link = link_to("bo")
-  link.change_wall(:bar("harbor"))
+  link.bar_from("harbor")
   for update in [note(), follow_up()] { link.receive(edit journal, :update(update)) }
   expect link.poll(journal, 0).is_empty()
 

@@ -85,10 +85,17 @@ pub fn Network.withdraw(edit self, device: Str, change: WallChange) {
     @sent.has(envelope) == ((old @sent).has(envelope) and not is_outdated(envelope, device, change))
   }
 
-  @sent = proof_only(@sent.filter(envelope => not is_outdated(envelope, device, change)))
   for _, edit due in @in_transit {
+    invariant every tick, envelopes in @in_transit {
+      every envelope in envelopes {
+        @sent.has(envelope) and (_rest.has(tick) or not is_outdated(envelope, device, change))
+      }
+    }
+
     due.retain(envelope => not is_outdated(envelope, device, change))
   }
+
+  @sent = proof_only(@sent.filter(envelope => not is_outdated(envelope, device, change)))
 }
 
 fn is_outdated(envelope: Envelope, device: Str, change: WallChange) -> Bool {

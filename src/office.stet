@@ -3,18 +3,19 @@ part promises
 
 import random { Rng }
 import ./access { WallChange }
-import ./ancestry { has_author_chains, leads_to }
-import ./delivery { are_confirmations_true, has_applied, is_all_delivered }
+import ./ancestry { has_author_chains, is_ancestor, leads_to }
+import ./delivery { are_confirmations_true, has_applied, is_all_delivered, is_borne_out }
 import ./device { Device }
 import ./journal { Journal, is_in_order }
 import ./link { Link }
 import ./network { Block, Faults, Network }
+import ./past { follows_ancestors }
 import ./plan { Member, Plan }
 import ./relay { Relay }
-import ./secrecy { have_same_visible_order, is_ancestor }
+import ./secrecy { have_same_visible_order, have_same_walls }
 import ./truth { is_true_device, is_true_message, is_true_relay }
 import ./update { Envelope, Update, UpdateId }
-import ./wall { has_visible_ancestors }
+import ./wall { has_visible_ancestors, is_rewritten }
 import ./wiring { clearance_of, is_wired }
 
 const longest_outage = 10  // In ticks, for a node that crashes at random.
@@ -67,7 +68,8 @@ pub type Office {
 
   claim has_author_chains(@written)
 
-  // All that a node holds, or has ever been sent, is true to what was written.
+  // All that a node holds, or may yet be sent, is true to what was written and to the present
+  // walls.
   claim every _, relay in @relays { is_true_relay(@written, relay) }
   claim every _, device in @devices { is_true_device(@written, device) }
   claim every envelope in @network.sent {
@@ -75,9 +77,7 @@ pub type Office {
   }
 
   // A node sends or acknowledges only what it has applied, so no link stops sending too soon.
-  claim every envelope in @network.sent {
-    if envelope.message.subject() is some(id) { has_applied(@relays, @devices, envelope.from, id) }
-  }
+  claim every envelope in @network.sent { is_borne_out(@relays, @devices, envelope) }
   claim are_confirmations_true(@relays, @devices)
 
   // Nothing that a device wrote or applied is ever lost, even in a crash.
@@ -88,14 +88,48 @@ pub type Office {
     }
   }
 
+  claim every method except [perform, change_wall] { keeps_walls(old @devices, @devices) }
   claim every method { @plan == old @plan }
   claim every method except [perform, write] { @written == old @written }
+
+spec fn has_same_walls(was: Device, device: Device) -> Bool {
+  identical(device.access, was.access) and device.applied_at_change == was.applied_at_change
+}
+
+spec fn keeps_walls(before: Map<Text, Device>, after: Map<Text, Device>) -> Bool {
+  every name, was in before {
+    after.get(name) is some(device) and has_same_walls(was, device)
+  }
+}
+
+// Just this wall has changed, unless it was that way already, and no device has applied anything.
+spec fn changes_wall(
+  before: Map<Text, Device>,
+  after: Map<Text, Device>,
+  name: Text,
+  change: WallChange,
+) -> Bool {
+  every each, was in before {
+    after.get(each) is some(device)
+      and device.journal.applied == was.journal.applied
+      and if each == name and not was.access.agrees_with(change) {
+        device.access.results_from(was.access, change)
+      } else {
+        has_same_walls(was, device)
+      }
+  }
+}
 
 pub fn Office.new(plan: Plan, seed: Int) -> Office {
   proved require plan.is_valid()
   claim result.plan == plan
+  claim every _, device in result.devices { device.access.changed.is_empty() }
 
   (relays, devices) = wiring.set_up(plan)
+  prove every _, device in devices { is_true_device([], device) } by {
+    truth.blank_device_is_true(device)
+  }
+
   network = Network(random.stream(seed, 0))
   Office { devices, relays, network, rng: random.stream(seed, 1), plan: proof_only(plan) }
 }
@@ -105,6 +139,13 @@ pub fn Office.is_down(self, node: Str) -> Bool { @outages.has(node) }
 // Carries out an action, and passes each event to `observe`, with its tick.
 pub fn Office.perform<E>(edit self, action: Action, observe: fn(Int, Event) fails E) {
   claim if succeeds and action is :settle { is_all_delivered(@written, @devices) }
+
+  // Only a bar or an admit changes a wall, and it does so whether or not the nodes are up.
+  claim if action is :change_wall(name, change) {
+    changes_wall(old @devices, @devices, name, change)
+  } else {
+    keeps_walls(old @devices, @devices)
+  }
 
   // Only a write adds to the history. It adds what was asked for, unless it has to be refused.
   spec count = old @written.size
@@ -174,10 +215,6 @@ fn Office.write(edit self, author: Str, case: Str, text: Str) {
     if @written.size > count and (old @devices)[author].journal.has_applied(earlier.id) {
       leads_to(@written, at, count)
     }
-  } by {
-    if @written.size > count {
-      truth.last_follows_all(@written, @devices[author], at, count)
-    }
   }
 
   proof if @devices.get(author) is some(device) { truth.holds_what_was_written(@written, device) }
@@ -191,11 +228,14 @@ fn Office.write(edit self, author: Str, case: Str, text: Str) {
     prove every earlier in @written { earlier.id != update.id }
     prove is_in_order(@written + [update])
     proof truth.copies_stay_true(@written, update)
+    proof truth.author_stays_true(@written, (old @devices)[author], @devices[author], update)
+    prove every name, device in @devices { is_true_device(@written + [update], device) } by {
+      if name != author { truth.other_device_stays_true(@written, device, update) }
+    }
+
     @written = proof_only(@written + [update])
     prove every at, earlier in old @written {
       if earlier.id.author == author { leads_to(@written, at, count) }
-    } by {
-      truth.last_follows_all(@written, @devices[author], at, count)
     }
 
     proof ancestry.author_chains_grow(old @written, @written)
@@ -207,11 +247,48 @@ fn Office.write(edit self, author: Str, case: Str, text: Str) {
 
 // This takes effect at once, even on a node that's down or cut off.
 fn Office.change_wall(edit self, name: Str, change: WallChange) {
+  claim changes_wall(old @devices, @devices, name, change)
+
   if not @devices[name].access.is_changed_by(change) { return }
 
+  spec was = @devices[name]
   @devices[name].change_wall(change)
-  @relays[@devices[name].link.peer].change_wall(name, change)
+  device = @devices[name]
+  @relays[device.link.peer].set_access(device.access)
   @network.withdraw(name, change)
+
+  proof wiring.stays_wired(@plan, old @relays, old @devices, @relays, @devices, name, change)
+
+  // What the device has applied, and whatever wasn't dropped, is right for the new walls.
+  proof past.survives_change(
+    @written, was.access, device.access, change, was.applied_at_change, was.journal.applied,
+  )
+  prove every held: Update {
+    if is_rewritten(@written, was.access, held) and not change.outdates(:update(held)) {
+      is_rewritten(@written, device.access, held)
+    }
+  } by {
+    wall.survives_change(@written, was.access, device.access, change, held)
+  }
+
+  prove is_true_device(@written, device)
+  prove every envelope in @network.sent {
+    is_true_message(@written, clearance_of(@devices, envelope.to), envelope.message)
+  } by {
+    prove (old @network.sent).has(envelope)
+    if envelope.to == name {
+      truth.message_survives_change(@written, was.access, device.access, change, envelope.message)
+    } else {
+      prove identical(clearance_of(@devices, envelope.to), clearance_of(old @devices, envelope.to))
+    }
+  }
+
+  prove every node: Text {
+    every id: UpdateId {
+      has_applied(old @relays, old @devices, node, id) == has_applied(@relays, @devices, node, id)
+    }
+  }
+
   @events.push(:changed_wall(name, change))
 }
 
@@ -251,6 +328,12 @@ fn Office.send_from(edit self, node: Str) {
     }
   }
 
+  prove every envelope in envelopes { is_borne_out(@relays, @devices, envelope) } by {
+    if @relays.has(node) and @devices.get(envelope.to) is some(device) {
+      truth.tally_is_true(@written, @relays[node].journal.applied, envelope.to, device.writes)
+    }
+  }
+
   for envelope in envelopes {
     if @network.send(envelope, @now) { @events.push(:repeated(envelope)) }
   }
@@ -262,11 +345,15 @@ fn Office.deliver(edit self, envelope: Envelope) {
 
   node = envelope.to
   proof if @devices.get(node) is some(device) and envelope.message is :update(update) {
-    truth.names_what_was_written(@written, device.access.cases, update)
+    truth.names_what_was_written(@written, device.access, update)
   }
 
   applied_before = @journal_of(node).applied.size
   if @relays.has(node) { @relays[node].receive(envelope) } else { @devices[node].receive(envelope) }
+
+  proof if @devices.get(node) is some(device) {
+    truth.recipient_stays_true(@written, (old @devices)[node], device, envelope.message)
+  }
 
   prove every name, was in old @relays {
     every peer: Text {
@@ -283,7 +370,7 @@ fn Office.deliver(edit self, envelope: Envelope) {
     }
   }
 
-  proof delivery.confirmations_stay_true(old @relays, old @devices, @relays, @devices, envelope)
+  proof delivery.confirmations_stay_true(old @relays, old @devices, @relays, @devices)
 
   journal = @journal_of(node)
   var events: List<Event> = [:received(envelope)]

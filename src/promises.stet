@@ -2,16 +2,24 @@
 // follow from the claims on Office, and "ancestor" means one in its true history.
 part of office
 
-// No message to my device has text or an identifier from a case that I can't see.
-pub proof fn nothing_hidden_is_sent(office: Office, member: Member, envelope: Envelope) {
-  require office.plan.staff.has(member),
-    office.network.sent.has(envelope),
-    envelope.to == member.name
+// I see the cases on my line of the script, but for those that a bar or an admit has changed.
+pub proof fn walls_are_as_planned(office: Office, member: Member, case: Text) {
+  require office.plan.staff.has(member)
+  claim office.devices.get(member.name) is some(device)
+    and (device.access.changed.has(case) or device.access.cases.has(case) == member.cases.has(case))
+}
+
+// No message that can still reach my device has text or an identifier from a case that I can't see
+// now, whenever it was sent.
+pub proof fn nothing_hidden_is_sent(office: Office, envelope: Envelope) {
+  require office.network.sent.has(envelope), office.devices.has(envelope.to)
+
+  spec cases = office.devices[envelope.to].access.cases
   claim match envelope.message {
-    :ack(id) => member.cases.has(id.case)
-    :tally(_) => true
-    :update(update) => member.cases.has(update.id.case)
-      and (every id in update.after { member.cases.has(id.case) })
+    :ack(id) => cases.has(id.case)
+    :tally(count) => count <= office.devices[envelope.to].writes.size
+    :update(update) => cases.has(update.id.case)
+      and (every id in update.after { cases.has(id.case) })
       and any original in office.written {
         original.id == update.id and original.text == update.text
       }
@@ -29,10 +37,23 @@ pub proof fn order_is_kept(office: Office, name: Text, at: Int) {
     original.id == applied[at].id and original.text == applied[at].text
   }
 
-  claim has_visible_ancestors(office.written, device.access.cases, applied[at].id, applied, at)
+  // This is true of the office at every moment, so it covers each update under the walls that stood
+  // when it was applied.
+  claim if at >= device.applied_at_change and applied[at].id.author != name {
+    has_visible_ancestors(office.written, device.access.cases, applied[at].id, applied, at)
+  }
 
-  truth.holds_faithful_copies(office.written, device)
-  wall.applies_in_causal_order(office.written, device.access.cases, device.journal, at)
+  // Even my own write, or one from before a change, comes after its ancestors in the cases that
+  // I've always seen, and after those that I wrote.
+  claim every id: UpdateId {
+    if is_ancestor(office.written, id, applied[at].id)
+        and (device.access.has_always_seen(id.case) or id.author == name) {
+      any earlier in 0..at { applied[earlier].id == id }
+    }
+  }
+
+  truth.holds_what_was_written(office.written, device)
+  prove follows_ancestors(office.written, device.access, device.applied_at_change, applied, at)
 }
 
 // My device holds an update back only while it lacks an ancestor that I can see, and all that it
@@ -45,16 +66,17 @@ pub proof fn no_wait_is_needless(office: Office, name: Text, held: Update) {
   claim not has_visible_ancestors(
     office.written, device.access.cases, held.id, applied, applied.size,
   )
+  claim device.access.cases.has(held.id.case)
   claim any position, original in office.written {
     original.id == held.id
       and ancestry.are_visible_ancestors(office.written, position, device.access.cases, held.after)
   }
 
-  truth.holds_faithful_copies(office.written, device)
-  wall.waits_only_for_visible_ancestors(office.written, device.access.cases, device.journal, held)
+  wall.waits_only_for_visible_ancestors(office.written, device.access, device.journal, held)
 }
 
-// The prerequisites that I'm sent depend only on the order among the updates that I can see.
+// The prerequisites that I'm sent depend only on the order among the updates that I can see, and
+// on which cases I've been admitted to.
 pub proof fn only_visible_order_shows(
   one: Office,
   other: Office,
@@ -64,10 +86,11 @@ pub proof fn only_visible_order_shows(
   require one.network.sent.has(in_one), other.network.sent.has(in_other)
   require one.devices.has(in_one.to), other.devices.has(in_other.to)
 
-  spec cases = one.devices[in_one.to].access.cases
+  spec access = one.devices[in_one.to].access
+  spec other_access = other.devices[in_other.to].access
 
-  require identical(cases, other.devices[in_other.to].access.cases)
-  require have_same_visible_order(one.written, other.written, cases)
+  require have_same_walls(access, other_access)
+  require have_same_visible_order(one.written, other.written, access.cases)
 
   claim if in_one.message is :update(first)
       and in_other.message is :update(second)
@@ -78,7 +101,9 @@ pub proof fn only_visible_order_shows(
   if in_one.message is :update(first)
       and in_other.message is :update(second)
       and first.id == second.id {
-    secrecy.prerequisites_show_only_visible_order(one.written, other.written, cases, first, second)
+    secrecy.prerequisites_show_only_visible_order(
+      one.written, other.written, access, other_access, first, second,
+    )
   }
 }
 
@@ -132,7 +157,9 @@ pub proof fn device_offers_all_that_is_ready(office: Office, name: Text) {
   truth.holds_what_was_written(office.written, device)
   prove every later, update in applied {
     every earlier in 0..later {
-      not is_ancestor(office.written, update.id, applied[earlier].id)
+      if device.link.needs(update.id) {
+        not is_ancestor(office.written, update.id, applied[earlier].id)
+      }
     }
   } by {
     order_is_kept(office, name, earlier)
@@ -150,14 +177,16 @@ proof fn oldest_include_ready(written: [Update], applied: [Update], to_peer: Lin
   }
 
   require every later, update in applied {
-    every earlier in 0..later { not is_ancestor(written, update.id, applied[earlier].id) }
+    every earlier in 0..later {
+      not (to_peer.needs(update.id) and is_ancestor(written, update.id, applied[earlier].id))
+    }
   }
 
   claim offers_all_that_is_ready(written, applied, to_peer)
 
   prove every later, update in applied {
     every earlier in 0..later {
-      if applied[earlier].id.author == update.id.author {
+      if to_peer.needs(update.id) and applied[earlier].id.author == update.id.author {
         is_ancestor(written, applied[earlier].id, update.id)
       }
     }

@@ -1,8 +1,8 @@
 // An office relay. It holds every case, and passes updates on to other relays and its own devices.
-import ./access { WallChange }
+import ./access { Access }
 import ./journal { Journal }
 import ./lineage { Lineage, count_written_by }
-import ./link { Link }
+import ./link { Clearance, Link }
 import ./update { Envelope }
 
 pub type Relay {
@@ -34,7 +34,7 @@ pub type Relay {
       and every at, link in @links { link.peer == (old @links)[at].peer }
   }
 
-  claim every method except [connect, change_wall] {
+  claim every method except [connect, set_access] {
     @links.size == old @links.size
       and every at, link in @links { identical(link.clearance, (old @links)[at].clearance) }
   }
@@ -100,6 +100,7 @@ pub fn Relay.send(edit self, now: Int) -> List<Envelope> {
       :update(update) => @journal.has_applied(update.id)
       :ack(id) => @journal.has_applied(id)
       :tally(count) => count == count_written_by(@journal.applied, envelope.to)
+        and any link in @links { link.peer == envelope.to and link.clearance is :only(_) }
     }
   }
 
@@ -141,10 +142,25 @@ pub fn Relay.send(edit self, now: Int) -> List<Envelope> {
   envelopes
 }
 
-pub fn Relay.change_wall(edit self, device: Str, change: WallChange) {
-  edit link = @links.first_where(each => each.peer == device)
+// Changes the walls of one of the relay's own devices.
+pub fn Relay.set_access(edit self, access: Access) {
+  proved require every link in @links {
+    every id in link.acks_owed {
+      link.peer != access.device or Clearance.only(access).has_covered(id)
+    }
+  }
+
+  claim identical(@journal, old @journal)
+  claim every at, link in @links {
+    identical(
+      link.clearance,
+      if link.peer == access.device { :only(access) } else { (old @links)[at].clearance },
+    )
+  }
+
+  edit link = @links.first_where(each => each.peer == access.device)
     else panic("a relay has a link to each of its devices")
-  link.change_wall(change)
+  link.set_access(access)
 }
 
 // Forgets what isn't on disk.

@@ -1,13 +1,17 @@
 // What an office's nodes may hold and send, given all that has been written. Nothing here runs.
 //
 // `written` is the true history: each update as its author made it, in order of writing.
-import ./ancestry { is_prerequisite, leads_to }
+import ./access { Access, WallChange }
+import ./ancestry { is_ancestor, is_part_of, leads_to }
 import ./device { Device, is_unwritten }
 import ./journal { is_in_order }
+import ./lineage { count_written_by }
 import ./link { Clearance }
+import ./past { has_own_writes, is_true_past, is_true_to }
 import ./relay { Relay }
-import ./update { Message, Update }
-import ./wall { is_faithful, is_rewritten }
+import ./update { Message, Update, UpdateId }
+import ./wall { is_rewritten }
+import ./wiring { is_blank_device }
 
 pub spec fn is_true_message(written: [Update], clearance: Clearance, message: Message) -> Bool {
   clearance.covers_message(message)
@@ -19,114 +23,234 @@ pub spec fn is_true_relay(written: [Update], relay: Relay) -> Bool {
   every held in relay.journal.held() { written.has(held) }
 }
 
-// A device holds its own writes, and rewritten copies that it knows better than to send back.
-pub spec fn may_hold(written: [Update], device: Device, held: Update) -> Bool {
-  (is_rewritten(written, device.access.cases, held) and device.link.confirmed.has(held.id))
-    or (written.has(held)
-      and device.access.cases.has(held.id.case)
-      and every id in held.after { device.access.cases.has(id.case) })
-}
-
+// A device holds its own writes, and rewritten copies that it knows better than to send back. Those
+// that are waiting are right for its present walls.
 pub spec fn is_true_device(written: [Update], device: Device) -> Bool {
-  (every held in device.journal.held() { may_hold(written, device, held) })
+  (every held in device.journal.applied {
+    device.link.confirmed.has(held.id) or (written.has(held) and held.id.author == device.name)
+  })
+    and (every held in device.journal.waiting {
+      is_rewritten(written, device.access, held) and device.link.confirmed.has(held.id)
+    })
+    and is_true_past(written, device.access, device.applied_at_change, device.journal.applied)
+    and lists_writes(written, device.name, device.writes)
     and every update in written {
       not is_unwritten(device.name, device.write_counts, update.id)
     }
 }
 
+// Whether these are just the author's updates, each after the last.
+pub spec fn lists_writes(written: [Update], author: Text, writes: [UpdateId]) -> Bool {
+  opaque
+
+  (every update in written { update.id.author != author or writes.has(update.id) })
+    and every later, id in writes {
+      id.author == author
+        and (any update in written { update.id == id })
+        and every earlier in 0..later { is_ancestor(written, writes[earlier], id) }
+    }
+}
+
 // A rewritten copy names only visible updates that have been written.
-pub proof fn names_what_was_written(written: [Update], cases: Set<Text>, held: Update) {
-  require is_rewritten(written, cases, held)
-  claim cases.has(held.id.case) and any update in written { update.id == held.id }
+pub proof fn names_what_was_written(written: [Update], access: Access, held: Update) {
+  require is_rewritten(written, access, held)
+  claim access.cases.has(held.id.case) and any update in written { update.id == held.id }
   claim every id in held.after {
-    cases.has(id.case) and any update in written { update.id == id }
+    access.cases.has(id.case) and any update in written { update.id == id }
   }
 }
 
 // A new write spoils none of the copies that have been made.
 pub proof fn copies_stay_true(written: [Update], update: Update) {
   require is_in_order(written), is_in_order(written + [update])
-  claim every cases: Set<Text> {
+  claim every access: Access {
     every held: Update {
-      if is_rewritten(written, cases, held) { is_rewritten(written + [update], cases, held) }
+      if is_rewritten(written, access, held) { is_rewritten(written + [update], access, held) }
     }
   } by {
-    wall.stays_rewritten(written, written + [update], cases, held)
+    wall.stays_rewritten(written, written + [update], access, held)
   }
+}
+
+pub proof fn message_survives_change(
+  written: [Update],
+  before: Access,
+  after: Access,
+  change: WallChange,
+  message: Message,
+) {
+  require after.results_from(before, change), is_true_message(written, :only(before), message)
+  require not change.outdates(message)
+  claim is_true_message(written, :only(after), message)
+
+  if message is :update(update) { wall.survives_change(written, before, after, change, update) }
 }
 
 pub proof fn holds_what_was_written(written: [Update], device: Device) {
   require is_true_device(written, device)
+  claim every held in device.journal.applied { is_true_to(written, held) }
   claim every held in device.journal.held() {
-    device.access.cases.has(held.id.case) and any update in written { update.id == held.id }
+    (device.access.cases.has(held.id.case) or device.access.changed.has(held.id.case))
+      and any update in written { update.id == held.id }
   }
 }
 
-pub proof fn holds_faithful_copies(written: [Update], device: Device) {
-  require is_in_order(written), is_true_device(written, device)
-  claim every held in device.journal.held() { is_faithful(written, device.access.cases, held) } by {
-    if not is_rewritten(written, device.access.cases, held)
-        and written.find(held) is some(position) {
-      wall.own_update_is_faithful(written, device.access.cases, position)
+pub proof fn blank_device_is_true(device: Device) {
+  require is_blank_device(device)
+  claim is_true_device([], device)
+}
+
+// Whether `after` is the device once it has made this write, as `Device.write` claims.
+pub spec fn has_written(before: Device, after: Device, update: Update) -> Bool {
+  after.name == before.name
+    and identical(after.access, before.access)
+    and identical(after.link, before.link)
+    and after.applied_at_change == before.applied_at_change
+    and after.journal.applied == before.journal.applied + [update]
+    and after.journal.waiting == before.journal.waiting
+    and after.writes == before.writes + [update.id]
+    and update.id.author == before.name
+    and before.access.cases.has(update.id.case)
+    and (every id in update.after { before.journal.has_applied(id) })
+    and (every at in 0..after.journal.applied.size {
+      leads_to(after.journal.applied, at, after.journal.applied.size - 1)
+    })
+    and every id: UpdateId {
+      is_unwritten(after.name, after.write_counts, id)
+        == (is_unwritten(before.name, before.write_counts, id) and id != update.id)
+    }
+}
+
+// A write follows all that its device had applied, in the true history too.
+pub proof fn author_stays_true(written: [Update], before: Device, after: Device, update: Update) {
+  spec longer = written + [update]
+  spec applied = after.journal.applied
+
+  require is_in_order(written), is_in_order(longer), is_true_device(written, before)
+  require has_own_writes(written, before.name, before.journal.applied),
+    has_written(before, after, update)
+
+  claim is_true_device(longer, after)
+  claim every at, earlier in written {
+    if before.journal.has_applied(earlier.id) { leads_to(longer, at, written.size) }
+  }
+
+  past.takes_own_write(
+    written, before.access, before.applied_at_change, before.journal.applied, update,
+  )
+  copies_stay_true(written, update)
+  prove every held in applied { is_true_to(longer, held) }
+  prove every at in 0..applied.size - 1 { is_ancestor(longer, applied[at].id, update.id) } by {
+    past.order_is_true(longer, applied, at, applied.size - 1)
+  }
+
+  prove every earlier in written {
+    if earlier.id.author == before.name { is_ancestor(longer, earlier.id, update.id) }
+  }
+
+  writes_grow(written, update, before.name, before.writes)
+}
+
+proof fn writes_grow(written: [Update], update: Update, author: Text, writes: [UpdateId]) {
+  spec longer = written + [update]
+
+  require is_in_order(longer), lists_writes(written, author, writes)
+  require every earlier in written {
+    if earlier.id.author == author and update.id.author == author {
+      is_ancestor(longer, earlier.id, update.id)
     }
   }
-}
 
-// Whether every chain that leads to `here` among some copies also leads to `there` in the truth.
-spec fn has_true_past(copies: [Update], here: Int, written: [Update], there: Int) -> Bool {
-  every at, held in copies {
-    every position, original in written {
-      if held.id == original.id and leads_to(copies, at, here) {
-        leads_to(written, position, there)
-      }
-    }
+  claim if update.id.author == author {
+    lists_writes(longer, author, writes + [update.id])
+  } else {
+    lists_writes(longer, author, writes)
   }
+
+  ancestry.ancestors_are_fixed(written, longer)
 }
 
-// Rewriting makes up no order.
-proof fn past_is_true(
+pub proof fn other_device_stays_true(written: [Update], device: Device, update: Update) {
+  require is_in_order(written), is_in_order(written + [update]), is_true_device(written, device)
+  require update.id.author != device.name
+  claim is_true_device(written + [update], device)
+
+  past.survives_any_write(
+    written,
+    written + [update],
+    device.access,
+    device.applied_at_change,
+    device.journal.applied,
+  )
+  copies_stay_true(written, update)
+  writes_grow(written, update, device.name, device.writes)
+}
+
+// The conditions on `after` are what `Device.receive` claims.
+pub proof fn recipient_stays_true(
   written: [Update],
-  cases: Set<Text>,
-  copies: [Update],
-  here: Int,
-  there: Int,
+  before: Device,
+  after: Device,
+  message: Message,
 ) {
-  require is_in_order(written),
-    is_in_order(copies),
-    0 <= here < copies.size,
-    0 <= there < written.size
-  require copies[here].id == written[there].id,
-    every held in copies { is_faithful(written, cases, held) }
-  decreases here
-  claim has_true_past(copies, here, written, there)
+  require is_in_order(written), is_true_device(written, before)
+  require has_own_writes(written, before.name, before.journal.applied)
+  require is_true_message(written, :only(before.access), message)
+  require after.name == before.name, identical(after.access, before.access)
+  require after.applied_at_change == before.applied_at_change, after.writes == before.writes
+  require identical(after.write_counts, before.write_counts)
+  require before.journal.applied.is_prefix_of(after.journal.applied)
+  require every held in after.journal.held() {
+    before.journal.held().has(held) or message == :update(held)
+  }
 
-  prove every step in 0..here {
-    every other in 0..written.size {
-      if copies[step].id == written[other].id { has_true_past(copies, step, written, other) }
-    }
+  require every id in before.link.confirmed { after.link.confirmed.has(id) }
+  require if message is :update(update) { after.link.confirmed.has(update.id) }
+  claim is_true_device(written, after)
+
+  prove every at in before.journal.applied.size..after.journal.applied.size {
+    spec held = after.journal.applied[at]
+    before.journal.waiting.has(held) or message == :update(held)
   } by {
-    past_is_true(written, cases, copies, step, other)
+    prove after.journal.held()[at] == after.journal.applied[at]
+    prove not before.journal.applied.has(after.journal.applied[at])
   }
 
-  prove every step in 0..here {
-    if is_prerequisite(copies, step, here) {
-      any other in 0..there {
-        copies[step].id == written[other].id and leads_to(written, other, there)
-      }
-    }
+  prove every held in after.journal.waiting {
+    before.journal.waiting.has(held) or message == :update(held)
+  } by {
+    prove after.journal.held().has(held) and not before.journal.applied.has(held)
   }
+
+  past.takes_copies(
+    written, before.access, before.applied_at_change, before.journal.applied, after.journal.applied,
+  )
 }
 
-// If a device's last update follows all of its others, it does so in the true history too.
-pub proof fn last_follows_all(written: [Update], device: Device, earlier: Int, last: Int) {
-  spec applied = device.journal.applied
+// A relay has applied an author's earliest writes, so it's enough to say how many.
+pub proof fn tally_is_true(written: [Update], history: [Update], author: Text, writes: [UpdateId]) {
+  spec own = history.filter(update => update.id.author == author)
+  spec count = count_written_by(history, author)
 
-  require is_in_order(written), is_true_device(written, device), 0 <= earlier <= last < written.size
-  require applied.last() == written[last],
-    every at in 0..applied.size { leads_to(applied, at, applied.size - 1) }
+  require is_part_of(history, written), lists_writes(written, author, writes)
 
-  claim if device.journal.has_applied(written[earlier].id) { leads_to(written, earlier, last) }
+  claim count <= writes.size
+  claim every at, id in writes {
+    if at < count {
+      any update in history { update.id == id }
+    }
+  }
 
-  holds_faithful_copies(written, device)
-  past_is_true(written, device.access.cases, applied, applied.size - 1, last)
+  prove own.size == count and own.all_distinct(update => update.id)
+  prove every update in own { writes.has(update.id) }
+  pigeonhole(own, update => update.id, writes)
+
+  // A write that's missing would keep out all of the later ones, which leaves too few.
+  prove every at, id in writes {
+    if not history.any(update => update.id == id) { count <= at }
+  } by {
+    ancestry.has_all_ancestors(history, written)
+    prove every update in own { writes[..at].has(update.id) }
+    pigeonhole(own, update => update.id, writes[..at])
+  }
 }

@@ -3,10 +3,10 @@
 // A history is a relay's applied updates, in the order in which it applied them.
 part guarantees
 
-import ./access { Access }
+import ./access { Access, WallChange }
 import ./ancestry {
-  are_concurrent, are_visible_ancestors, imply_visible_ancestors, is_prerequisite, leads_to,
-  leads_to_any, is_part_of, past_is_shared, has_same_past,
+  are_all_needed, are_visible_ancestors, imply_visible_ancestors, is_prerequisite, leads_to,
+  is_ancestor, is_part_of, past_is_shared, has_same_past,
 }
 import ./frontier { Frontier }
 import ./journal { Journal, is_in_order }
@@ -26,13 +26,19 @@ pub fn rewrite(journal: Journal, lineage: Lineage, position: Int, access: Access
     sent.id == history[position].id and sent.text == history[position].text
   }
 
-  claim if result is some(sent) { is_rewritten(history, cases, sent) }
+  claim if result is some(sent) { is_rewritten(history, access, sent) }
 
   update = journal.applied[position]
   if not access.sees(update.id) { return none }
 
   // Sorting hides the order of the history, which hidden updates can affect.
   Update { ..update, after: nearest_visible(journal, lineage, position, access).sorted() }
+}
+
+spec fn stands_for(history: [Update], access: Access, later: Int, earlier: Int) -> Bool {
+  0 <= earlier <= later < history.size
+    and leads_to(history, earlier, later)
+    and access.implies(history[later].id, history[earlier].id)
 }
 
 // Finds the visible ancestors of an update that no later one can stand for. Until the device is
@@ -55,8 +61,8 @@ fn nearest_visible(
   spec history = journal.applied
   spec cases = access.cases
   claim are_visible_ancestors(history, position, cases, result)
-  claim imply_visible_ancestors(history, position, cases, result)
-  claim are_concurrent(history, result)
+  claim imply_visible_ancestors(history, position, access, result)
+  claim are_all_needed(history, access, result)
   claim every at, id in result {
     every earlier in 0..at { result[earlier] != id }
   }
@@ -64,7 +70,26 @@ fn nearest_visible(
   var nearest = List<Int>()
   var open = Frontier()  // Ancestors that the walk has yet to account for.
   open.extend(journal.prerequisites(position))
+  spec direct = open
   for case in access.changed {
+    invariant every at: Int {
+      if open.has(at) {
+        0 <= at < position and leads_to(history, at, position)
+      } else {
+        not direct.has(at)
+      }
+    }
+
+    invariant every earlier in 0..position {
+      spec id = history[earlier].id
+      if cases.has(id.case)
+          and access.changed.has(id.case)
+          and not _rest.has(id.case)
+          and leads_to(history, earlier, position) {
+        any at in 0..position { open.has(at) and stands_for(history, access, at, earlier) }
+      }
+    }
+
     if access.cases.has(case) { open.extend(lineage.last_ancestors_in(case, position)) }
   }
 
@@ -77,7 +102,7 @@ fn nearest_visible(
       0 <= at < position and cases.has(history[at].id.case) and leads_to(history, at, position)
     }
 
-    // Each one that's found is earlier than the others, and leads to none of them.
+    // Each one that's found is earlier than the others, and none of them can stand for it.
     invariant every found in nearest {
       every at: Int {
         if open.has(at) { at < found }
@@ -86,15 +111,15 @@ fn nearest_visible(
 
     invariant every one, at in nearest {
       every other in 0..one {
-        at < nearest[other] and not leads_to(history, at, nearest[other])
+        at < nearest[other] and not stands_for(history, access, nearest[other], at)
       }
     }
 
     // No visible ancestor is missed: it's accounted for, or the walk is still on its way there.
     invariant every earlier in 0..position {
       if cases.has(history[earlier].id.case) and leads_to(history, earlier, position) {
-        (any at in nearest { leads_to(history, earlier, at) })
-          or any at in 0..position { open.has(at) and leads_to(history, earlier, at) }
+        (any at in nearest { stands_for(history, access, at, earlier) })
+          or any at in 0..position { open.has(at) and stands_for(history, access, at, earlier) }
       }
     }
 

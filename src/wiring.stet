@@ -1,5 +1,5 @@
 // Makes a plan's relays and devices, and links them. This is where each wall is put up.
-import ./access { Access }
+import ./access { Access, WallChange }
 import ./device { Device }
 import ./link { Clearance, Link }
 import ./plan { Member, Plan }
@@ -10,20 +10,23 @@ pub spec fn clearance_of(devices: Map<Text, Device>, node: Text) -> Clearance {
   if devices.get(node) is some(device) { :only(device.access) } else { :every_case }
 }
 
-// Each member has a device, which sees exactly that member's cases.
+// Each member has a device, which sees exactly that member's cases, but for any wall that has
+// changed.
 spec fn has_devices(staff: [Member], devices: Map<Text, Device>) -> Bool {
   every member in staff {
     devices.get(member.name) is some(device)
       and device.link.peer == member.relay
-      and every case: Text { device.access.cases.has(case) == member.cases.has(case) }
+      and every case: Text {
+        device.access.changed.has(case) or device.access.cases.has(case) == member.cases.has(case)
+      }
   }
 }
 
-// A relay's link to a device has that device's own cases.
+// Only its own relay has a link to a device, and that link has the device's own cases.
 spec fn has_walls(relays: Map<Text, Relay>, devices: Map<Text, Device>) -> Bool {
   every name, relay in relays {
     relay.name == name and not devices.has(name) and every link in relay.links {
-      (relays.has(link.peer) or devices.has(link.peer))
+      (relays.has(link.peer) or devices.get(link.peer)?.link.peer == name)
         and identical(link.clearance, clearance_of(devices, link.peer))
     }
   }
@@ -48,7 +51,10 @@ pub spec fn is_blank_relay(relay: Relay) -> Bool {
 }
 
 pub spec fn is_blank_device(device: Device) -> Bool {
-  device.journal.held().is_empty() and device.link.confirmed.is_empty()
+  device.journal.held().is_empty()
+    and device.link.confirmed.is_empty()
+    and device.writes.is_empty()
+    and device.access.changed.is_empty()
 }
 
 pub fn set_up(plan: Plan) -> (Map<Text, Relay>, Map<Text, Device>) {
@@ -103,4 +109,54 @@ fn meshed_relay(name: Text, names: [Text]) -> Relay {
   }
 
   relay
+}
+
+// An office stays wired if one device's walls change, at both ends of its link.
+pub proof fn stays_wired(
+  plan: Plan,
+  old_relays: Map<Text, Relay>,
+  old_devices: Map<Text, Device>,
+  relays: Map<Text, Relay>,
+  devices: Map<Text, Device>,
+  name: Text,
+  change: WallChange,
+) {
+  require is_wired(plan, old_relays, old_devices), old_devices.has(name), devices.has(name)
+  require devices[name].access.results_from(old_devices[name].access, change)
+  require every each: Text {
+    relays.has(each) == old_relays.has(each) and devices.has(each) == old_devices.has(each)
+  }
+
+  require every each, device in devices {
+    old_devices.get(each) is some(was)
+      and device.name == was.name
+      and device.link.peer == was.link.peer
+      and (each == name or identical(device.access, was.access))
+  }
+
+  require every each, relay in relays {
+    old_relays.get(each) is some(was)
+      and relay.name == was.name
+      and relay.links.size == was.links.size
+      and every at, link in relay.links {
+        link.peer == was.links[at].peer
+          and if each == old_devices[name].link.peer and link.peer == name {
+            identical(link.clearance, :only(devices[name].access))
+          } else {
+            identical(link.clearance, was.links[at].clearance)
+          }
+      }
+  }
+
+  claim is_wired(plan, relays, devices)
+
+  prove every each, was in old_relays {
+    every peer: Text {
+      if was.is_linked_to(peer) { relays[each].is_linked_to(peer) }
+    }
+  }
+
+  prove has_devices(plan.staff, devices)
+  prove has_walls(relays, devices)
+  prove has_links(relays, devices)
 }
