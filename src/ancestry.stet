@@ -87,15 +87,6 @@ pub proof fn ancestors_are_fixed(history: [Update], longer: [Update]) {
     every earlier in 0..later {
       leads_to(history, earlier, later) == leads_to(longer, earlier, later)
     }
-  } by {
-    past_is_fixed(history, longer, earlier, later)
-  }
-}
-
-pub proof fn ancestors_join(history: [Update], first: UpdateId, middle: UpdateId, last: UpdateId) {
-  require is_in_order(history)
-  claim if is_ancestor(history, first, middle) and is_ancestor(history, middle, last) {
-    is_ancestor(history, first, last)
   }
 }
 
@@ -108,12 +99,6 @@ pub proof fn has_just_its_prerequisites(history: [Update], position: Int) {
   claim every id: UpdateId {
     if is_ancestor(history, id, update.id) {
       any step in update.after { step == id or is_ancestor(history, id, step) }
-    }
-  }
-
-  prove every step in 0..position {
-    if is_prerequisite(history, step, position) {
-      leads_to(history, step, step) and leads_to(history, step, position)
     }
   }
 }

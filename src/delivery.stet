@@ -132,10 +132,6 @@ pub proof fn all_is_delivered(
     }
   }
 
-  prove every update in written {
-    every _, relay in relays { relay.journal.has_applied(update.id) }
-  }
-
   prove every name, device in devices {
     every update in written {
       if device.access.cases.has(update.id.case) { device.journal.has_applied(update.id) }

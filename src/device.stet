@@ -135,9 +135,6 @@ pub fn Device.receive(edit self, envelope: Envelope) {
 
   if envelope.message is :tally(count) {
     while @tallied < count {
-      invariant identical(@journal, old @journal)
-      invariant old @tallied <= @tallied <= @writes.size
-        and (@tallied == old @tallied or @tallied <= count)
       invariant every id: UpdateId {
         @link.confirmed.has(id) == ((old @link.confirmed).has(id) or @writes[..@tallied].has(id))
       }

@@ -109,6 +109,8 @@ pub proof fn stays_rewritten(history: [Update], whole: [Update], access: Access,
 
   // So the three things that are asked of its prerequisites carry over.
   prove are_all_needed(whole, access, sent.after)
+
+  // They're visible ancestors, and they imply all of the others.
   prove every there in 0..whole.size {
     if whole[there].id == sent.id {
       are_visible_ancestors(whole, there, access.cases, sent.after)

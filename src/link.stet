@@ -318,12 +318,6 @@ fn Link.take_acks(edit self, journal: Journal, lineage: Lineage) -> List<Message
   var messages = List<Message>(), owes_tally = false
   for id in @acks_owed {
     invariant not (owes_tally and @clearance is :every_case)
-    invariant every message in messages {
-      message is :ack(done)
-        and @acks_owed.has(done)
-        and journal.has_applied(done)
-        and @clearance.covers(done)
-    }
 
     invariant every done in @acks_owed {
       if journal.has_applied(done) and not _rest.has(done) {

@@ -126,10 +126,6 @@ pub fn Office.new(plan: Plan, seed: Int) -> Office {
   claim every _, device in result.devices { device.access.changed.is_empty() }
 
   (relays, devices) = wiring.set_up(plan)
-  prove every _, device in devices { is_true_device([], device) } by {
-    truth.blank_device_is_true(device)
-  }
-
   network = Network(random.stream(seed, 0))
   Office { devices, relays, network, rng: random.stream(seed, 1), plan: proof_only(plan) }
 }

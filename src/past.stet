@@ -93,10 +93,6 @@ proof fn grows_by_one(
   require follows_ancestors(written, access, since, longer, next)
 
   claim is_true_past(written, access, since, longer)
-
-  prove every at in 0..next { follows_ancestors(written, access, since, longer, at) } by {
-    prove follows_ancestors(written, access, since, applied, at)
-  }
 }
 
 // The device's own write has just the prerequisites that it names, and it has applied those.
@@ -124,9 +120,6 @@ pub proof fn takes_own_write(
     if is_ancestor(longer, id, own.id) and access.implies(own.id, id) {
       any held in applied { held.id == id }
     }
-  } by {
-    prove every at, held in applied { follows_ancestors(longer, access, since, applied, at) }
-    cases id.author == access.device
   }
 
   grows_by_one(longer, access, since, applied, applied + [own])
@@ -155,16 +148,14 @@ proof fn takes_copy(
   claim is_true_past(written, access, since, longer)
 
   wall.names_latest_visible(written, access, longer[next])
-  prove every at in 0..next { follows_ancestors(written, access, since, applied, at) }
   prove every id: UpdateId {
     if is_ancestor(written, id, longer[next].id)
         and (access.cases.has(id.case) or id.author == access.device) {
       any held in applied { held.id == id }
     }
-  } by {
-    cases id.author == access.device
   }
 
+  // Those include every ancestor that the copy implies, so later copies can rely on it in turn.
   grows_by_one(written, access, since, applied, longer)
 }
 
@@ -185,8 +176,6 @@ pub proof fn takes_copies(
   if applied.size < longer.size {
     takes_copy(written, access, since, applied, longer[..applied.size + 1])
     takes_copies(written, access, since, longer[..applied.size + 1], longer)
-  } else {
-    prove applied == longer
   }
 }
 
@@ -205,6 +194,5 @@ pub proof fn order_is_true(written: [Update], copies: [Update], earlier: Int, la
     }
   } by {
     order_is_true(written, copies, earlier, step)
-    ancestry.ancestors_join(written, copies[earlier].id, copies[step].id, copies[later].id)
   }
 }

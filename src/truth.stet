@@ -11,7 +11,6 @@ import ./past { has_own_writes, is_true_past, is_true_to }
 import ./relay { Relay }
 import ./update { Message, Update, UpdateId }
 import ./wall { is_rewritten }
-import ./wiring { is_blank_device }
 
 pub spec fn is_true_message(written: [Update], clearance: Clearance, message: Message) -> Bool {
   clearance.covers_message(message)
@@ -82,8 +81,6 @@ pub proof fn message_survives_change(
   require after.results_from(before, change), is_true_message(written, :only(before), message)
   require not change.outdates(message)
   claim is_true_message(written, :only(after), message)
-
-  if message is :update(update) { wall.survives_change(written, before, after, change, update) }
 }
 
 pub proof fn holds_what_was_written(written: [Update], device: Device) {
@@ -93,11 +90,6 @@ pub proof fn holds_what_was_written(written: [Update], device: Device) {
     (device.access.cases.has(held.id.case) or device.access.changed.has(held.id.case))
       and any update in written { update.id == held.id }
   }
-}
-
-pub proof fn blank_device_is_true(device: Device) {
-  require is_blank_device(device)
-  claim is_true_device([], device)
 }
 
 // Whether `after` is the device once it has made this write, as `Device.write` claims.
@@ -139,13 +131,8 @@ pub proof fn author_stays_true(written: [Update], before: Device, after: Device,
     written, before.access, before.applied_at_change, before.journal.applied, update,
   )
   copies_stay_true(written, update)
-  prove every held in applied { is_true_to(longer, held) }
   prove every at in 0..applied.size - 1 { is_ancestor(longer, applied[at].id, update.id) } by {
     past.order_is_true(longer, applied, at, applied.size - 1)
-  }
-
-  prove every earlier in written {
-    if earlier.id.author == before.name { is_ancestor(longer, earlier.id, update.id) }
   }
 
   writes_grow(written, update, before.name, before.writes)
@@ -241,8 +228,6 @@ pub proof fn tally_is_true(written: [Update], history: [Update], author: Text, w
     }
   }
 
-  prove own.size == count and own.all_distinct(update => update.id)
-  prove every update in own { writes.has(update.id) }
   pigeonhole(own, update => update.id, writes)
 
   // A write that's missing would keep out all of the later ones, which leaves too few.
@@ -250,7 +235,6 @@ pub proof fn tally_is_true(written: [Update], history: [Update], author: Text, w
     if not history.any(update => update.id == id) { count <= at }
   } by {
     ancestry.has_all_ancestors(history, written)
-    prove every update in own { writes[..at].has(update.id) }
     pigeonhole(own, update => update.id, writes[..at])
   }
 }

@@ -124,15 +124,6 @@ fn nearest_visible(
     }
 
     at = open.pop_latest() else break
-    prove every found in nearest {
-      every earlier in 0..position {
-        if leads_to(history, earlier, at) and leads_to(history, at, found) {
-          leads_to(history, earlier, found)
-        }
-      }
-    } by {
-      ancestry.chains_join(history, earlier, at, found)
-    }
 
     id = journal.applied[at].id
     is_visible = access.sees(id)
