@@ -42,6 +42,8 @@ word, without `/`, `#` or a comma.
 | `relay north` | Adds a relay, which talks to every other relay. |
 | `device cal at north sees checklist orchard` | Adds a device, which is barred from every other case. |
 | `write cal checklist Call the clerk` | Makes an update that follows everything Cal has applied. |
+| `bar cal harbor` | Walls Cal off from a case, and seals what he had applied there. |
+| `admit dee harbor` | Lets Dee into a case. She gets its history, and anything sealed there is unsealed. |
 | `run 5` | Lets five ticks pass. A message takes one tick, unless it's delayed. |
 | `faults loss 20% repeat 10% crash 1% delay 3` | Loses or copies messages, crashes nodes (per node and tick), and delays messages by up to 3 ticks. Any that's left out is turned off. |
 | `lose checklist/ann#1 to cal` | Loses every copy of that update on its way to that node. |
@@ -51,13 +53,33 @@ word, without `/`, `#` or a comma.
 | `settle` | Heals, restarts every node, and runs until every update is acknowledged. |
 | `show` | Prints the report. A script always ends with one. |
 
+## Changing walls
+
+`bar` and `admit` take effect at once, even on a device or a relay that's down or cut off. Each
+prints a line with its tick, unless it changes nothing. If Cal had applied a note in the Harbor case
+before he was barred, his part of the report is:
+
+    cal at north sees checklist
+      received  harbor/ann#1  after nothing
+      applied   nothing
+      sealed    harbor/ann#1
+      waiting   nothing
+
+Nothing more from the case reaches him, even if it was on its way, and he stops waiting for it. The
+writes that he made there still get out, and his later ones come after all that he had applied.
+
+An admitted device keeps what it has applied, and its own writes still apply at once. Any other
+update waits for every ancestor that it can now see, so it's sent more prerequisites than the latest.
+
 ## How it works
 
 The nodes' rules are in these modules of src/. The rest is the simulator and the command.
 
 - journal.stet applies an update once, as soon as its prerequisites have been applied.
-- wall.stet replaces an update's prerequisites with its latest ancestors that a device can see.
-  lineage.stet and frontier.stet let it skip the rest of the relay's history.
+- access.stet says which cases a device sees, and what a bar or an admit outdates.
+- wall.stet replaces an update's prerequisites with its latest ancestors that a device can see, and
+  its latest in each case that the device was admitted to. lineage.stet, case_index.stet and
+  frontier.stet let it skip the rest of the relay's history.
 - link.stet sends each permitted update until the peer has applied it, 32 of each author's at a
   time. backlog.stet queues the rest.
 - device.stet and relay.stet put those together.
@@ -67,7 +89,8 @@ The nodes' rules are in these modules of src/. The rest is the simulator and the
 
 A device is never sent the text or the identifier of an update in a case that it can't see. Updates
 are numbered for each author and case, so hidden ones leave no gaps. Prerequisites depend only on
-the order among visible updates: a direct order looks the same as one through forty hidden notes.
+the order among visible updates, and on which cases the device was admitted to: a direct order looks
+the same as one through forty hidden notes.
 
 These aren't secret:
 
@@ -77,6 +100,7 @@ These aren't secret:
   it, in the Harbor case.
 - **When messages arrive, and in what sequence.** A late hidden update can delay a shared one that
   follows it.
+- **That a barred device's own writes have reached its relay.** It's told how many, but not which.
 - **What someone types into a shared update.**
 - **The report and the trace,** which are an observer's view of every case.
 
@@ -87,28 +111,34 @@ These aren't secret:
 - Someone who knows the walls may work out from the order that a hidden update exists.
 - Text belongs to the case that it was written in, whatever it says.
 - Scripts don't declare their cases, so a misspelled case after `sees` is another case.
-- Walls are fixed for a run.
+- A sealed update is hidden in the report, but stays on the device's simulated disk, so that it can
+  be unsealed, or sent if it's the device's own. Its identifier may be in what the device sends.
+- Each change of walls has the relay go through its history once, so thousands of them slow a long
+  run down. An admitted device's prerequisites grow with the number of cases that it was let into.
 - `generate` has no limit on size.
 - A stuck or very lossy link resends up to 32 updates for each author, so such a run takes longer
   the more authors it has.
 
 ## What's proved, and what's tested
 
-Proved for every office that a script can describe, after any writes, losses, repeats, delays and
-crashes (src/promises.stet, and the claims in src/office.stet). The numbers are those in NOTES.md.
+Proved for every office that a script can describe, after any writes, losses, repeats, delays,
+crashes and changes of walls (src/promises.stet, and the claims in src/office.stet). The numbers are
+those in NOTES.md, and "visible" and "can see" mean at that moment.
 
-1. No message to a device has an identifier from a case that the device can't see, and each update
-   that it's sent has the text that its author gave it.
-2. A device applies an update only after all of its visible ancestors, even those linked through
-   hidden updates or other relays. An update's ancestors include all that its author had applied.
+1. No message that can still reach a device has an identifier from a case that the device can't see,
+   whenever it was sent, and each update that it's sent has the text that its author gave it.
+2. A device applies someone else's update only after all of its visible ancestors, even those linked
+   through hidden updates, other relays or updates that it applied before an admit. Its own write
+   comes after its ancestors in the cases that it has always seen. An update's ancestors include all
+   that its author had applied, sealed or not.
 3. A device holds an update back only while a visible ancestor is missing, and waits for nothing
    else. This covers only updates that have reached it. A lost hidden update can hold up a shared
    one that follows it, at a relay, until it gets through.
 4. No two writes get the same identifier, and no node applies an update twice.
 5. A device never loses what it wrote or applied. If `settle` finishes, every device has every
-   update in its cases. That it does finish is only tested.
-6. If two offices order a device's visible updates alike, it's sent the same prerequisites for each
-   of them, whatever happened behind the wall.
+   update in its present cases. That it does finish is only tested.
+6. If two offices order a device's visible updates alike, and have admitted it to the same cases,
+   it's sent the same prerequisites for each of them, whatever happened behind the wall.
 7. Each time that a node sends, it has in flight every update that it has applied and a peer needs,
    unless that peer has yet to confirm one of the update's ancestors that it may see.
 8. A node sends no update but those in flight, and has at most 32 by one author in flight to a peer.
@@ -117,12 +147,14 @@ Also proved:
 
 - A write is accepted exactly when its device is up and sees the case, and is recorded with the
   author, case and text that were asked for. Nothing else makes an update.
-- A node acknowledges only what it has applied, and its peers never count an update as confirmed
-  before then.
+- A bar or an admit changes just the wall that it names, on the device and its relay, whether or not
+  they're up. Nothing else changes a wall, not even a crash.
+- A node acknowledges only what it has applied, by name or by a count of a device's writes, and its
+  peers never count an update as confirmed before then.
 - Each time that a node sends, it has in flight each author's 32 oldest updates that a peer may see
   and hasn't confirmed, or all of them if there are fewer, even after a crash. Each goes out at
   once, and again once five ticks have passed. Every ack that's due goes out too.
-- A relay takes nothing from a device's message that names a case which the device can't see.
+- A relay takes nothing from a device's message that names a case which the device has never seen.
 
 The proofs start from the parsed script and end at the office's state. They say nothing of a run
 that panics or never ends. Disks are simulated: a crash keeps exactly what NOTES.md says is saved,
@@ -135,10 +167,10 @@ Only tested:
 
 - Progress: the simulator lets each running node send, and passes its messages on, so `settle`
   finishes and the network then falls silent. Random offices and long backlogs are run under every
-  kind of fault, against a separate model of the true order (src/rules.tests). That also watches
-  what each link really sends at each tick, for rules 7 and 8.
+  kind of fault, with and without changes of walls, against a separate model of the true order
+  (src/rules.tests). That also watches what each link really sends at each tick, for rules 7 and 8.
 - Faults happen as the script asks, and a node that's down neither sends nor receives.
-- A run's time grows in step with its writes, even when devices fall far behind (test/growth.sh)
-  or a link is stuck (test/stuck-link.sh).
+- A run's time grows in step with its writes, even when devices fall far behind (test/growth.sh),
+  a link is stuck (test/stuck-link.sh) or walls change twenty times (test/changing-walls.sh).
 - Reading scripts, including which cases each device sees, and playing their steps in order.
-- Reports, traces, `generate` and the exit codes.
+- Reports, including which updates they show as sealed, traces, `generate` and the exit codes.
