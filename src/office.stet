@@ -324,13 +324,31 @@ fn Office.send_from(edit self, node: Str) {
     }
   }
 
+  // Sending applies nothing, so the earlier messages are still borne out.
+  prove every name: Text {
+    every id: UpdateId {
+      has_applied(old @relays, old @devices, name, id) == has_applied(@relays, @devices, name, id)
+    }
+  }
+
+  prove every envelope in @network.sent { is_borne_out(@relays, @devices, envelope) }
+
+  // So are the new ones, since a tally counts just the writes that the relay has applied.
   prove every envelope in envelopes { is_borne_out(@relays, @devices, envelope) } by {
-    if @relays.has(node) and @devices.get(envelope.to) is some(device) {
-      truth.tally_is_true(@written, @relays[node].journal.applied, envelope.to, device.writes)
+    prove envelope.from == node
+    if envelope.message is :tally(_) {
+      prove @relays.has(node) and @devices.has(envelope.to)
+      spec history = @relays[node].journal.applied
+      prove ancestry.is_part_of(history, @written)
+      truth.tally_is_true(@written, history, envelope.to, @devices[envelope.to].writes)
+    } else {
+      prove envelope.message.subject() is some(id) and has_applied(@relays, @devices, node, id)
     }
   }
 
   for envelope in envelopes {
+    invariant every sent in @network.sent { (old @network.sent).has(sent) or envelopes.has(sent) }
+
     if @network.send(envelope, @now) { @events.push(:repeated(envelope)) }
   }
 }
