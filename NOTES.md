@@ -1,13 +1,18 @@
 # Notes
 
 ## Open questions
-None.
+- **Should a reply be allowed where some of its readers can't see the update that it answers?** A
+  reply may answer an update in any case, and carries its mark to its readers. But `re harbor/ann#1`
+  on a checklist reply would break rule 1 for a reader who is barred from Harbor. Rule 1 wins: that
+  reader gets the reply as a plain write, and everyone else gets the mark. Refusing the reply would
+  be the other way to keep the rule.
 
 ## Rules that must always hold
 "Can see" means at that moment, since `bar` and `admit` change the walls during a run.
 
 1. No message to my device has text or an identifier from a case that I can't see. That holds from
-   the moment I'm barred, even for a message that was already on its way.
+   the moment I'm barred, even for a message that was already on its way. A reply's mark is such an
+   identifier.
 2. However walls change, my device applies nobody else's update before an ancestor that I can see,
    even if the only link between them is hidden from me, or is an update that I've already applied.
    My own writes apply at once, even before the history of a case that I've been admitted to.
@@ -22,6 +27,9 @@ None.
 7. A lost update holds up only the updates that come after it.
 8. However long a peer is out of reach, no more than 32 of one author's updates are being sent to
    it.
+9. My reply is never shown as answering any update but the one that I named, and a plain write is
+   never given a mark.
+10. A refused reply changes nothing, and uses up no number.
 
 ## Other rules
 - An update comes after everything that its author's device had applied, in any case, sealed or not.
@@ -32,10 +40,14 @@ None.
   that its peer may see and hasn't confirmed, at once and then every 5 ticks, even after a crash.
 - A device's sealed write can't be named in an ack, so its relay says how many of the device's
   writes it has applied in all. The trace shows that as `ack your first 40 writes`.
-- A bar drops each update that names the case, even as a prerequisite, if it's waiting on the device
-  or on its way there, and so too an ack that names it. An admit drops every update that's waiting
-  or on its way. These don't show in the trace. The relay then starts again from what the device has
-  confirmed, so an update that wasn't dropped may come twice.
+- A bar drops each update that's in the case or has a prerequisite there, if it's waiting on the
+  device or on its way there, and so too an ack that names it. An admit drops every update that's
+  waiting or on its way. These don't show in the trace. The relay then starts again from what the
+  device has confirmed, so an update that wasn't dropped may come twice.
+- If only its mark names the barred case, a reply that's waiting or on its way loses the mark and
+  isn't dropped, so that it keeps a write's timing.
+- A reply stays as the device applied it. A later bar doesn't take its mark away, and a later admit
+  doesn't bring a mark that was withheld. `received` shows the mark of the first copy that came.
 - A device that has been admitted to a case is sent more prerequisites for as long as it sees that
   case: each update also names the latest of its ancestors that others wrote there.
 - Nodes are trusted to be who they say they are, and to refuse their own barred writes. But a relay
