@@ -1,5 +1,5 @@
 import random
-import ./samples { follow_up, journal_of, lineage_of, note, opening }
+import ./samples { follow_up, journal_of, lineage_of, note, opening, reply }
 
 fn Link.poll(edit self, journal: Journal, now: Int) -> List<Message> {
   @send(journal, now, lineage_of(journal))
@@ -40,7 +40,7 @@ test "an update is acknowledged once it's applied, again if it's repeated, and n
 
 test "a device that names a hidden update changes nothing, and gets no answer" {
   var journal = journal_of([Update { ..note(), after: [] }]), link = walled_link()
-  link.receive(edit journal, :update(each(note(), follow_up())))
+  link.receive(edit journal, :update(each(note(), follow_up(), reply())))
   expect journal.applied.size == 1 and journal.waiting.is_empty()
   expect link.poll(journal, 0).is_empty()
 }

@@ -19,6 +19,12 @@ pub fn follow_up() -> Update {
   Update { id, text: "Cancel the room", after: [note().id] }
 }
 
+// A shared reply to the restricted note. Only its mark names the Harbor case.
+pub fn reply() -> Update {
+  id = UpdateId { case: "checklist", author: "bo", number: 2 }
+  Update { id, text: "I'll tell the judge", after: [follow_up().id], re: Box.of(note().id) }
+}
+
 pub fn journal_of(updates: [Update]) -> Journal {
   var journal = Journal()
   for update in updates { journal.receive(update) }

@@ -14,8 +14,11 @@ pub fn list_ids(ids: [UpdateId]) -> Text {
   if ids.is_empty() { "nothing" } else { ids.map(id => "{id}").join(", ") }
 }
 
+// Names the update that a reply answers. It's behind a pointer so that a plain write stays small.
+pub type Mark = Box<UpdateId>
+
 // One change to a case file. `after` lists its prerequisites, which have to be applied first.
-pub data Update { id: UpdateId, text: Text, after: List<UpdateId> }
+pub data Update { id: UpdateId, text: Text, after: List<UpdateId>, re: Mark? = none }
 
 // A node sends an update only after applying it, and answers with an `ack` once it has applied one.
 // A barred device's own writes can't be named to it, so its relay answers those with a `tally`: how
@@ -34,7 +37,9 @@ pub fn Message.subject(self) -> UpdateId? {
 // Whether every identifier in the message passes a test. Its text belongs to its update's case.
 pub inline fn Message.names_only(self, is_fit: fn(UpdateId) -> Bool) -> Bool {
   match self {
-    :update(update) => is_fit(update.id) and update.after.all(id => is_fit(id))
+    :update(update) => is_fit(update.id)
+      and update.after.all(id => is_fit(id))
+      and if update.re is some(mark) { is_fit(mark.value) } else { true }
     :ack(id) => is_fit(id)
     :tally(_) => true
   }

@@ -31,8 +31,11 @@ pub fn rewrite(journal: Journal, lineage: Lineage, position: Int, access: Access
   update = journal.applied[position]
   if not access.sees(update.id) { return none }
 
+  // Unlike a prerequisite, a hidden mark has no stand-in, which would be the wrong question.
+  re = if update.re is some(mark) and access.sees(mark.value) { update.re } else { none }
+
   // Sorting hides the order of the history, which hidden updates can affect.
-  Update { ..update, after: nearest_visible(journal, lineage, position, access).sorted() }
+  Update { ..update, after: nearest_visible(journal, lineage, position, access).sorted(), re }
 }
 
 spec fn stands_for(history: [Update], access: Access, later: Int, earlier: Int) -> Bool {

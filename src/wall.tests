@@ -1,4 +1,4 @@
-import ./samples { follow_up, journal_of, lineage_of, note, opening }
+import ./samples { follow_up, journal_of, lineage_of, note, opening, reply }
 
 const shared_only: Set<Text> = Set.of(["checklist"])
 
@@ -22,6 +22,12 @@ test "an order that passes through a hidden note is kept, without naming the not
 test "an update that follows only hidden ones has no prerequisites" {
   history = [Update { ..note(), after: [] }, follow_up()]
   expect rewrite_in(history, 1, shared_only) == Update { ..follow_up(), after: [] }
+}
+
+test "a reply keeps its mark only for a device that sees the update answered" {
+  history = [opening(), note(), follow_up(), reply()]
+  expect rewrite_in(history, 3, Set.of(["checklist", "harbor"])) == reply()
+  expect rewrite_in(history, 3, shared_only) == Update { ..reply(), re: none }
 }
 
 // Makes a history of five updates. The number's 15 bits say which are hidden and which are linked.
