@@ -3,7 +3,7 @@ import ./access { Access, WallChange }
 import ./ancestry { all_lead_to_last, are_followed, leads_to }
 import ./journal { Journal }
 import ./link { Link }
-import ./update { Envelope, Message, Update, UpdateId }
+import ./update { Envelope, Mark, Message, Update, UpdateId }
 
 pub type Device {
   pub readonly name: Text,
@@ -51,16 +51,24 @@ pub fn Device.new(name: Str, relay: Str, take cases: Set<Text>) -> Device {
   Device { name, access: Access(name, cases), link: Link(relay, :every_case) }
 }
 
+pub spec fn Device.may_write(self, case: Str, re: Mark?) -> Bool {
+  @access.cases.has(case)
+    and if re is some(mark) {
+      @access.cases.has(mark.case) and any update in @journal.applied { update.id == mark.value }
+    }
+}
+
 // Makes and applies an update that follows everything the device has applied. Returns none if the
-// case isn't one of its own.
-pub fn Device.write(edit self, case: Str, text: Str) -> Update? {
-  claim (result is not none) == @access.cases.has(case)
+// case isn't one of its own, or if it's a reply to an update that's sealed or hasn't been applied.
+pub fn Device.write(edit self, case: Str, text: Str, re: Mark? = none) -> Update? {
+  claim (result is not none) == @may_write(case, re)
   claim if result is none { identical(self, old self) }
   claim identical(@link, old @link) and @journal.waiting == old @journal.waiting
   claim if result is some(update) {
     update.id.case == case
       and update.id.author == @name
       and update.text == text
+      and update.re == re
       and @journal.applied == old @journal.applied + [update]
       and @writes == old @writes + [update.id]
   }
@@ -90,12 +98,15 @@ pub fn Device.write(edit self, case: Str, text: Str) -> Update? {
   }
 
   if not @access.cases.has(case) { return none }
+  if re is some(mark) and not (@access.sees(mark.value) and @journal.has_applied(mark.value)) {
+    return none
+  }
 
   @write_counts.get_or_insert(case, 0) += 1
   id = UpdateId { case, author: @name, number: @write_counts[case] }
 
   // The last write already follows everything before it.
-  update = Update { id, text, after: latest(@journal.applied[@last_write..]) }
+  update = Update { id, text, after: latest(@journal.applied[@last_write..]), re }
   @writes.push(id)
   @last_write = @journal.applied.size
   @journal.receive(update)

@@ -1,4 +1,4 @@
-import ./samples { follow_up, note, opening }
+import ./samples { follow_up, note, opening, reply }
 
 fn device_for(name: Str) -> Device { Device(name, "north", Set.of(["checklist", "harbor"])) }
 
@@ -26,6 +26,24 @@ test "a device can't write in a case that it doesn't see" {
   var bo = device_for("bo")
   expect bo.write("orchard", "Hello") is none
   expect bo.journal.applied.is_empty() and bo.send(0).is_empty()
+}
+
+test "a reply has a write's number and prerequisites, whatever it answers" {
+  var bo = device_for("bo")
+  bo.hear(opening())
+  for update in [note(), follow_up(), reply()] {
+    expect bo.write(update.id.case, update.text, update.re) == update
+  }
+}
+
+test "a reply to an update that's missing, waiting or sealed is refused, and uses no number" {
+  (heard, is_barred): (List<Update>, Bool) =
+    each(([], false), ([note()], false), ([opening(), note()], true))
+  var dee = device_for("dee")
+  for update in heard { dee.hear(update) }
+  if is_barred { dee.change_wall(:bar("harbor")) }
+  expect dee.write("checklist", "I will", Box.of(note().id)) is none
+  expect dee.write("checklist", "Hello")?.id.number == 1
 }
 
 test "a write survives a crash, and its number isn't used again" {

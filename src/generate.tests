@@ -20,7 +20,7 @@ test "a generated script parses, and has the sizes that were asked for" (
   expect parsed.plan.relays.size == relays + 1 and parsed.plan.staff.size == devices + 1
 
   permitted_writes = parsed.steps.count(step => {
-    :act(:write(author, case, _)) = step else return false
+    :act(:write(author, case, _, none)) = step else return false
     parsed.plan.member(author) is some(member) and member.cases.has(case)
   })
 

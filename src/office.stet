@@ -14,14 +14,14 @@ import ./plan { Member, Plan }
 import ./relay { Relay }
 import ./secrecy { have_same_visible_order, have_same_walls }
 import ./truth { is_true_device, is_true_message, is_true_relay }
-import ./update { Envelope, Update, UpdateId }
+import ./update { Envelope, Mark, Update, UpdateId }
 import ./wall { has_visible_ancestors, is_rewritten }
 import ./wiring { clearance_of, is_wired }
 
 const longest_outage = 10  // In ticks, for a node that crashes at random.
 
 pub type Action =
-  | write(author: Text, case: Text, text: Text)
+  | write(author: Text, case: Text, text: Text, re: Mark?)
   | change_wall(device: Text, WallChange)
   | run(ticks: Size)
   | set_faults(Faults)
@@ -31,7 +31,7 @@ pub type Action =
   | restart(node: Text)
   | settle
 
-pub type Refusal = down | barred
+pub type Refusal = down | barred | unavailable(UpdateId)
 
 pub type Event =
   | wrote(Update)
@@ -145,21 +145,22 @@ pub fn Office.perform<E>(edit self, action: Action, observe: fn(Int, Event) fail
 
   // Only a write adds to the history. It adds what was asked for, unless it has to be refused.
   spec count = old @written.size
-  claim if action is :write(author, case, text)
+  claim if action is :write(author, case, text, re)
       and not (old @outages).has(author)
       and (old @devices).get(author) is some(device)
-      and device.access.cases.has(case) {
+      and device.may_write(case, re) {
     @written.size == count + 1
       and (old @written).is_prefix_of(@written)
       and @written[count].id.author == author
       and @written[count].id.case == case
       and @written[count].text == text
+      and @written[count].re == re
   } else {
     @written == old @written
   }
 
   match action {
-    :write(author, case, text) => @write(author, case, text)
+    :write(author, case, text, re) => @write(author, case, text, re)
     :change_wall(device, change) => @change_wall(device, change)
     :run(ticks) => for _ in 0..ticks { @tick(observe) }
     :set_faults(faults) => @network.faults = faults
@@ -191,19 +192,22 @@ fn Office.is_settled(self) -> Bool {
     and @relays.all((_, relay) => relay.links.all(link => link.is_caught_up(relay.journal)))
 }
 
-fn Office.write(edit self, author: Str, case: Str, text: Str) {
-  // A write is made exactly when its device is up and sees the case.
+fn Office.write(edit self, author: Str, case: Str, text: Str, re: Mark?) {
+  // A write is made exactly when its device is up, sees the case, and can read what it answers.
   spec count = old @written.size
   claim (old @written).is_prefix_of(@written)
   claim @written.size
-    == if not @is_down(author) and @devices[author].access.cases.has(case) {
+    == if not @is_down(author) and (old @devices)[author].may_write(case, re) {
       count + 1
     } else {
       count
     }
 
   claim if @written.get(count) is some(update) {
-    update.id.author == author and update.id.case == case and update.text == text
+    update.id.author == author
+      and update.id.case == case
+      and update.text == text
+      and update.re == re
   }
 
   // In the true history, it follows all that the device had applied, even as rewritten copies.
@@ -216,7 +220,7 @@ fn Office.write(edit self, author: Str, case: Str, text: Str) {
   proof if @devices.get(author) is some(device) { truth.holds_what_was_written(@written, device) }
   if @is_down(author) {
     @events.push(:refused(author, case, :down))
-  } else if @devices[author].write(case, text) is some(update) {
+  } else if @devices[author].write(case, text, re) is some(update) {
     prove every id in update.after {
       any earlier in @written { earlier.id == id }
     }
@@ -236,6 +240,8 @@ fn Office.write(edit self, author: Str, case: Str, text: Str) {
 
     proof ancestry.author_chains_grow(old @written, @written)
     @events.push(:wrote(update))
+  } else if re is some(mark) and @devices[author].access.cases.has(case) {
+    @events.push(:refused(author, case, :unavailable(mark.value)))
   } else {
     @events.push(:refused(author, case, :barred))
   }

@@ -16,7 +16,9 @@ fn Office.play(edit self, actions: [Action]) -> ignorable List<Event> {
   events
 }
 
-fn writing(update: Update) -> Action { :write(update.id.author, update.id.case, update.text) }
+fn writing(update: Update) -> Action {
+  :write(update.id.author, update.id.case, update.text, update.re)
+}
 
 fn Office.write_the_example(edit self) {
   @play([writing(opening()), :run(5), writing(note()), writing(follow_up()), :run(5)])
@@ -56,13 +58,29 @@ test "a write is refused on a device that's down, or in a case that it's barred 
     :crash("ann"),
     writing(opening()),
     :restart("ann"),
-    :write("ann", "harbor", "Hi"),
+    :write("ann", "harbor", "Hi", none),
   ])
     == [
       :crashed("ann"),
       :refused("ann", "checklist", :down),
       :restarted("ann"),
       :refused("ann", "harbor", :barred),
+    ]
+}
+
+test "a reply is refused as a write would be, and only then for what it answers" {
+  re = Box.of(note().id)
+  var office = small_office()
+  office.play([:crash("cal")])
+  expect office.play([
+    :write("cal", "harbor", "Hi", re),
+    :write("ann", "harbor", "Hi", re),
+    :write("ann", "checklist", "Hi", re),
+  ])
+    == [
+      :refused("cal", "harbor", :down),
+      :refused("ann", "harbor", :barred),
+      :refused("ann", "checklist", :unavailable(note().id)),
     ]
 }
 
@@ -99,8 +117,8 @@ fn seen_by_dee(bo_sees: List<Text>, ann_writes_in: List<Text>) -> List<Update> {
     Member { name: "dee", relay: "north", cases: ["checklist", "orchard"] },
   ]
   var office = Office(Plan { relays: ["north"], staff }, 1)
-  for case in ann_writes_in { office.play([:write("ann", case, "About the {case}")]) }
-  office.play([:settle, :write("bo", "orchard", "Move the site visit"), :settle])
+  for case in ann_writes_in { office.play([:write("ann", case, "About the {case}", none)]) }
+  office.play([:settle, :write("bo", "orchard", "Move the site visit", none), :settle])
   office.devices["dee"].journal.applied
 }
 

@@ -140,7 +140,7 @@ fn random_action(edit rng: random.Rng, plan: Plan, written: [UpdateId]) -> Actio
     5 => :crash(node)
     6..=8 => :restart(node)
     9..=14 => :run(rng.between(1, 8))
-    else => :write(pick(edit rng, devices), pick(edit rng, cases), "text {written.size}")
+    else => :write(pick(edit rng, devices), pick(edit rng, cases), "text {written.size}", none)
   }
 }
 
@@ -211,7 +211,7 @@ fn check_long_backlogs(seed: Int, changes_per_burst: Int) {
   for member in staff {
     actions.push(:restart(member.name))
     for _ in 0..40 {
-      actions.push(:write(member.name, pick(edit rng, member.cases), "text {actions.size}"))
+      actions.push(:write(member.name, pick(edit rng, member.cases), "text {actions.size}", none))
     }
 
     for _ in 0..changes_per_burst {
@@ -313,7 +313,7 @@ fn stuck_burst(edit rng: random.Rng, plan: Plan, written: [UpdateId]) -> List<Ac
   nodes = plan.relays + plan.staff.map(member => member.name)
   first = UpdateId { case, author, number }
   List.filled_by(2, _ => Action.block(:update_to(first, pick(edit rng, nodes))))
-    + List.filled(rng.between(25, 45), Action.write(author, case, "burst"))
+    + List.filled(rng.between(25, 45), Action.write(author, case, "burst", none))
 }
 
 fn check_links(seed: Int, do_walls_change: Bool) {

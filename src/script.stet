@@ -96,7 +96,7 @@ fn Script.parse_write(self, line: Str) -> Action {
 
   var text = line
   for word in ["write", author, case] { text = text.trim_prefix(word).trim_start() }
-  :write(author, case, text)
+  :write(author, case, text, none)
 }
 
 fn Script.check_device_and_case(self, device: Str, case: Str) {

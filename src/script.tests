@@ -87,7 +87,7 @@ test "a comma never becomes part of a name, wherever it's typed" {
 }
 
 test step_of {
-  "write  ann\tharbor  harbor #2,  at 9 " => :act(:write("ann", "harbor", "harbor #2,  at 9"))
+  "write  ann\tharbor  harbor #2,  at 9 " => :act(:write("ann", "harbor", "harbor #2,  at 9", none))
   "bar cal harbor"                        => :act(:change_wall("cal", :bar("harbor")))
   "admit cal harbor"                      => :act(:change_wall("cal", :admit("harbor")))
   "run 12"                                => :act(:run(12))

@@ -10,6 +10,7 @@ fn sentence(event: Event) -> Text {
       "{update.id.author} writes {update.id} after {list_ids(update.after)}: {update.text}"
     :refused(author, case, :down) => "{author} can't write in {case}: the device is down"
     :refused(author, case, :barred) => "{author} can't write in {case}: it's behind a wall"
+    :refused(author, _, :unavailable(id)) => "{author} can't reply to {id}: it isn't available"
     :changed_wall(device, :bar(case)) => "{device} is barred from {case}"
     :changed_wall(device, :admit(case)) => "{device} is admitted to {case}"
     :received(envelope) => route(envelope)
