@@ -66,14 +66,19 @@ fn received_rows(receipts: Receipts, node: Str) -> List<List<Text>> {
   received = receipts.by_node.get(node) else return []
   received.map((id, receipt) => {
     copies = if receipt.copies > 1 { " ({receipt.copies} copies)" } else { "" }
-    row(id, "after {list_ids(receipt.update.after)}{copies}")
+    row(id, "{receipt.update.references()}{copies}")
   })
 }
 
 fn applied_rows(device: Device) -> List<List<Text>> {
   device.journal.applied.filter_map(update => {
-    if device.access.sees(update.id) { row(update.id, update.text) } else { none }
+    if device.access.sees(update.id) { applied_row(update) } else { none }
   })
+}
+
+fn applied_row(update: Update) -> List<Text> {
+  mark = update.re else return row(update.id, update.text)
+  row(update.id, "re {mark.value}: {update.text}")
 }
 
 fn sealed_rows(device: Device) -> List<List<Text>> {

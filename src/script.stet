@@ -22,6 +22,7 @@ pub table Problem | message: Str {
   unknown_case    | "no device sees that case"
   not_linked      | "those two don't talk to each other"
   no_text         | "expected a device, a case and some text"
+  bad_reply       | "expected a device, a case, `to`, an update and some text"
   bad_id          | "expected an update such as checklist/ann#1"
   bad_ticks       | "expected a number of ticks"
   bad_percent     | "expected a percentage from 0 to 100"
@@ -56,6 +57,7 @@ fn Script.add_line(edit self, line: Str) {
     ["device", name, "at", relay, "sees", ..] => @add_device(name, relay, words[5..])
     ["show"] => @steps.push(:show)
     ["write", ..] => @steps.push(:act(@parse_write(line)))
+    ["reply", ..] => @steps.push(:act(@parse_reply(line)))
     else => @steps.push(:act(@parse_action(words)))
   }
 }
@@ -93,10 +95,21 @@ fn check_name(name: Str) {
 fn Script.parse_write(self, line: Str) -> Action {
   ["write", author, case, _, ..] = line.words().list() else fail Problem.no_text
   @check_device_and_case(author, case)
+  :write(author, case, text_after(line, ["write", author, case]), none)
+}
 
+fn Script.parse_reply(self, line: Str) -> Action {
+  ["reply", author, case, "to", id, _, ..] = line.words().list() else fail Problem.bad_reply
+  @check_device_and_case(author, case)
+  text = text_after(line, ["reply", author, case, "to", id])
+  :write(author, case, text, Box.of(@parse_id(id)))
+}
+
+// The rest of a line that begins with these words, with its own spacing.
+fn text_after(line: Str, words: [Str]) -> Text {
   var text = line
-  for word in ["write", author, case] { text = text.trim_prefix(word).trim_start() }
-  :write(author, case, text, none)
+  for word in words { text = text.trim_prefix(word).trim_start() }
+  text
 }
 
 fn Script.check_device_and_case(self, device: Str, case: Str) {

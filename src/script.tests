@@ -69,6 +69,7 @@ test "words are never run together, whichever space is beside a name" {
     ("device bo at north sees checklist", "harbor"),
     ("device bo at north sees checklist", ""),
     ("write ann checklist", "Hello there"),
+    ("reply ann checklist to harbor/ann#1", "2 of them"),
   )
   for space in spaces {
     reading = reading_of("{before}{space}{after}")
@@ -110,6 +111,18 @@ test "a fault that isn't listed is turned off" {
 test "an identifier is read as it's printed" {
   id = UpdateId { case: "harbor", author: "ann", number: 12 }
   expect step_of("lose {id} to south") == :act(:block(:update_to(id, "south")))
+}
+
+test "a reply's text is all that follows the update that it names" {
+  re = Box.of(UpdateId { case: "checklist", author: "cal", number: 1 })
+  text = each("Yes", "to harbor/ann#2,  at 9", "checklist/cal#1", "2")
+  expect step_of("reply  ann\tharbor to  checklist/cal#1  {text} ")
+    == :act(:write("ann", "harbor", text, re))
+}
+
+test "a write has no mark, whatever its text says" {
+  text = each("to checklist/cal#1 Yes", "re checklist/cal#1: Yes")
+  expect step_of("write ann harbor {text}") == :act(:write("ann", "harbor", text, none))
 }
 
 test problem_of {

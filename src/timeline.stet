@@ -6,8 +6,7 @@ pub fn line(tick: Int, event: Event) -> Text { "{tick}".pad_start(4) + "  " + se
 
 fn sentence(event: Event) -> Text {
   match event {
-    :wrote(update) =>
-      "{update.id.author} writes {update.id} after {list_ids(update.after)}: {update.text}"
+    :wrote(update) => "{update.id.author} writes {update.id} {update.references()}: {update.text}"
     :refused(author, case, :down) => "{author} can't write in {case}: the device is down"
     :refused(author, case, :barred) => "{author} can't write in {case}: it's behind a wall"
     :refused(author, _, :unavailable(id)) => "{author} can't reply to {id}: it isn't available"
@@ -25,7 +24,7 @@ fn sentence(event: Event) -> Text {
 
 fn route(envelope: Envelope) -> Text {
   contents = match envelope.message {
-    :update(update) => "{update.id} after {list_ids(update.after)}"
+    :update(update) => "{update.id} {update.references()}"
     :ack(id) => "ack {id}"
     :tally(count) => "ack your first {count.with_noun("write", "writes")}"
   }

@@ -20,6 +20,12 @@ pub type Mark = Box<UpdateId>
 // One change to a case file. `after` lists its prerequisites, which have to be applied first.
 pub data Update { id: UpdateId, text: Text, after: List<UpdateId>, re: Mark? = none }
 
+// What follows an update's identifier in the trace and the report: any mark, and its prerequisites.
+pub fn Update.references(self) -> Text {
+  after = list_ids(@after)
+  if @re is some(mark) { "re {mark.value} after {after}" } else { "after {after}" }
+}
+
 // A node sends an update only after applying it, and answers with an `ack` once it has applied one.
 // A barred device's own writes can't be named to it, so its relay answers those with a `tally`: how
 // many of the device's writes it has applied, in all cases. They're always its earliest ones.
