@@ -1,6 +1,6 @@
 // Which cases a device sees, and which of its walls have changed. The device and its relay each
 // have a copy on disk, and a change is made to both at once.
-import ./update { Message, UpdateId }
+import ./update { Message, Update, UpdateId }
 
 pub type WallChange = bar(case: Text) | admit(case: Text)
 
@@ -84,6 +84,12 @@ pub fn Access.apply(edit self, change: WallChange) {
       @changed.add(case)
     }
   }
+}
+
+// Takes the mark off a reply that the device has yet to apply, if this change hides the update
+// answered. That's done before `outdates` is asked, so a reply is dropped only if a write would be.
+pub fn WallChange.redact(self, edit update: Update) {
+  if self is :bar(case) and update.re is some(mark) and mark.case == case { update.re = none }
 }
 
 // Whether a message that was made for the device before this change is no longer fit for it.

@@ -129,13 +129,15 @@ pub fn Journal.receive(edit self, update: Update) {
 }
 
 // Drops the waiting updates that a change of walls has outdated. They haven't been acknowledged, so
-// the relay sends again those that are still visible, with their new prerequisites.
+// the relay sends again those that are still visible, with their new prerequisites. The rest lose
+// any mark that's now hidden.
 pub fn Journal.drop_outdated(edit self, change: WallChange) {
   claim @applied == old @applied
   claim every held: Update {
     @waiting.has(held) == ((old @waiting).has(held) and not change.outdates(:update(held)))
   }
 
+  for edit held in @waiting { change.redact(edit held) }
   @waiting.retain(held => not change.outdates(:update(held)))
   @waiting_ids = Set.of(@waiting.map(held => held.id))
 }

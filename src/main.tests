@@ -655,3 +655,27 @@ test "a bar leaves the mark of a reply that the device had written or applied" w
     }
   })
 }
+
+test "a bar takes the mark off a reply that's on its way, and doesn't delay it" with scenarios {
+  steps = [restricted_question, shared_answer, "run 3", "bar dee harbor", "settle"]
+  with_tool(() => {
+    output = play_with_three_readers(steps, "--trace")
+    expect output.lines().has("  14  south -> dee: checklist/bo#1 after checklist/ann#1")
+    expect rows_of("dee", output, "applied").last() == "checklist/bo#1 I will"
+    expect rows_of("ann", output, "applied").last() == "checklist/bo#1 re harbor/ann#1: I will"
+  })
+}
+
+test "a bar takes the mark off a reply that's waiting, and leaves it waiting" with scenarios {
+  steps = "lose checklist/ann#1 to dee\n{restricted_question}\n{shared_answer}\nrun 5"
+  with_tool(() => {
+    stuck = play_with_three_readers([steps, "bar dee harbor"])
+    expect rows_of("dee", stuck, "waiting") == ["checklist/bo#1 for checklist/ann#1"]
+
+    settled = play_with_three_readers([steps, "bar dee harbor", "settle"])
+    expect rows_of("dee", settled, "applied").last() == "checklist/bo#1 I will"
+
+    admitted = play_with_three_readers([steps, "bar dee harbor", "admit dee harbor", "settle"])
+    expect rows_of("dee", admitted, "applied").last() == "checklist/bo#1 re harbor/ann#1: I will"
+  })
+}

@@ -79,7 +79,7 @@ pub fn Network.arrivals(edit self, now: Int) -> List<Arrival> {
   arrivals
 }
 
-// Takes back the messages on their way to a device that a change of its walls has outdated.
+// Takes back the marks and messages on their way to a device that a change of walls has outdated.
 pub fn Network.withdraw(edit self, device: Str, change: WallChange) {
   claim every envelope: Envelope {
     @sent.has(envelope) == ((old @sent).has(envelope) and not is_outdated(envelope, device, change))
@@ -92,10 +92,16 @@ pub fn Network.withdraw(edit self, device: Str, change: WallChange) {
       }
     }
 
+    for edit envelope in due { redact(edit envelope, device, change) }
     due.retain(envelope => not is_outdated(envelope, device, change))
   }
 
   @sent = proof_only(@sent.filter(envelope => not is_outdated(envelope, device, change)))
+}
+
+fn redact(edit envelope: Envelope, device: Str, change: WallChange) {
+  if envelope.to != device { return }
+  if edit envelope.message is :update(update) { change.redact(edit update) }
 }
 
 fn is_outdated(envelope: Envelope, device: Str, change: WallChange) -> Bool {
