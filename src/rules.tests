@@ -5,7 +5,8 @@ import ./access { WallChange }
 import ./network { Faults }
 import ./office { Action, Event, Office }
 import ./plan { Member, Plan }
-import ./update { Envelope, Update, UpdateId }
+import ./timeline
+import ./update { Envelope, Mark, Update, UpdateId }
 
 data Model {
   cases_of: Map<Text, List<Text>>,
@@ -13,6 +14,8 @@ data Model {
   admitted: Set<(Text, Text)> = Set(),  // Each device, and a case that it has been let into.
   ancestors: Map<UpdateId, Set<UpdateId>> = Map(),
   texts: Map<UpdateId, Text> = Map(),
+  marks: Map<UpdateId, Mark> = Map(),
+  shown_marks: Map<(Text, UpdateId), Mark> = Map(),  // By device, as it applied each reply.
   waits: Int = 0,
 }
 
@@ -29,6 +32,11 @@ fn Model.was_admitted(self, device: Text, id: UpdateId) -> Bool { @admitted.has(
 
 fn Model.visible_ancestors(self, device: Str, id: UpdateId) -> List<UpdateId> {
   @ancestors[id].keys().filter(ancestor => @sees(device, ancestor))
+}
+
+fn Model.visible_mark(self, device: Str, id: UpdateId) -> Mark? {
+  mark = try @marks.get(id)
+  if @sees(device, mark.value) { mark } else { none }
 }
 
 fn Model.observe(edit self, event: Event) {
@@ -59,6 +67,7 @@ fn Model.record_write(edit self, update: Update) {
 
   @ancestors[update.id] = past
   @texts[update.id] = update.text
+  if update.re is some(mark) { @marks[update.id] = mark }
   @record_applied(update.id.author, update.id)
 }
 
@@ -71,6 +80,7 @@ fn Model.record_applied(edit self, device: Str, id: UpdateId) {
   })
 
   @applied[device].push(id)
+  if @visible_mark(device, id) is some(mark) { @shown_marks[(device, id)] = mark }
 }
 
 fn Model.check_message(self, envelope: Envelope) {
@@ -79,6 +89,7 @@ fn Model.check_message(self, envelope: Envelope) {
     :tally(count) => expect count <= @texts.count((id, _) => id.author == envelope.to)
     :update(update) => {
       expect @sees(envelope.to, update.id) and update.text == @texts[update.id]
+      expect update.re == @visible_mark(envelope.to, update.id)
 
       visible = @visible_ancestors(envelope.to, update.id)
       var expected = Set.of(@latest(visible))
@@ -101,6 +112,7 @@ fn Model.check_devices(self, office: Office) {
   for name, device in office.devices {
     expect device.journal.applied.map(update => update.id) == @applied[name]
     expect device.journal.applied.all(update => update.text == @texts[update.id])
+    expect device.journal.applied.all(update => update.re == @shown_marks.get((name, update.id)))
     expect device.access.cases.keys() == @cases_of[name]
     for held in device.journal.waiting {
       expect @sees(name, held.id) and held.after.all(id => @sees(name, id))
@@ -196,6 +208,73 @@ test "the rules hold in a random office whose walls change" (seed: Int) {
 test "the rules hold in 300 fixed runs whose walls change, seldom or often" {
   change_every = each(3, 8, 25)
   for seed in 0..100 { check_random_run(seed, change_every) }
+}
+
+// Mostly an update that the author has applied, which may be sealed.
+fn random_mark(edit rng: random.Rng, model: Model, author: Str) -> Mark? {
+  ids = if rng.chance(0.8) { model.applied[author] } else { model.texts.keys() }
+  Box.of(try rng.choice(ids))
+}
+
+fn events_of(edit office: Office, action: Action) -> List<(Int, Event)> {
+  var events = List<(Int, Event)>()
+  office.perform(action, (tick, event) => events.push((tick, event)))
+  events
+}
+
+fn without_mark(line: Str) -> Text {
+  (before, some(rest)) = line.cut_text(" re ") else return line
+  "{before} {rest.cut(' ').1 else panic("prerequisites follow a mark")}"
+}
+
+// Plays a run with replies beside a twin, which has a write for each reply that should be accepted,
+// and nothing for the others. Returns how many times a device applied a reply without its mark.
+fn check_replies(seed: Int) -> ignorable Int {
+  var rng = random.new(seed)
+  plan = random_plan(edit rng)
+  var office = Office(plan, seed), twin = Office(plan, seed), model = Model(plan)
+  for step in 1..=160 {
+    plain = if step % 8 == 0 {
+      random_wall_change(edit rng, plan)
+    } else {
+      random_action(edit rng, plan, model.texts.keys())
+    }
+
+    var action = plain, re: Mark? = none
+    if plain is :write(author, case, text, _) and rng.chance(0.7) {
+      re = random_mark(edit rng, model, author)
+      action = :write(author, case, text, re)
+      if re is some(mark)
+          and not office.is_down(author)
+          and model.cases_of[author].has(case)
+          and not (model.applied[author].has(mark.value) and model.sees(author, mark.value)) {
+        refusal = Event.refused(author, case, :unavailable(mark.value))
+        expect events_of(edit office, action) == [(twin.now, refusal)]
+        continue
+      }
+    }
+
+    events = events_of(edit office, action)
+    for _, (_, event) in events {
+      if event is :wrote(update) { expect update.re == re }
+      model.observe(event)
+    }
+
+    model.check_devices(office)
+    expect events.map(((tick, event)) => without_mark(timeline.line(tick, event)))
+      == events_of(edit twin, plain).map(((tick, event)) => timeline.line(tick, event))
+  }
+
+  check_catching_up(edit office, edit model)
+  model.applied.values().sum(ids => ids.count(id => model.marks.has(id))) - model.shown_marks.size
+}
+
+test "replies keep the rules, and run just as writes would but for their marks" (seed: Int) {
+  check_replies(seed)
+}
+
+test "that holds in 100 fixed runs with replies, and in most of them a mark is withheld" {
+  expect List.filled_by(100, seed => check_replies(seed)).count(withheld => withheld > 0) > 50
 }
 
 // The random offices seldom have 32 updates outstanding on one link, so this one is given more.
