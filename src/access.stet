@@ -1,6 +1,6 @@
 // Which cases a device sees, and which of its walls have changed. The device and its relay each
 // have a copy on disk, and a change is made to both at once.
-import ./update { Message, Update, UpdateId }
+import ./update { Mark, Message, Update, UpdateId }
 
 pub type WallChange = bar(case: Text) | admit(case: Text)
 
@@ -20,6 +20,11 @@ pub fn Access.has_seen(self, id: UpdateId) -> Bool { @sees(id) or @changed.has(i
 // Whether the device has seen this case from the start, with no break.
 pub spec fn Access.has_always_seen(self, case: Text) -> Bool {
   @cases.has(case) and not @changed.has(case)
+}
+
+// As much of an update's mark as the device may be sent.
+pub spec fn Access.visible_mark(self, re: Mark?) -> Mark? {
+  if re is some(mark) and @cases.has(mark.case) { re } else { none }
 }
 
 // Whether the device is sure to have applied an update's ancestor, if it has applied the update.
@@ -86,9 +91,19 @@ pub fn Access.apply(edit self, change: WallChange) {
   }
 }
 
+pub spec fn WallChange.redacted(self, update: Update) -> Update {
+  if update.re is some(mark) and self == :bar(mark.case) {
+    Update { ..update, re: none }
+  } else {
+    update
+  }
+}
+
 // Takes the mark off a reply that the device has yet to apply, if this change hides the update
 // answered. That's done before `outdates` is asked, so a reply is dropped only if a write would be.
 pub fn WallChange.redact(self, edit update: Update) {
+  claim update == @redacted(old update)
+
   if self is :bar(case) and update.re is some(mark) and mark.case == case { update.re = none }
 }
 

@@ -107,6 +107,14 @@ pub fn Device.write(edit self, case: Str, text: Str, re: Mark? = none) -> Update
 
   // The last write already follows everything before it.
   update = Update { id, text, after: latest(@journal.applied[@last_write..]), re }
+  prove every earlier in update.after {
+    @journal.has_applied(earlier) and not is_unwritten(@name, @write_counts, earlier)
+  }
+
+  prove every held in @journal.held() {
+    held.id != id and not held.after.has(id) and not names_unwritten(@name, @write_counts, held)
+  }
+
   @writes.push(id)
   @last_write = @journal.applied.size
   @journal.receive(update)
@@ -201,10 +209,11 @@ pub fn Device.change_wall(edit self, change: WallChange) {
   claim @journal.applied == old @journal.applied and @applied_at_change == @journal.applied.size
   claim identical(@link.confirmed, old @link.confirmed)
 
-  // Just the outdated updates stop waiting.
+  // Just the outdated updates stop waiting, and the rest lose just their hidden marks.
   claim every held: Update {
     @journal.waiting.has(held)
-      == ((old @journal.waiting).has(held) and not change.outdates(:update(held)))
+      == ((any was in old @journal.waiting { held == change.redacted(was) })
+        and not change.outdates(:update(held)))
   }
 
   @applied_at_change = proof_only(@journal.applied.size)

@@ -10,13 +10,22 @@ pub spec fn is_faithful(history: [Update], access: Access, held: Update) -> Bool
   }
 }
 
-// Whether this is a visible update of the history, with its own text, and with just the visible
-// ancestors that no later one implies, in order of identifier, as its prerequisites.
+// Whether a copy has its author's text, and its author's mark unless that's hidden.
+pub spec fn has_contents(history: [Update], access: Access, sent: Update) -> Bool {
+  any original in history {
+    original.id == sent.id
+      and original.text == sent.text
+      and access.visible_mark(original.re) == sent.re
+  }
+}
+
+// Whether this is a visible update of the history, with its own text and any visible mark, and with
+// just the visible ancestors that no later one implies, in order of identifier, as prerequisites.
 pub spec fn is_rewritten(history: [Update], access: Access, sent: Update) -> Bool {
   opaque
 
   access.cases.has(sent.id.case)
-    and (any original in history { original.id == sent.id and original.text == sent.text })
+    and has_contents(history, access, sent)
     and is_faithful(history, access, sent)
     and are_all_needed(history, access, sent.after)
     and sent.after.strictly_sorted((one, other) => one < other)
@@ -46,7 +55,7 @@ pub proof fn names_latest_visible(history: [Update], access: Access, sent: Updat
   require is_in_order(history), is_rewritten(history, access, sent)
   claim access.cases.has(sent.id.case)
     and sent.after.strictly_sorted((first, second) => first < second)
-  claim any original in history { original.id == sent.id and original.text == sent.text }
+  claim has_contents(history, access, sent)
   claim every id in sent.after {
     access.cases.has(id.case) and is_ancestor(history, id, sent.id)
   }
@@ -81,7 +90,7 @@ pub proof fn waits_only_for_visible_ancestors(
   )
 }
 
-// A copy that a change of walls doesn't outdate is just what the relay would now send.
+// A redacted copy that a change of walls doesn't outdate is just what the relay would now send.
 pub proof fn survives_change(
   history: [Update],
   before: Access,
@@ -90,8 +99,8 @@ pub proof fn survives_change(
   sent: Update,
 ) {
   require is_rewritten(history, before, sent), after.results_from(before, change)
-  require not change.outdates(:update(sent))
-  claim is_rewritten(history, after, sent)
+  require not change.outdates(:update(change.redacted(sent)))
+  claim is_rewritten(history, after, change.redacted(sent))
 }
 
 // A copy that's right for what one relay had applied is right for any history that includes that.
@@ -106,6 +115,8 @@ pub proof fn stays_rewritten(history: [Update], whole: [Update], access: Access,
   } by {
     past_is_shared(history, here, whole, there)
   }
+
+  prove has_contents(whole, access, sent)
 
   // So the three things that are asked of its prerequisites carry over.
   prove are_all_needed(whole, access, sent.after)

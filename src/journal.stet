@@ -134,7 +134,9 @@ pub fn Journal.receive(edit self, update: Update) {
 pub fn Journal.drop_outdated(edit self, change: WallChange) {
   claim @applied == old @applied
   claim every held: Update {
-    @waiting.has(held) == ((old @waiting).has(held) and not change.outdates(:update(held)))
+    @waiting.has(held)
+      == ((any was in old @waiting { held == change.redacted(was) })
+        and not change.outdates(:update(held)))
   }
 
   for edit held in @waiting { change.redact(edit held) }

@@ -23,7 +23,9 @@ pub spec fn Clearance.covers(self, id: UpdateId) -> Bool {
 }
 
 pub spec fn Clearance.covers_update(self, update: Update) -> Bool {
-  @covers(update.id) and every id in update.after { @covers(id) }
+  @covers(update.id)
+    and (every id in update.after { @covers(id) })
+    and if update.re is some(mark) { @covers(mark.value) }
 }
 
 pub spec fn Clearance.covers_message(self, message: Message) -> Bool {
@@ -42,7 +44,9 @@ pub spec fn Clearance.has_covered(self, id: UpdateId) -> Bool {
 
 pub spec fn Clearance.accepts(self, message: Message) -> Bool {
   match message {
-    :update(update) => @has_covered(update.id) and every id in update.after { @has_covered(id) }
+    :update(update) => @has_covered(update.id)
+      and (every id in update.after { @has_covered(id) })
+      and if update.re is some(mark) { @has_covered(mark.value) }
     :ack(id) => @has_covered(id)
     :tally(_) => true
   }

@@ -82,24 +82,47 @@ pub fn Network.arrivals(edit self, now: Int) -> List<Arrival> {
 // Takes back the marks and messages on their way to a device that a change of walls has outdated.
 pub fn Network.withdraw(edit self, device: Str, change: WallChange) {
   claim every envelope: Envelope {
-    @sent.has(envelope) == ((old @sent).has(envelope) and not is_outdated(envelope, device, change))
+    @sent.has(envelope)
+      == ((any was in old @sent { envelope == redacted(was, device, change) })
+        and not is_outdated(envelope, device, change))
   }
 
+  spec kept = @sent
+    .map(envelope => redacted(envelope, device, change))
+    .filter(envelope => not is_outdated(envelope, device, change))
   for _, edit due in @in_transit {
     invariant every tick, envelopes in @in_transit {
       every envelope in envelopes {
-        @sent.has(envelope) and (_rest.has(tick) or not is_outdated(envelope, device, change))
+        if _rest.has(tick) { @sent.has(envelope) } else { kept.has(envelope) }
       }
     }
 
-    for edit envelope in due { redact(edit envelope, device, change) }
+    spec before = due
+    for at, edit envelope in due {
+      invariant due.size == before.size and due[at..] == before[at..]
+      invariant every done in 0..at { due[done] == redacted(before[done], device, change) }
+
+      redact(edit envelope, device, change)
+    }
+
+    prove every envelope in due { kept.has(envelope) or is_outdated(envelope, device, change) }
     due.retain(envelope => not is_outdated(envelope, device, change))
   }
 
-  @sent = proof_only(@sent.filter(envelope => not is_outdated(envelope, device, change)))
+  @sent = proof_only(kept)
+}
+
+pub spec fn redacted(envelope: Envelope, device: Str, change: WallChange) -> Envelope {
+  if envelope.to == device and envelope.message is :update(update) {
+    Envelope { ..envelope, message: :update(change.redacted(update)) }
+  } else {
+    envelope
+  }
 }
 
 fn redact(edit envelope: Envelope, device: Str, change: WallChange) {
+  claim envelope == redacted(old envelope, device, change)
+
   if envelope.to != device { return }
   if edit envelope.message is :update(update) { change.redact(edit update) }
 }

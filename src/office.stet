@@ -8,7 +8,7 @@ import ./delivery { are_confirmations_true, has_applied, is_all_delivered, is_bo
 import ./device { Device }
 import ./journal { Journal, is_in_order }
 import ./link { Link }
-import ./network { Block, Faults, Network }
+import ./network { Block, Faults, Network, redacted }
 import ./past { follows_ancestors }
 import ./plan { Member, Plan }
 import ./relay { Relay }
@@ -92,6 +92,11 @@ pub type Office {
   claim every method { @plan == old @plan }
   claim every method except [perform, write] { @written == old @written }
 
+// Whether all is as it was, but for the events to report.
+spec fn is_unchanged(before: Office, after: Office) -> Bool {
+  identical(after, Office { ..before, events: after.events })
+}
+
 spec fn has_same_walls(was: Device, device: Device) -> Bool {
   identical(device.access, was.access) and device.applied_at_change == was.applied_at_change
 }
@@ -159,6 +164,9 @@ pub fn Office.perform<E>(edit self, action: Action, observe: fn(Int, Event) fail
     @written == old @written
   }
 
+  // A refused write or reply changes nothing, not even a device's count of its writes.
+  claim if action is :write(_, _, _, _) and @written.size == count { is_unchanged(old self, self) }
+
   match action {
     :write(author, case, text, re) => @write(author, case, text, re)
     :change_wall(device, change) => @change_wall(device, change)
@@ -209,6 +217,8 @@ fn Office.write(edit self, author: Str, case: Str, text: Str, re: Mark?) {
       and update.text == text
       and update.re == re
   }
+
+  claim if @written.size == count { is_unchanged(old self, self) }
 
   // In the true history, it follows all that the device had applied, even as rewritten copies.
   claim every at, earlier in old @written {
@@ -266,20 +276,23 @@ fn Office.change_wall(edit self, name: Str, change: WallChange) {
     @written, was.access, device.access, change, was.applied_at_change, was.journal.applied,
   )
   prove every held: Update {
-    if is_rewritten(@written, was.access, held) and not change.outdates(:update(held)) {
-      is_rewritten(@written, device.access, held)
+    spec kept = change.redacted(held)
+    if is_rewritten(@written, was.access, held) and not change.outdates(:update(kept)) {
+      is_rewritten(@written, device.access, kept)
     }
   } by {
     wall.survives_change(@written, was.access, device.access, change, held)
   }
 
   prove is_true_device(@written, device)
-  prove every envelope in @network.sent {
-    is_true_message(@written, clearance_of(@devices, envelope.to), envelope.message)
+  prove every envelope in old @network.sent {
+    spec kept = redacted(envelope, name, change)
+    if @network.sent.has(kept) {
+      is_true_message(@written, clearance_of(@devices, envelope.to), kept.message)
+    }
   } by {
-    prove (old @network.sent).has(envelope)
     if envelope.to == name {
-      truth.message_survives_change(@written, was.access, device.access, change, envelope.message)
+      truth.message_survives_change(@written, was.access, device.access, change, envelope)
     } else {
       prove identical(clearance_of(@devices, envelope.to), clearance_of(old @devices, envelope.to))
     }

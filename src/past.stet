@@ -8,10 +8,13 @@ import ./journal { is_in_order }
 import ./update { Update, UpdateId }
 import ./wall { is_rewritten }
 
-// The copy has its author's text, and names only true ancestors.
+// The copy has its author's text, no mark but its author's, and only true ancestors.
 pub spec fn is_true_to(written: [Update], held: Update) -> Bool {
-  (any original in written { original.id == held.id and original.text == held.text })
-    and every id in held.after { is_ancestor(written, id, held.id) }
+  (any original in written {
+    original.id == held.id
+      and original.text == held.text
+      and (held.re is none or held.re == original.re)
+  }) and every id in held.after { is_ancestor(written, id, held.id) }
 }
 
 // An update comes after the ancestors that it implies. One that came from the relay under the
@@ -35,12 +38,23 @@ pub spec fn follows_ancestors(
   }
 }
 
+// A copy lacks its mark only if the update answered has at some time been hidden from the device.
+pub spec fn keeps_mark(written: [Update], access: Access, held: Update) -> Bool {
+  any original in written {
+    original.id == held.id
+      and if original.re is some(mark) and access.has_always_seen(mark.case) {
+        held.re == original.re
+      }
+  }
+}
+
 pub spec fn is_true_past(written: [Update], access: Access, since: Int, applied: [Update]) -> Bool {
   opaque
 
   every at, held in applied {
     (access.cases.has(held.id.case) or access.changed.has(held.id.case))
       and is_true_to(written, held)
+      and keeps_mark(written, access, held)
       and follows_ancestors(written, access, since, applied, at)
   }
 }
@@ -90,6 +104,7 @@ proof fn grows_by_one(
     applied.is_prefix_of(longer),
     longer.size == next + 1
   require access.cases.has(longer[next].id.case), is_true_to(written, longer[next])
+  require keeps_mark(written, access, longer[next])
   require follows_ancestors(written, access, since, longer, next)
 
   claim is_true_past(written, access, since, longer)

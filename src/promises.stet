@@ -20,10 +20,37 @@ pub proof fn nothing_hidden_is_sent(office: Office, envelope: Envelope) {
     :tally(count) => count <= office.devices[envelope.to].writes.size
     :update(update) => cases.has(update.id.case)
       and (every id in update.after { cases.has(id.case) })
+      and (if update.re is some(mark) { cases.has(mark.case) })
       and any original in office.written {
         original.id == update.id and original.text == update.text
       }
   }
+}
+
+// A message has just the mark that the update's author gave it, or none if it's a plain write. The
+// one exception is a device that can't see the update answered, which is sent no mark.
+pub proof fn sent_marks_are_true(office: Office, envelope: Envelope, original: Update) {
+  require office.network.sent.has(envelope), office.written.has(original)
+
+  spec is_hidden = office.devices.get(envelope.to) is some(device)
+    and original.re is some(mark)
+    and not device.access.cases.has(mark.case)
+  claim if envelope.message is :update(sent) and sent.id == original.id {
+    if is_hidden { sent.re is none } else { sent.re == original.re }
+  }
+}
+
+// No device has my reply down as answering any update but the one that I named, or my plain write
+// as answering anything. One that has always seen the update answered does have the mark.
+pub proof fn applied_marks_are_true(office: Office, name: Text, held: Update, original: Update) {
+  require office.devices.has(name), office.devices[name].journal.applied.has(held)
+  require office.written.has(original), original.id == held.id
+  claim held.re is none or held.re == original.re
+  claim if original.re is some(mark) and office.devices[name].access.has_always_seen(mark.case) {
+    held.re == original.re
+  }
+
+  truth.holds_what_was_written(office.written, office.devices[name])
 }
 
 // My device applies an update once, as it was written, and after every ancestor that I can see.

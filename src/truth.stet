@@ -7,9 +7,10 @@ import ./device { Device, is_unwritten }
 import ./journal { is_in_order }
 import ./lineage { count_written_by }
 import ./link { Clearance }
+import ./network { redacted }
 import ./past { has_own_writes, is_true_past, is_true_to }
 import ./relay { Relay }
-import ./update { Message, Update, UpdateId }
+import ./update { Envelope, Message, Update, UpdateId }
 import ./wall { is_rewritten }
 
 pub spec fn is_true_message(written: [Update], clearance: Clearance, message: Message) -> Bool {
@@ -76,11 +77,18 @@ pub proof fn message_survives_change(
   before: Access,
   after: Access,
   change: WallChange,
-  message: Message,
+  sent: Envelope,
 ) {
-  require after.results_from(before, change), is_true_message(written, :only(before), message)
+  spec message = redacted(sent, sent.to, change).message
+
+  require after.results_from(before, change), is_true_message(written, :only(before), sent.message)
   require not change.outdates(message)
+
   claim is_true_message(written, :only(after), message)
+
+  if sent.message is :update(update) {
+    wall.survives_change(written, before, after, change, update)
+  }
 }
 
 pub proof fn holds_what_was_written(written: [Update], device: Device) {
