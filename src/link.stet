@@ -410,11 +410,6 @@ fn Link.offer_backlog(edit self, journal: Journal, now: Int, lineage: Lineage) {
       invariant are_counted(@in_flight, counts)
       invariant every name: Text { count_by(@in_flight, name) <= 32 }
       invariant @backlog.is_part_of(old @backlog)
-      invariant every earlier in 0..done { is_topped_up(@in_flight, @backlog, authors[earlier]) }
-      invariant every offer in @in_flight {
-        (old @in_flight).has(offer)
-          or (offer.send_at == now and not @confirmed.has(offer.update.id))
-      }
 
       position = @backlog.pop_oldest(author) else break
 

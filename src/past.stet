@@ -137,6 +137,7 @@ pub proof fn takes_own_write(
     }
   }
 
+  // So the write can join the device's past, as a copy would.
   grows_by_one(longer, access, since, applied, applied + [own])
 }
 

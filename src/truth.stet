@@ -86,6 +86,7 @@ pub proof fn message_survives_change(
 
   claim is_true_message(written, :only(after), message)
 
+  // Only an update is rewritten for the walls. An ack just has to be visible.
   if sent.message is :update(update) {
     wall.survives_change(written, before, after, change, update)
   }
