@@ -42,6 +42,7 @@ word, without `/`, `#` or a comma.
 | `relay north` | Adds a relay, which talks to every other relay. |
 | `device cal at north sees checklist orchard` | Adds a device, which is barred from every other case. |
 | `write cal checklist Call the clerk` | Makes an update that follows everything Cal has applied. |
+| `reply bo checklist to checklist/ann#1 I will` | Makes a write that's marked as answering that update. |
 | `bar cal harbor` | Walls Cal off from a case, and seals what he had applied there. |
 | `admit dee harbor` | Lets Dee into a case. She gets its history, and anything sealed there is unsealed. |
 | `run 5` | Lets five ticks pass. A message takes one tick, unless it's delayed. |
@@ -71,6 +72,19 @@ writes that he made there still get out, and his later ones come after all that 
 An admitted device keeps what it has applied, and its own writes still apply at once. Any other
 update waits for every ancestor that it can now see, so it's sent more prerequisites than the latest.
 
+## Replies
+
+A reply may answer any update under its device's `applied`, in any case. If the update isn't there,
+or is sealed, the run says that it isn't available and goes on. Otherwise a reply is a write, with a
+mark in the trace and the report:
+
+    received  checklist/bo#1  re checklist/ann#1 after checklist/ann#2
+    applied   checklist/bo#1  re checklist/ann#1: I will
+
+A mark is an identifier, so it stays behind the wall. If Bo answers `harbor/ann#1` in the checklist,
+Cal, who can't see Harbor, gets just what he would if Bo had used `write`. A bar also takes such a
+mark off a reply that's waiting or on its way.
+
 ## How it works
 
 The nodes' rules are in these modules of src/. The rest is the simulator and the command.
@@ -78,8 +92,8 @@ The nodes' rules are in these modules of src/. The rest is the simulator and the
 - journal.stet applies an update once, as soon as its prerequisites have been applied.
 - access.stet says which cases a device sees, and what a bar or an admit outdates.
 - wall.stet replaces an update's prerequisites with its latest ancestors that a device can see, and
-  its latest in each case that the device was admitted to. lineage.stet, case_index.stet and
-  frontier.stet let it skip the rest of the relay's history.
+  its latest in each case that the device was admitted to. It also leaves out a hidden mark.
+  lineage.stet, case_index.stet and frontier.stet let it skip the rest of the relay's history.
 - link.stet sends each permitted update until the peer has applied it, 32 of each author's at a
   time. backlog.stet queues the rest.
 - device.stet and relay.stet put those together.
@@ -110,6 +124,8 @@ These aren't secret:
   the order right. The relay's part of the report shows that wait, and the device's doesn't.
 - Someone who knows the walls may work out from the order that a hidden update exists.
 - Text belongs to the case that it was written in, whatever it says.
+- Text is printed as it was typed, so a write that begins `re checklist/ann#1:` looks like a reply
+  under `applied`. It has no mark, as `received` and the trace show.
 - Scripts don't declare their cases, so a misspelled case after `sees` is another case.
 - A sealed update is hidden in the report, but stays on the device's simulated disk, so that it can
   be unsealed, or sent if it's the device's own. Its identifier may be in what the device sends.
@@ -126,7 +142,7 @@ crashes and changes of walls (src/promises.stet, and the claims in src/office.st
 those in NOTES.md, and "visible" and "can see" mean at that moment.
 
 1. No message that can still reach a device has an identifier from a case that the device can't see,
-   whenever it was sent, and each update that it's sent has the text that its author gave it.
+   even as a mark, whenever it was sent. Each update that it's sent has its author's text.
 2. A device applies someone else's update only after all of its visible ancestors, even those linked
    through hidden updates, other relays or updates that it applied before an admit. Its own write
    comes after its ancestors in the cases that it has always seen. An update's ancestors include all
@@ -142,11 +158,16 @@ those in NOTES.md, and "visible" and "can see" mean at that moment.
 7. Each time that a node sends, it has in flight every update that it has applied and a peer needs,
    unless that peer has yet to confirm one of the update's ancestors that it may see.
 8. A node sends no update but those in flight, and has at most 32 by one author in flight to a peer.
+9. No update in a message, or applied by a device, has any mark but the one that its author gave it.
+   A message leaves the mark out only for a device that can't see the update answered, and a device
+   that has always seen that case applies the reply with its mark.
+10. A refused write or reply leaves every node and the network as they were, numbering included.
 
 Also proved:
 
-- A write is accepted exactly when its device is up and sees the case, and is recorded with the
-  author, case and text that were asked for. Nothing else makes an update.
+- A write is accepted exactly when its device is up and sees the case. For a reply, the device also
+  has to have applied the update answered, and still see it. Each is recorded with the author, case,
+  text and mark that were asked for. Nothing else makes an update.
 - A bar or an admit changes just the wall that it names, on the device and its relay, whether or not
   they're up. Nothing else changes a wall, not even a crash.
 - A node acknowledges only what it has applied, by name or by a count of a device's writes, and its
@@ -158,7 +179,8 @@ Also proved:
 
 The proofs start from the parsed script and end at the office's state. They say nothing of a run
 that panics or never ends. Disks are simulated: a crash keeps exactly what NOTES.md says is saved,
-and never tears a write. The network never forges or alters a message.
+and never tears a write. The network never forges a message, or alters one except to take off a mark
+at a bar.
 
 Checked at run time, with a panic: a node hears only from its peers, a relay has one link to each,
 an action names a node that exists, and no count overflows.
@@ -169,8 +191,11 @@ Only tested:
   finishes and the network then falls silent. Random offices and long backlogs are run under every
   kind of fault, with and without changes of walls, against a separate model of the true order
   (src/rules.tests). That also watches what each link really sends at each tick, for rules 7 and 8.
+- A run with replies has the same trace as one with writes in their place, but for the marks and the
+  refusals. A device whose walls have changed applies a reply with its mark just if it can then see
+  the update answered (src/rules.tests).
 - Faults happen as the script asks, and a node that's down neither sends nor receives.
 - A run's time grows in step with its writes, even when devices fall far behind (test/growth.sh),
   a link is stuck (test/stuck-link.sh) or walls change twenty times (test/changing-walls.sh).
 - Reading scripts, including which cases each device sees, and playing their steps in order.
-- Reports, including which updates they show as sealed, traces, `generate` and the exit codes.
+- Reports and traces, including their marks and sealed updates, `generate` and the exit codes.
