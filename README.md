@@ -139,28 +139,31 @@ These aren't secret:
 
 Proved for every office that a script can describe, after any writes, losses, repeats, delays,
 crashes and changes of walls (src/promises.stet, and the claims in src/office.stet). The numbers are
-those in NOTES.md, and "visible" and "can see" mean at that moment.
+those in NOTES.md, and "visible" and "can see" mean at that moment. An update's ancestors are all
+that its author had applied, sealed or not, and their ancestors in turn. A node is a device or a
+relay, and its peers are the nodes that it talks to.
 
 1. No message that can still reach a device has an identifier from a case that the device can't see,
    even as a mark, whenever it was sent. Each update that it's sent has its author's text.
 2. A device applies someone else's update only after all of its visible ancestors, even those linked
    through hidden updates, other relays or updates that it applied before an admit. Its own write
-   comes after its ancestors in the cases that it has always seen. An update's ancestors include all
-   that its author had applied, sealed or not.
+   comes after its ancestors in the cases that it has always seen.
 3. A device holds an update back only while a visible ancestor is missing, and waits for nothing
-   else. This covers only updates that have reached it. A lost hidden update can hold up a shared
-   one that follows it, at a relay, until it gets through.
+   else. This covers only the updates that it holds. A crash or a change of walls can drop a waiting
+   update, which then has to be sent again. And at a relay, a lost hidden update can hold up a
+   shared one that follows it.
 4. No two writes get the same identifier, and no node applies an update twice.
 5. A device never loses what it wrote or applied. If `settle` finishes, every device has every
    update in its present cases. That it does finish is only tested.
 6. If two offices order a device's visible updates alike, and have admitted it to the same cases,
    it's sent the same prerequisites for each of them, whatever happened behind the wall.
-7. Each time that a node sends, it has in flight every update that it has applied and a peer needs,
-   unless that peer has yet to confirm one of the update's ancestors that it may see.
-8. A node sends no update but those in flight, and has at most 32 by one author in flight to a peer.
-9. No update in a message, or applied by a device, has any mark but the one that its author gave it.
-   A message leaves the mark out only for a device that can't see the update answered, and a device
-   that has always seen that case applies the reply with its mark.
+7. A stuck update doesn't keep an unrelated one from being sent. A node sends each update that it
+   has applied and a peer needs, at the latest once that peer has confirmed its visible ancestors.
+8. A node is sending at most 32 of one author's updates to a peer at a time. Delayed copies of
+   others may still be on their way.
+9. A reply is never sent or applied with any mark but the one that its author gave it, and a plain
+   write never gets one. A message leaves the mark out only for a device that can't see the update
+   answered. A device that has always seen that update's case applies the reply with its mark.
 10. A refused write or reply leaves every node and the network as they were, numbering included.
 
 Also proved:
@@ -172,15 +175,16 @@ Also proved:
   they're up. Nothing else changes a wall, not even a crash.
 - A node acknowledges only what it has applied, by name or by a count of a device's writes, and its
   peers never count an update as confirmed before then.
-- Each time that a node sends, it has in flight each author's 32 oldest updates that a peer may see
-  and hasn't confirmed, or all of them if there are fewer, even after a crash. Each goes out at
-  once, and again once five ticks have passed. Every ack that's due goes out too.
+- Of the updates that a peer may see and hasn't confirmed, a node sends each author's 32 oldest,
+  even after a crash. Each goes out at once, and again every five ticks. The node also sends every
+  ack that it owes.
 - A relay takes nothing from a device's message that names a case which the device has never seen.
 
 The proofs start from the parsed script and end at the office's state. They say nothing of a run
-that panics or never ends. Disks are simulated: a crash keeps exactly what NOTES.md says is saved,
-and never tears a write. The network never forges a message, or alters one except to take off a mark
-at a bar.
+that panics or never ends. The rules on sending say what a node sends when it gets its turn. That it
+gets one at each tick, and that its messages arrive, is only tested. Disks are simulated: a crash
+keeps exactly what NOTES.md says is saved, and never tears a write. The network never forges a
+message, or alters one except to take off a mark at a bar.
 
 Checked at run time, with a panic: a node hears only from its peers, a relay has one link to each,
 an action names a node that exists, and no count overflows.
@@ -197,5 +201,6 @@ Only tested:
 - Faults happen as the script asks, and a node that's down neither sends nor receives.
 - A run's time grows in step with its writes, even when devices fall far behind (test/growth.sh),
   a link is stuck (test/stuck-link.sh) or walls change twenty times (test/changing-walls.sh).
-- Reading scripts, including which cases each device sees, and playing their steps in order.
+- Reading scripts, including which cases each device sees and which update a reply names, and
+  playing their steps in order.
 - Reports and traces, including their marks and sealed updates, `generate` and the exit codes.
