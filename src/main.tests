@@ -679,3 +679,35 @@ test "a bar takes the mark off a reply that's waiting, and leaves it waiting" wi
     expect rows_of("dee", admitted, "applied").last() == "checklist/bo#1 re harbor/ann#1: I will"
   })
 }
+
+fn run_at_north(lines: Str) -> CommandResult {
+  run_command("run - --trace", input: "relay north\n{lines}")
+}
+
+test "a word that was meant to keep a device out is a mistake, and nothing is run" with scenarios {
+  cases =
+    each("all except harbor", "checklist NOT harbor", "all But harbor", "checklist without harbor")
+  lines = """
+    device ann at north sees harbor
+    device cal at north sees {cases}
+    write ann harbor Secret
+    settle
+    """
+  stderr = "walls: line 3: a case can't be named except, but, not or without: "
+    + "list only the cases that the device sees\n"
+  with_tool(() => expect run_at_north(lines) == CommandResult { exit_code: 1, stderr })
+}
+
+test "those words are ordinary in a device's name, a longer name or a text" with scenarios {
+  input = each("", "\u{feff}") + """
+    relay north
+    device not at north sees all notes exception butler Peña 李
+    write not notes Call all except Bo
+    """
+  with_tool(() => {
+    played = run_command("run -", input: input)
+    expect played.exit_code == 0
+    expect played.stdout.lines().has("not at north sees all, notes, exception, butler, Peña, 李")
+    expect played.stdout.lines().has("  applied   notes/not#1  Call all except Bo")
+  })
+}
