@@ -33,6 +33,27 @@ test "a device sees just the cases on its own line, however they're named" {
   expect staff == parse(header).plan.staff + [Member { name: "bo", relay: "north", cases }]
 }
 
+// Every way to write a word in small letters and capitals.
+fn spellings(word: Str) -> List<Text> {
+  if word.is_empty() { return [""] }
+  spellings(word[1..]).flat_map(rest => [word[..1] + rest, word[..1].upper_ascii() + rest])
+}
+
+test "a list of cases is refused just if one of its words excludes, wherever that stands" {
+  word = each("except", "but", "not", "without")
+  (before, after) = each(("", ""), ("", "harbor"), ("all", "harbor"), ("all harbor", ""))
+  for spelling in spellings(word) {
+    expect reading_of("device bo at north sees {before} {spelling} {after}") is none
+    expect reading_of("relay {spelling}") is not none
+    expect reading_of("device {spelling} at north sees") is not none
+
+    for case in ["{spelling}s", "k{spelling}", "{spelling}-guilty", "{spelling[1..]}"] {
+      staff = parse("{header}\ndevice bo at north sees {before} {case} {after}").plan.staff
+      expect staff[2].cases.has(case)
+    }
+  }
+}
+
 const sample_lines: List<Text> = [
   "# Cal is barred from Harbor",
   "relay east",
