@@ -37,6 +37,10 @@ A script has a command on each line, with its relays and devices first. A line t
 is a comment. Lines end with LF or CR LF, and any other break inside one is a mistake. A name is one
 word, without `/`, `#` or a comma.
 
+**Every word after `sees` grants a case,** so list only the cases that the device sees. It's a
+mistake to name a case `except`, `but`, `not` or `without`, in any mix of capitals. No other word is
+caught: `sees all excluding harbor` grants `all`, `excluding` and `harbor`.
+
 | Command | What it does |
 |-|-|
 | `relay north` | Adds a relay, which talks to every other relay. |

@@ -693,8 +693,8 @@ test "a word that was meant to keep a device out is a mistake, and nothing is ru
     write ann harbor Secret
     settle
     """
-  stderr = "walls: line 3: a case can't be named except, but, not or without: "
-    + "list only the cases that the device sees\n"
+  stderr =
+    "walls: line 3: list only the cases that the device sees, with no except, but, not or without\n"
   with_tool(() => expect run_at_north(lines) == CommandResult { exit_code: 1, stderr })
 }
 

@@ -7,6 +7,9 @@ import ./update { UpdateId }
 
 const byte_order_mark = "\u{feff}"  // Some editors begin a file with this.
 
+// As cases, these would let a device into the very case that the line was meant to keep it out of.
+const excluding_words: List<Text> = ["except", "but", "not", "without"]
+
 pub type Step = act(Action) | show
 pub data Script { plan: Plan = Plan {}, steps: List<Step> = [] }
 
@@ -15,6 +18,7 @@ pub table Problem | message: Str {
   stray_break     | "a line has to end with LF or CR LF"
   late_node       | "relays and devices have to be declared before anything happens"
   bad_name        | "a name can't contain /, #, a comma or any kind of space"
+  excluding_word  | "list only the cases that the device sees, with no except, but, not or without"
   name_taken      | "another relay or device has that name"
   unknown_relay   | "no relay has that name"
   unknown_device  | "no device has that name"
@@ -74,6 +78,7 @@ fn Script.add_device(edit self, name: Str, relay: Str, case_names: [Str]) {
   var cases = List<Text>()
   for case in case_names {
     check_name(case)
+    if excluding_words.any(word => case.equals_no_case_ascii(word)) { fail Problem.excluding_word }
     cases.push_unique(case)
   }
 
