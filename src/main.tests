@@ -711,3 +711,36 @@ test "those words are ordinary in a device's name, a longer name or a text" with
     expect played.stdout.lines().has("  applied   notes/not#1  Call all except Bo")
   })
 }
+
+fn unprintable_in_name(line: Int, code: Str) -> CommandResult {
+  problem = "a name can't contain an invisible or unprintable character"
+  CommandResult { exit_code: 1, stderr: "walls: line {line}: {problem}: {code}\n" }
+}
+
+test "an invisible character in a name is a mistake, which gives its code" with scenarios {
+  (line, code) = each(
+    ("device ann at north sees checklist harbor harbor\u{200e}", "U+200E"),
+    ("device cal at north sees harbor\u{200b}", "U+200B"),
+    ("device a\u{ad}nn at north sees harbor", "U+00AD"),
+    ("device ann at north sees harbor\u{fe0f}", "U+FE0F"),
+    ("relay so\u{1b}uth", "U+001B"),
+    ("device ann at north sees a,\u{e0041}\u{200b} b\u{ad}", "U+E0041"),
+  )
+  with_tool(() => expect run_at_north(line) == unprintable_in_name(2, code))
+}
+
+test "the code is given wherever such a name is used" with scenarios {
+  line = each(
+    "device bo at north* sees harbor",
+    "write ann* harbor Hi",
+    "write ann harbor* Hi",
+    "reply ann harbor to harbor*/ann#1 Yes",
+    "bar ann harbor*",
+    "admit *ann harbor",
+    "lose harbor/ann*#1 to north",
+    "cut north* ann",
+    "crash ann*",
+  )
+  lines = "device ann at north sees harbor\n{line.replace("*", "\u{200b}")}"
+  with_tool(() => expect run_at_north(lines) == unprintable_in_name(3, "U+200B"))
+}
