@@ -744,3 +744,39 @@ test "the code is given wherever such a name is used" with scenarios {
   lines = "device ann at north sees harbor\n{line.replace("*", "\u{200b}")}"
   with_tool(() => expect run_at_north(lines) == unprintable_in_name(3, "U+200B"))
 }
+
+// Every character in one of Unicode's 17 planes.
+fn chars_in(plane: Int) -> List<Char> {
+  List.filled_by(0x10000, at => u32(plane * 0x10000 + at)).filter_map(code => Char.of(code))
+}
+
+// Plays a script that has names in each kind of line and row. They all end with `suffix`.
+fn output_for_names(suffix: Str) -> Text {
+  input = """
+    relay hub*
+    device ann* at hub* sees list*
+    device cal* at hub* sees list*
+    lose list*/ann*#1 to cal*
+    write ann* list* Lunch?
+    reply ann* list* to list*/ann*#1 Yes
+    run 3
+    reply cal* list* to list*/ann*#1 Yes
+    show
+    bar ann* list*
+    crash ann*
+    write ann* list* Hi
+    """
+  played = run_command("run - --trace", input: input.replace("*", suffix))
+  expect played.exit_code == 0
+  played.stdout
+}
+
+test "every character that a name may have is printed as it was typed, everywhere" with scenarios {
+  var accepted = ""
+  for c in chars_in(each(0..17)) {
+    _ = script.parse("relay a{c}b") catch _ { continue }
+    accepted.push_char(c)
+  }
+
+  with_tool(() => expect output_for_names(accepted).replace(accepted, "*") == output_for_names("*"))
+}

@@ -108,6 +108,49 @@ test "a comma never becomes part of a name, wherever it's typed" {
   }
 }
 
+// The control characters, and Default_Ignorable_Code_Point as Unicode's own list gives it.
+const unseen_ranges: List<(Int, Int)> = [
+  (0, 0x1f),
+  (0x7f, 0x9f),
+  (0xad, 0xad),
+  (0x34f, 0x34f),
+  (0x61c, 0x61c),
+  (0x115f, 0x1160),
+  (0x17b4, 0x17b5),
+  (0x180b, 0x180f),
+  (0x200b, 0x200f),
+  (0x202a, 0x202e),
+  (0x2060, 0x206f),
+  (0x3164, 0x3164),
+  (0xfe00, 0xfe0f),
+  (0xfeff, 0xfeff),
+  (0xffa0, 0xffa0),
+  (0xfff0, 0xfff8),
+  (0x1bca0, 0x1bca3),
+  (0x1d173, 0x1d17a),
+  (0xe0000, 0xe0fff),
+]
+
+test "a name may have any character that can be seen and printed, but for the separators" {
+  var misjudged = List<Text>()
+  for code in 0..0x110000 {
+    c = Char.of(u32(code)) else continue
+    is_refused = unseen_ranges.any(((first, last)) => first <= code <= last)
+      or 0x10fe80 <= code <= 0x10feff  // Stet prints each of these as U+FFFD.
+      or c is '/' | '#' | ','
+      or c.is_space()
+    reading: Script? = parse("relay a{c}b") catch _ { none }
+    if (reading is none) != is_refused { misjudged.push(code.hex(4)) }
+  }
+
+  expect misjudged == []
+}
+
+test "names that only look alike stay different" {
+  staff = parse("{header}\ndevice bo at north sees Pe\u{f1}a Pen\u{303}a").plan.staff
+  expect staff[2].cases == ["Pe\u{f1}a", "Pen\u{303}a"]
+}
+
 test step_of {
   "write  ann\tharbor  harbor #2,  at 9 " => :act(:write("ann", "harbor", "harbor #2,  at 9", none))
   "bar cal harbor"                        => :act(:change_wall("cal", :bar("harbor")))
