@@ -30,6 +30,8 @@
 9. My reply is never shown as answering any update but the one that I named, and a plain write is
    never given a mark.
 10. A refused reply changes nothing, and uses up no number.
+11. A name that's accepted is printed exactly as I typed it, everywhere, so no two updates print the
+    same identifier.
 
 ## Other rules
 - An update comes after everything that its author's device had applied, in any case, sealed or not.
@@ -54,6 +56,8 @@
   ignores a device's message that names a case which the device has never seen, and doesn't answer.
 - A write on a device that's down, or in a case that it's barred from, is refused. The run says so
   and goes on. A case that no `device` line names is taken for a mistake in the script.
+- Any command that uses a name with an invisible or unprintable character gives that character's
+  code, and not just the line that declares the name.
 - The comma that a name can't contain is `,`. A look-alike, such as `，`, is accepted.
 - A node that crashes at random restarts after 1 to 10 ticks. One that a script crashes stays down
   until `restart` or `settle`.

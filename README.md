@@ -35,7 +35,9 @@ It exits with 1 for a mistake in the script, 2 for a wrong option or a file that
 
 A script has a command on each line, with its relays and devices first. A line that starts with `#`
 is a comment. Lines end with LF or CR LF, and any other break inside one is a mistake. A name is one
-word, without `/`, `#` or a comma.
+word, without `/`, `#` or a comma, and is printed exactly as it was typed. It can't contain a control
+character, an invisible one (Unicode's Default_Ignorable_Code_Point), or one of the private-use
+characters U+10FE80 to U+10FEFF, which would print as `�`. The message gives the first one's code.
 
 **Every word after `sees` grants a case,** so list only the cases that the device sees. It's a
 mistake to name a case `except`, `but`, `not` or `without`, in any mix of capitals. No other word is
@@ -131,6 +133,8 @@ These aren't secret:
 - Text is printed as it was typed, so a write that begins `re checklist/ann#1:` looks like a reply
   under `applied`. It has no mark, as `received` and the trace show.
 - Scripts don't declare their cases, so a misspelled case after `sees` is another case.
+- Names that only look alike, such as `Peña` with the two encodings of ñ, are different names. So a
+  `bar` with one of them misses a device that sees the other.
 - A sealed update is hidden in the report, but stays on the device's simulated disk, so that it can
   be unsealed, or sent if it's the device's own. Its identifier may be in what the device sends.
 - Each change of walls has the relay go through its history once, so thousands of them slow a long

@@ -51,9 +51,7 @@ fn play(script: Script, options: RunOptions, print: fn(Str) fails io.Error) {
 fn run_script(file: cli.FileOrDash, options: RunOptions) -> u8 {
   bytes = io.reader_or_stdin(file.path()).read_all() catch e { return complain(2, "{e}") }
   text = bytes.utf8() else return complain(1, "the script isn't UTF-8")
-  parsed = script.parse(text) catch bad {
-    return complain(1, "line {bad.number}: {bad.problem.message}")
-  }
+  parsed = script.parse(text) catch bad { return complain(1, bad.message()) }
 
   print_lines(print => play(parsed, options, print))
 }

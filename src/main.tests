@@ -74,7 +74,7 @@ test "a seed repeats its run, and another seed gives another" with scenarios {
 }
 
 test "a script can't put control characters on the terminal" with scenarios {
-  input = "relay h\u{1b}\ndevice josé at h\u{1b} sees list\nwrite josé list \u{1b}[2J"
+  input = "relay hub\ndevice josé at hub sees list\nwrite josé list \u{1b}[2J"
   with_tool(() => {
     output = run_command("run -", input: input).stdout
     expect output.contains("list/josé#1") and not output.contains("\u{1b}")

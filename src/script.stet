@@ -1,5 +1,6 @@
 // Reads a script, which sets up an office and then says what happens in it. README.md has the
 // commands. Every name is checked here, so a script that parses can be run to its end.
+import unicode
 import ./network { Faults, Percent }
 import ./office { Action }
 import ./plan { Member, Plan }
@@ -18,6 +19,7 @@ pub table Problem | message: Str {
   stray_break     | "a line has to end with LF or CR LF"
   late_node       | "relays and devices have to be declared before anything happens"
   bad_name        | "a name can't contain /, #, a comma or any kind of space"
+  bad_char(Char)  | "a name can't contain an invisible or unprintable character"
   excluding_word  | "list only the cases that the device sees, with no except, but, not or without"
   name_taken      | "another relay or device has that name"
   unknown_relay   | "no relay has that name"
@@ -34,6 +36,11 @@ pub table Problem | message: Str {
 }
 
 pub data BadLine { number: Int, problem: Problem }
+
+pub fn BadLine.message(self) -> Text {
+  message = "line {@number}: {@problem.message}"
+  if @problem is :bad_char(c) { "{message}: U+{Int(c).hex(4).upper_ascii()}" } else { message }
+}
 
 pub fn parse(text: Str) -> Script {
   claim if succeeds { result.plan.is_valid() }
@@ -73,7 +80,7 @@ fn has_line_break(line: Str) -> Bool {
 
 fn Script.add_device(edit self, name: Str, relay: Str, case_names: [Str]) {
   @check_new_node(name)
-  if not @plan.relays.has(relay) { fail Problem.unknown_relay }
+  if not @plan.relays.has(relay) { fail bad_char_in(relay) else :unknown_relay }
 
   var cases = List<Text>()
   for case in case_names {
@@ -94,7 +101,15 @@ fn Script.check_new_node(self, name: Str) {
 // `/` and `#` separate the parts of an update's identifier. A comma or a no-break space doesn't end
 // a word, but would make one name look like two.
 fn check_name(name: Str) {
+  if bad_char_in(name) is some(problem) { fail problem }
   if name.chars.any(c => c is '/' | '#' | ',' or c.is_space()) { fail Problem.bad_name }
+}
+
+// Finds the first character that can't be seen, or that wouldn't be printed as it was typed. That
+// also explains why a name that looks right isn't known.
+fn bad_char_in(name: Str) -> Problem? {
+  bad = try name.chars.first_where(c => c.is_unsafe_to_print() or unicode.is_default_ignorable(c))
+  :bad_char(bad)
 }
 
 fn Script.parse_write(self, line: Str) -> Action {
@@ -118,8 +133,10 @@ fn text_after(line: Str, words: [Str]) -> Text {
 }
 
 fn Script.check_device_and_case(self, device: Str, case: Str) {
-  if @plan.member(device) is none { fail Problem.unknown_device }
-  if not @plan.staff.any(member => member.cases.has(case)) { fail Problem.unknown_case }
+  if @plan.member(device) is none { fail bad_char_in(device) else :unknown_device }
+  if not @plan.staff.any(member => member.cases.has(case)) {
+    fail bad_char_in(case) else :unknown_case
+  }
 }
 
 fn Script.parse_action(self, words: [Str]) -> Action {
@@ -144,7 +161,7 @@ fn Script.parse_action(self, words: [Str]) -> Action {
 }
 
 fn Script.node(self, name: Str) -> Text {
-  if not @plan.has_node(name) { fail Problem.unknown_node }
+  if not @plan.has_node(name) { fail bad_char_in(name) else :unknown_node }
   name
 }
 
