@@ -780,3 +780,42 @@ test "every character that a name may have is printed as it was typed, everywher
 
   with_tool(() => expect output_for_names(accepted).replace(accepted, "*") == output_for_names("*"))
 }
+
+// How a write's text and then a reply's are printed in the trace, and the same in two reports.
+fn printings_of(text: Str) -> List<Text> {
+  lines = """
+    device ann at north sees checklist
+    device bo at north sees checklist
+    write ann checklist {text}
+    reply ann checklist to checklist/ann#1 {text}
+    settle
+    """
+  played = run_at_north(lines)
+  expect played.exit_code == 0
+
+  in_trace = ["checklist/ann#1 after nothing: ", "re checklist/ann#1 after checklist/ann#1: "]
+  in_report = ["applied   checklist/ann#1  ", "checklist/ann#2  re checklist/ann#1: "]
+  played.stdout.split('\n').filter_map(line => {
+    leads = if line.contains(" ann writes ") { in_trace } else { in_report }
+    "{try leads.filter_map(lead => line.cut_text(lead).1).first()}"
+  })
+}
+
+test "a tab prints as a space, and a direction mark is left out" with scenarios {
+  (typed, printed) = each(
+    ("Hearing:\t9am", "Hearing: 9am"),
+    ("Room\t\t4", "Room  4"),
+    ("Due \u{200e}3\u{200f} May\u{61c}.", "Due 3 May."),
+    ("\u{200f}\tMay \u{200e}", " May "),
+    ("a\u{1b}b\u{202e}c", "a\u{fffd}b\u{fffd}c"),
+  )
+  with_tool(() => expect printings_of(typed) == List.filled(6, "{printed}"))
+}
+
+test "a text that's only a direction mark is still written" with scenarios {
+  with_tool(() => {
+    output = run_at_north("device ann at north sees list\nwrite ann list \u{200e}").stdout
+    expect output.lines().has("   0  ann writes list/ann#1 after nothing: ")
+    expect output.lines().has("  applied   list/ann#1")
+  })
+}
