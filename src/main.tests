@@ -819,3 +819,22 @@ test "a text that's only a direction mark is still written" with scenarios {
     expect output.lines().has("  applied   list/ann#1")
   })
 }
+
+test "any text reads the same in the trace and the report, and is safe to print" with scenarios {
+  var typed = "", printed = ""
+  for c in chars_in(each(0..17)) {
+    match c {
+      '\n'..='\r' | '\u{85}' | '\u{2028}' | '\u{2029}' => continue  // No line can have these.
+      '\t' => printed.push(' ')
+      '\u{61c}' | '\u{200e}' | '\u{200f}' => {}
+      '\u{0}'..='\u{1f}' | '\u{7f}'..='\u{9f}' => printed.add("\u{fffd}")
+      '\u{202a}'..='\u{202e}' | '\u{2066}'..='\u{2069}' => printed.add("\u{fffd}")
+      '\u{10fe80}'..='\u{10feff}' => printed.add("\u{fffd}")
+      else => printed.push_char(c)
+    }
+
+    typed.push_char(c)
+  }
+
+  with_tool(() => expect printings_of(typed) == List.filled(6, printed))
+}
