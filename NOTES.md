@@ -32,6 +32,8 @@
 10. A refused reply changes nothing, and uses up no number.
 11. A name that's accepted is printed exactly as I typed it, everywhere, so no two updates print the
     same identifier.
+12. An update's text reads the same in the trace and in the report, and never sends a control
+    character to my terminal.
 
 ## Other rules
 - An update comes after everything that its author's device had applied, in any case, sealed or not.

@@ -43,6 +43,11 @@ characters U+10FE80 to U+10FEFF, which would print as `�`. The message gives t
 mistake to name a case `except`, `but`, `not` or `without`, in any mix of capitals. No other word is
 caught: `sees all excluding harbor` grants `all`, `excluding` and `harbor`.
 
+An update's text reads the same in the trace and the report. A tab prints as one space, and a
+direction mark (U+061C, U+200E or U+200F) is left out. Any other control character, such as an
+escape, prints as `�`. So do U+10FE80 to U+10FEFF, and the characters that override, embed or
+isolate a direction, such as U+202E. The rest prints as it was typed.
+
 | Command | What it does |
 |-|-|
 | `relay north` | Adds a relay, which talks to every other relay. |
@@ -130,7 +135,7 @@ These aren't secret:
   the order right. The relay's part of the report shows that wait, and the device's doesn't.
 - Someone who knows the walls may work out from the order that a hidden update exists.
 - Text belongs to the case that it was written in, whatever it says.
-- Text is printed as it was typed, so a write that begins `re checklist/ann#1:` looks like a reply
+- Text may look like a mark, so a write that begins `re checklist/ann#1:` looks like a reply
   under `applied`. It has no mark, as `received` and the trace show.
 - Scripts don't declare their cases, so a misspelled case after `sees` is another case.
 - Names that only look alike, such as `Peña` with the two encodings of ñ, are different names. So a

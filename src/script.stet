@@ -7,6 +7,7 @@ import ./plan { Member, Plan }
 import ./update { UpdateId }
 
 const byte_order_mark = "\u{feff}"  // Some editors begin a file with this.
+const direction_marks: List<Text> = ["\u{61c}", "\u{200e}", "\u{200f}"]
 
 // As cases, these would let a device into the very case that the line was meant to keep it out of.
 const excluding_words: List<Text> = ["except", "but", "not", "without"]
@@ -129,7 +130,17 @@ fn Script.parse_reply(self, line: Str) -> Action {
 fn text_after(line: Str, words: [Str]) -> Text {
   var text = line
   for word in words { text = text.trim_prefix(word).trim_start() }
-  text
+  plain_text(text)
+}
+
+// Pasted text often has tabs and direction marks, which would print as U+FFFD.
+fn plain_text(text: Str) -> Text {
+  var plain = text.replace("\t", " ")
+  for mark in direction_marks {
+    if plain.contains(mark) { plain = plain.replace(mark, "") }
+  }
+
+  plain
 }
 
 fn Script.check_device_and_case(self, device: Str, case: Str) {
