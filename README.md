@@ -104,7 +104,7 @@ The nodes' rules are in these modules of src/. The rest is the simulator and the
 - access.stet says which cases a device sees, and what a bar or an admit outdates.
 - wall.stet replaces an update's prerequisites with its latest ancestors that a device can see, and
   its latest in each case that the device was admitted to. It also leaves out a hidden mark.
-  lineage.stet, case_index.stet and frontier.stet let it skip the rest of the relay's history.
+  lineage.stet, position_index.stet and frontier.stet let it skip the rest of the relay's history.
 - link.stet sends each permitted update until the peer has applied it, 32 of each author's at a
   time. backlog.stet queues the rest.
 - device.stet and relay.stet put those together.

@@ -4,8 +4,8 @@
 // the start of each chain, so it's enough to record where they stop: a vector clock. Each author
 // needs just one chain, since a write follows all of its author's earlier ones.
 import ./ancestry { leads_to, past_is_fixed }
-import ./case_index { CaseIndex }
 import ./journal { Journal }
+import ./position_index { PositionIndex }
 import ./update { Update }
 
 // For each chain, the position just after the last of its updates that leads to this one.
@@ -26,8 +26,8 @@ spec fn are_exact(entries: [Entry], history: [Update]) -> Bool {
 
 pub type Lineage {
   entries: List<Entry> = [],  // By position in the history.
-  tips: List<Size> = [],      // The position of each chain's last update.
-  by_case: CaseIndex = CaseIndex(),
+  tips: List<Size> = [],  // The position of each chain's last update.
+  by_case: PositionIndex<(Text, Size)> = PositionIndex(),  // And by chain.
   counts: Map<Text, Int> = Map(),  // By author.
   pub readonly history: ProofOnly<List<Update>> = proof_only([]),
 }
@@ -42,11 +42,11 @@ pub type Lineage {
   }
 
   // Both indexes are exact.
-  claim every at, entry in @entries { @by_case.has(@history[at].id.case, entry.chain, at) }
+  claim every at, entry in @entries { @by_case.has((@history[at].id.case, entry.chain), at) }
   claim every case: Text {
     every chain: Size {
       every at: Int {
-        if @by_case.has(case, chain, at) {
+        if @by_case.has((case, chain), at) {
           0 <= at < @entries.size and @entries[at].chain == chain and @history[at].id.case == case
         }
       }
@@ -105,7 +105,7 @@ pub fn Lineage.last_ancestors_in(self, case: Text, position: Int) -> List<Int> {
       }
     }
 
-    if @by_case.last_before(case, chain, min(end, position)) is some(at) { ancestors.push(at) }
+    if @by_case.last_before((case, chain), min(end, position)) is some(at) { ancestors.push(at) }
   }
 
   // Each update of a chain leads to the later ones.
@@ -159,7 +159,7 @@ fn Lineage.add_next(edit self, journal: Journal) {
   entry = Entry { chain, reach }
   proof stay_exact(@entries, entry, @history, journal.applied)
   @entries.push(entry)
-  @by_case.push(journal.applied[position].id.case, chain, position)
+  @by_case.push((journal.applied[position].id.case, chain), position)
   @counts.increment(author)
   @history = proof_only(journal.applied[..position + 1])
 }
