@@ -213,7 +213,9 @@ Only tested:
   the update answered (src/rules.tests).
 - Faults happen as the script asks, and a node that's down neither sends nor receives.
 - A run's time grows in step with its writes, even when devices fall far behind (test/growth.sh),
-  a link is stuck (test/stuck-link.sh) or walls change twenty times (test/changing-walls.sh).
+  a link is stuck (test/stuck-link.sh), devices are cut off while nodes crash (test/cut-off.sh) or
+  walls change twenty times (test/changing-walls.sh). A long hidden history doesn't stall the
+  updates that follow it (test/hidden-history.sh and test/wide-office.sh).
 - Reading scripts, including which cases each device sees and which update a reply names, and
   playing their steps in order.
 - Reports and traces, including their marks and sealed updates, `generate` and the exit codes.

@@ -30,8 +30,10 @@ pub type Lineage {
   by_case: PositionIndex<(Text, Size)> = PositionIndex(),  // And by chain.
   counts: Map<Text, Int> = Map(),  // By author.
   pub readonly history: ProofOnly<List<Update>> = proof_only([]),
+  pub readonly chains: ProofOnly<List<Size>> = proof_only([]),  // By position in the history.
 }
   claim @entries.size == @history.size and are_exact(@entries, @history)
+  claim @chains.size == @history.size and every at, entry in @entries { @chains[at] == entry.chain }
   claim every tip in @tips { tip < @entries.size }
   claim every at, entry in @entries {
     entry.reach.size <= @tips.size and entry.chain < @tips.size and at <= @tips[entry.chain]
@@ -61,6 +63,22 @@ pub spec fn count_written_by(history: [Update], author: Text) -> Int {
   history.count(update => update.id.author == author)
 }
 
+// Whether the index has just those of the first `count` updates that are in these cases, by chain.
+pub spec fn is_index_of(
+  index: PositionIndex<Size>,
+  cases: Set<Text>,
+  history: [Update],
+  chains: [Size],
+  count: Int,
+) -> Bool {
+  count <= history.size and count <= chains.size and every chain: Size {
+    every at: Int {
+      index.has(chain, at)
+        == (0 <= at < count and chains[at] == chain and cases.has(history[at].id.case))
+    }
+  }
+}
+
 pub fn Lineage.new() -> Lineage {
   claim result.history.is_empty()
 
@@ -72,6 +90,66 @@ pub fn Lineage.leads_to(self, earlier: Int, later: Int) -> Bool {
   claim result == leads_to(@history, earlier, later)
 
   earlier < reach_in(@entries[later].reach, @entries[earlier].chain)
+}
+
+pub fn Lineage.chain_count(self) -> Size { @tips.size }
+
+pub fn Lineage.chain_of(self, position: Int) -> Size {
+  proved require 0 <= position < @history.size
+  claim result == @chains[position]
+
+  @entries[position].chain
+}
+
+// Each chain's latest visible ancestor before `end`, of the update at `position`.
+pub fn Lineage.last_visible_ancestors(
+  self,
+  visible: PositionIndex<Size>,
+  position: Int,
+  end: Int,
+) -> List<Int> {
+  proved require 0 <= end <= position < @history.size
+  proved require every chain: Size {
+    every at: Int {
+      if visible.has(chain, at) { @chains.get(at) == chain }
+    }
+  }
+
+  claim every at in result {
+    0 <= at < end and visible.has(@chains[at], at) and leads_to(@history, at, position)
+  }
+
+  claim every earlier in 0..end {
+    if visible.has(@chains[earlier], earlier) and leads_to(@history, earlier, position) {
+      any at in result { leads_to(@history, earlier, at) }
+    }
+  }
+
+  var ancestors = List<Int>()
+  for chain, reach in @entries[position].reach {
+    invariant every at in ancestors {
+      0 <= at < end and visible.has(@chains[at], at) and leads_to(@history, at, position)
+    }
+
+    invariant every earlier in 0..end {
+      if @chains[earlier] < chain
+          and visible.has(@chains[earlier], earlier)
+          and leads_to(@history, earlier, position) {
+        any at in ancestors { earlier <= at and @chains[at] == @chains[earlier] }
+      }
+    }
+
+    if visible.last_before(chain, min(reach, end)) is some(at) { ancestors.push(at) }
+  }
+
+  // Each update of a chain leads to the later ones.
+  prove every at in ancestors {
+    leads_to(@history, at, at) and every earlier in 0..at + 1 {
+      if @chains[at] == @chains[earlier] { leads_to(@history, earlier, at) }
+    }
+  }
+
+  ancestors
 }
 
 // Each chain's latest ancestor in this case, of the update at `position`.
@@ -127,7 +205,7 @@ pub fn Lineage.count_by(self, author: Text) -> Int {
 // Takes in the updates that the journal has applied since the last call.
 pub fn Lineage.catch_up(edit self, journal: Journal) {
   proved require @history.is_prefix_of(journal.applied)
-  claim @history == journal.applied
+  claim @history == journal.applied and (old @chains).is_prefix_of(@chains)
 
   while @entries.size < journal.applied.size { @add_next(journal) }
 }
@@ -135,6 +213,7 @@ pub fn Lineage.catch_up(edit self, journal: Journal) {
 fn Lineage.add_next(edit self, journal: Journal) {
   proved require @history.is_prefix_of(journal.applied), @history.size < journal.applied.size
   claim @history == journal.applied[..old @history.size + 1]
+  claim (old @chains).is_prefix_of(@chains)
 
   position = @entries.size
   var reach = @reach_of_next(journal)
@@ -162,6 +241,7 @@ fn Lineage.add_next(edit self, journal: Journal) {
   @by_case.push((journal.applied[position].id.case, chain), position)
   @counts.increment(author)
   @history = proof_only(journal.applied[..position + 1])
+  @chains = proof_only(@chains + [chain])
 }
 
 // How far along each chain the next update's ancestors reach.

@@ -4,7 +4,8 @@ import ./access { Access }
 import ./ancestry { is_part_of }
 import ./backlog { Backlog }
 import ./journal { Journal, is_in_order }
-import ./lineage { Lineage, count_written_by }
+import ./lineage { Lineage, count_written_by, is_index_of }
+import ./position_index { PositionIndex }
 import ./update { Envelope, Message, Update, UpdateId }
 import ./wall
 
@@ -113,8 +114,12 @@ pub type Link {
   backlog: Backlog = Backlog(),
   next_position: Size = 0,  // The first of the journal's updates that hasn't been considered.
 
-  // What the node had applied when the link last looked.
+  // For a device, the positions of the updates that it sees, by their chains in the lineage.
+  visible: PositionIndex<Size> = PositionIndex(),
+
+  // What the node had applied when the link last looked, and each update's chain.
   pub readonly history: ProofOnly<List<Update>> = proof_only([]),
+  pub readonly chains: ProofOnly<List<Size>> = proof_only([]),
 }
   claim every id in @acks_owed { @clearance.has_covered(id) }
   claim every offer in @in_flight { @clearance.covers_update(offer.update) }
@@ -151,8 +156,12 @@ pub type Link {
     }
   }
 
+  claim if @clearance is :only(access) {
+    is_index_of(@visible, access.cases, @history, @chains, @next_position)
+  }
+
   claim every method except [receive] { identical(@confirmed, old @confirmed) }
-  claim every method except [send, refill] { @history == old @history }
+  claim every method except [send, refill] { @history == old @history and @chains == old @chains }
   claim every method { @peer == old @peer }
   claim every method except [set_access] { identical(@clearance, old @clearance) }
 
@@ -237,8 +246,9 @@ pub fn Link.send(
   lineage: Lineage = Lineage(),
 ) -> List<Message> {
   proved require @history.is_prefix_of(journal.applied)
-  proved require @clearance is :every_case or lineage.history == journal.applied
-  claim @history == journal.applied
+  proved require @clearance is :every_case
+    or (lineage.history == journal.applied and @chains.is_prefix_of(lineage.chains))
+  claim @history == journal.applied and @chains == lineage.chains
   claim every message in result { @clearance.covers_message(message) }
 
   // What's sent is a true copy of an applied update, which the peer isn't known to have.
@@ -341,8 +351,9 @@ fn Link.take_acks(edit self, journal: Journal, lineage: Lineage) -> List<Message
 // Replaces the offers that the peer has confirmed with the next updates that it needs.
 fn Link.refill(edit self, journal: Journal, now: Int, lineage: Lineage) {
   proved require @history.is_prefix_of(journal.applied)
-  proved require @clearance is :every_case or lineage.history == journal.applied
-  claim @history == journal.applied
+  proved require @clearance is :every_case
+    or (lineage.history == journal.applied and @chains.is_prefix_of(lineage.chains))
+  claim @history == journal.applied and @chains == lineage.chains
   claim @offers_oldest_needed(journal.applied)
   claim every offer in @in_flight { (old @in_flight).has(offer) or offer.send_at == now }
 
@@ -351,11 +362,16 @@ fn Link.refill(edit self, journal: Journal, now: Int, lineage: Lineage) {
   }
 
   @history = proof_only(journal.applied)
+  @chains = proof_only(lineage.chains)
   @in_flight.retain(offer => not @confirmed.has(offer.update.id))
   while @next_position < journal.applied.size {
     id = journal.applied[@next_position].id
-    if @clearance.sees(id) and not @confirmed.has(id) {
-      @backlog.push_newest(id.author, @next_position)
+    if @clearance.sees(id) {
+      if @clearance is :only(_) {
+        @visible.push(lineage.chain_of(@next_position), @next_position)
+      }
+
+      if not @confirmed.has(id) { @backlog.push_newest(id.author, @next_position) }
     }
 
     @next_position += 1
@@ -389,7 +405,8 @@ spec fn are_counted(offers: [Offer], counts: Map<Text, Int>) -> Bool {
 
 // Puts as much of each author's backlog in flight as that author has room for.
 fn Link.offer_backlog(edit self, journal: Journal, now: Int, lineage: Lineage) {
-  proved require @history == journal.applied
+  proved require @history == journal.applied and @next_position == @history.size
+  proved require @chains == lineage.chains
   proved require @clearance is :every_case or lineage.history == journal.applied
   claim every author: Text { is_topped_up(@in_flight, @backlog, author) }
 
@@ -418,7 +435,7 @@ fn Link.offer_backlog(edit self, journal: Journal, now: Int, lineage: Lineage) {
 
       update = match @clearance {
         :every_case => journal.applied[position]
-        :only(access) => wall.rewrite(journal, lineage, position, access)
+        :only(access) => wall.rewrite(journal, lineage, position, access, @visible)
           else panic("the backlog has nothing hidden")
       }
 
@@ -467,6 +484,7 @@ pub fn Link.set_access(edit self, take access: Access) {
   @clearance = :only(access)
   @in_flight.clear()
   @backlog = Backlog()
+  @visible = PositionIndex()
   @next_position = 0
 }
 
@@ -476,7 +494,7 @@ pub fn Link.forget_dropped(edit self, journal: Journal) {
 }
 
 // Only what the peer has confirmed is on disk, so sending resumes at each author's first update
-// that it hasn't. The backlog is kept, since it's only an index of what's on disk.
+// that it hasn't. The backlog and `visible` are kept, since they're only indexes of what's on disk.
 pub fn Link.crash(edit self) {
   claim @in_flight.is_empty() and @acks_owed.is_empty()
 

@@ -313,6 +313,29 @@ test "the rules hold while long backlogs drain through changes of walls" (seed: 
   check_long_backlogs(seed, 4)
 }
 
+// Long runs of writes in one case make hidden histories that a relay skips, and doesn't walk.
+fn check_hidden_histories(seed: Int) {
+  var rng = random.new(seed)
+  plan = random_plan(edit rng)
+  var office = Office(plan, seed), model = Model(plan)
+  for step in 1..=90 {
+    action = if step % 15 == 0 {
+      random_wall_change(edit rng, plan)
+    } else {
+      random_action(edit rng, plan, model.texts.keys())
+    }
+
+    repeats = if action is :write(_, "harbor", _, _) { rng.between(5, 25) } else { 1 }
+    for _ in 0..repeats { office.perform(action, (_, event) => model.observe(event)) }
+  }
+
+  check_catching_up(edit office, edit model)
+}
+
+test "the rules hold when the order passes through long hidden histories" (seed: Int) {
+  check_hidden_histories(seed)
+}
+
 // What the events have shown of one node's link to a peer.
 data LinkModel {
   from: Text,

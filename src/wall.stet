@@ -10,14 +10,27 @@ import ./ancestry {
 }
 import ./frontier { Frontier }
 import ./journal { Journal, is_in_order }
-import ./lineage { Lineage }
+import ./lineage { Lineage, is_index_of }
+import ./position_index { PositionIndex }
 import ./update { Update, UpdateId }
 
+// Skipping a hidden history takes a lookup in every chain, so a short one is quicker to walk.
+const hidden_steps_per_chain = 4
+
 // Returns the update at `position` as a device should get it, or none if it's hidden from that
-// device.
-pub fn rewrite(journal: Journal, lineage: Lineage, position: Int, access: Access) -> Update? {
+// device. `visible` has the positions of the updates that the device sees, by chain.
+pub fn rewrite(
+  journal: Journal,
+  lineage: Lineage,
+  position: Int,
+  access: Access,
+  visible: PositionIndex<Size>,
+) -> Update? {
   require 0 <= position < journal.applied.size
   proved require lineage.history == journal.applied
+  proved require is_index_of(
+    visible, access.cases, journal.applied, lineage.chains, journal.applied.size,
+  )
 
   spec history = journal.applied
   spec cases = access.cases
@@ -35,7 +48,8 @@ pub fn rewrite(journal: Journal, lineage: Lineage, position: Int, access: Access
   re = if update.re is some(mark) and access.sees(mark.value) { update.re } else { none }
 
   // Sorting hides the order of the history, which hidden updates can affect.
-  Update { ..update, after: nearest_visible(journal, lineage, position, access).sorted(), re }
+  after = nearest_visible(journal, lineage, position, access, visible).sorted()
+  Update { ..update, after, re }
 }
 
 spec fn stands_for(history: [Update], access: Access, later: Int, earlier: Int) -> Bool {
@@ -51,15 +65,20 @@ spec fn stands_for(history: [Update], access: Access, later: Int, earlier: Int) 
 // The walk takes the latest ancestor first, so it meets each after all that follow it. It goes on
 // only through hidden ones, and never looks at the unrelated updates in between, of which there are
 // many if the author was far behind. An admitted case's ancestors can be any distance behind the
-// visible ones, so they're looked up.
+// visible ones, so they're looked up. So are those behind a hidden history that turns out to be
+// long, since an update is rewritten for each device, and again after each crash.
 fn nearest_visible(
   journal: Journal,
   lineage: Lineage,
   position: Int,
   access: Access,
+  visible: PositionIndex<Size>,
 ) -> List<UpdateId> {
   require 0 <= position < journal.applied.size
   proved require lineage.history == journal.applied
+  proved require is_index_of(
+    visible, access.cases, journal.applied, lineage.chains, journal.applied.size,
+  )
 
   spec history = journal.applied
   spec cases = access.cases
@@ -96,6 +115,7 @@ fn nearest_visible(
     if access.cases.has(case) { open.extend(lineage.last_ancestors_in(case, position)) }
   }
 
+  var steps_left = hidden_steps_per_chain * lineage.chain_count()
   loop {
     invariant every at: Int {
       if open.has(at) { 0 <= at < position and leads_to(history, at, position) }
@@ -121,8 +141,11 @@ fn nearest_visible(
     // No visible ancestor is missed: it's accounted for, or the walk is still on its way there.
     invariant every earlier in 0..position {
       if cases.has(history[earlier].id.case) and leads_to(history, earlier, position) {
-        (any at in nearest { stands_for(history, access, at, earlier) })
-          or any at in 0..position { open.has(at) and stands_for(history, access, at, earlier) }
+        (any at in nearest { stands_for(history, access, at, earlier) }) or any at in 0..position {
+          open.has(at)
+            and stands_for(history, access, at, earlier)
+            and (steps_left >= 0 or cases.has(history[at].id.case))
+        }
       }
     }
 
@@ -139,7 +162,7 @@ fn nearest_visible(
 
     if is_visible {
       nearest.push(at)
-    } else {
+    } else if steps_left >= 0 {
       prerequisites = journal.prerequisites(at)
       prove every step in prerequisites {
         0 <= step < at and leads_to(history, step, position)
@@ -154,7 +177,13 @@ fn nearest_visible(
         }
       }
 
-      open.extend(prerequisites)
+      steps_left -= prerequisites.size
+      if steps_left >= 0 {
+        open.extend(prerequisites)
+      } else {
+        // These take the place of every hidden ancestor that's still open.
+        open.extend(lineage.last_visible_ancestors(visible, position, at))
+      }
     }
   }
 

@@ -8,7 +8,13 @@ fn rewrite_in(history: [Update], position: Int, cases: Set<Text>) -> Update? {
 
 fn rewrite_for(access: Access, history: [Update], position: Int) -> Update? {
   journal = journal_of(history)
-  rewrite(journal, lineage_of(journal), position, access)
+  lineage = lineage_of(journal)
+  var visible = PositionIndex<Size>()
+  for at, update in journal.applied {
+    if access.sees(update.id) { visible.push(lineage.chain_of(at), at) }
+  }
+
+  rewrite(journal, lineage, position, access, visible)
 }
 
 test "an order that passes through a hidden note is kept, without naming the note" {
@@ -103,4 +109,10 @@ test "a device's own write doesn't stand for the history that it didn't wait for
     chain_of([("harbor", "ann"), ("checklist", "ann"), ("harbor", "dee"), ("harbor", "ann")])
   expect rewrite_for(admitted_to_harbor("dee"), history, 3)?.after == [history[0].id, history[2].id]
   expect rewrite_for(admitted_to_harbor("eve"), history, 3)?.after == [history[2].id]
+}
+
+test "the order is kept through a hidden history of any length" {
+  notes = List.filled_by(each(0..40), at => ("harbor", if at % 2 == 0 { "ann" } else { "bo" }))
+  history = chain_of([("checklist", "bo"), ("checklist", "eve")] + notes + [("checklist", "bo")])
+  expect rewrite_in(history, history.size - 1, shared_only)?.after == [history[1].id]
 }
