@@ -1,11 +1,9 @@
 # Notes
 
 ## Open questions
-- **Should a reply be allowed where some of its readers can't see the update that it answers?** A
-  reply may answer an update in any case, and carries its mark to its readers. But `re harbor/ann#1`
-  on a checklist reply would break rule 1 for a reader who is barred from Harbor. Rule 1 wins: that
-  reader gets the reply as a plain write, and everyone else gets the mark. Refusing the reply would
-  be the other way to keep the rule.
+- **Should a name be able to contain U+10FE80 to U+10FEFF?** These private-use characters are
+  neither controls nor invisible, but Stet's printing turns each into `�`, which would break rule
+  11. So they're refused. Printing names some other way would also keep the rule.
 
 ## Rules that must always hold
 "Can see" means at that moment, since `bar` and `admit` change the walls during a run.

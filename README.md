@@ -144,6 +144,8 @@ These aren't secret:
   be unsealed, or sent if it's the device's own. Its identifier may be in what the device sends.
 - Each change of walls has the relay go through its history once, so thousands of them slow a long
   run down. An admitted device's prerequisites grow with the number of cases that it was let into.
+- Thousands of `lose` or `cut` lines in force slow a run down.
+- `run` takes time for every tick, even an idle one.
 - `generate` has no limit on size.
 - A stuck or very lossy link resends up to 32 updates for each author, so such a run takes longer
   the more authors it has.
@@ -218,4 +220,6 @@ Only tested:
   updates that follow it (test/hidden-history.sh and test/wide-office.sh).
 - Reading scripts, including which cases each device sees and which update a reply names, and
   playing their steps in order.
+- A name prints as it was typed, and a text reads the same in the trace and the report, with no
+  control characters (rules 11 and 12). Both are tried with every character that they may contain.
 - Reports and traces, including their marks and sealed updates, `generate` and the exit codes.
