@@ -1,10 +1,5 @@
 # Notes
 
-## Open questions
-- **Should a name be able to contain U+10FE80 to U+10FEFF?** These private-use characters are
-  neither controls nor invisible, but Stet's printing turns each into `�`, which would break rule
-  11. So they're refused. Printing names some other way would also keep the rule.
-
 ## Rules that must always hold
 "Can see" means at that moment, since `bar` and `admit` change the walls during a run.
 
@@ -23,44 +18,38 @@
    which cases I've been admitted to. They are the same whether that order is direct or passes
    through something hidden.
 7. A lost update holds up only the updates that come after it.
-8. However long a peer is out of reach, no more than 32 of one author's updates are being sent to
-   it.
+8. Of the updates that a peer may see and hasn't confirmed, it's sent each author's 32 oldest and no
+   more, however long it's out of reach. They go at once and then every 5 ticks, even after a crash.
 9. My reply is never shown as answering any update but the one that I named, and a plain write is
    never given a mark.
-10. A refused reply changes nothing, and uses up no number.
+10. A refused write or reply changes nothing, and uses up no number. The run says so and goes on.
 11. A name that's accepted is printed exactly as I typed it, everywhere, so no two updates print the
     same identifier.
 12. An update's text reads the same in the trace and in the report, and never sends a control
     character to my terminal.
 
 ## Other rules
-- An update comes after everything that its author's device had applied, in any case, sealed or not.
 - Each device talks to one relay, and is cut off while that relay is down.
 - A node has saved its own writes, the updates that it has applied, what its peers have confirmed,
   and the walls. A crash loses the rest, so updates that were waiting have to be sent again.
-- An update is acknowledged once it's applied. Each link sends the 32 oldest updates of each author
-  that its peer may see and hasn't confirmed, at once and then every 5 ticks, even after a crash.
 - A device's sealed write can't be named in an ack, so its relay says how many of the device's
   writes it has applied in all. The trace shows that as `ack your first 40 writes`.
 - A bar drops each update that's in the case or has a prerequisite there, if it's waiting on the
-  device or on its way there, and so too an ack that names it. An admit drops every update that's
-  waiting or on its way. These don't show in the trace. The relay then starts again from what the
+  device or on its way there, and so too an ack that names it. A reply that names the case only in
+  its mark isn't dropped, so it keeps a write's timing. An admit drops every update that's waiting
+  or on its way. These drops don't show in the trace. The relay then starts again from what the
   device has confirmed, so an update that wasn't dropped may come twice.
-- If only its mark names the barred case, a reply that's waiting or on its way loses the mark and
-  isn't dropped, so that it keeps a write's timing.
 - A reply stays as the device applied it. A later bar doesn't take its mark away, and a later admit
-  doesn't bring a mark that was withheld. `received` shows the mark of the first copy that came.
+  doesn't bring a mark that was withheld.
 - A device that has been admitted to a case is sent more prerequisites for as long as it sees that
   case: each update also names the latest of its ancestors that others wrote there.
+- A device's `received` list shows the first copy of each update that came, with that copy's mark.
+  It counts every copy, even one that the device then forgot in a crash or a change of walls.
 - Nodes are trusted to be who they say they are, and to refuse their own barred writes. But a relay
-  ignores a device's message that names a case which the device has never seen, and doesn't answer.
-- A write on a device that's down, or in a case that it's barred from, is refused. The run says so
-  and goes on. A case that no `device` line names is taken for a mistake in the script.
-- Any command that uses a name with an invisible or unprintable character gives that character's
-  code, and not just the line that declares the name.
-- The comma that a name can't contain is `,`. A look-alike, such as `，`, is accepted.
+  doesn't even answer a device's message that names a case which the device has never seen.
 - A node that crashes at random restarts after 1 to 10 ticks. One that a script crashes stays down
   until `restart` or `settle`.
 - A message is lost or not when it's due to arrive, so a cut also catches those already on their way.
-- The report and the trace are an observer's view, and show every case. A device's `received` list
-  counts every copy that reached it, even one that it then forgot in a crash or a change of walls.
+- A case that no `device` line names is taken for a mistake in the script.
+- Any command that uses a name with an invisible or unprintable character gives that character's
+  code, and not just the line that declares the name.
