@@ -1,13 +1,14 @@
 import server/scenarios { CommandResult, run_command }
+import ./end_to_end {
+  applied_by, chars_in, mistake, output_of, result_of, rows_of, with_tool, writes,
+}
 
 const hidden_note: [u8] = embed "../examples/hidden-note.walls"
 const hidden_note_output: [u8] = embed "../examples/hidden-note.out"
 const two_offices: [u8] = embed "../examples/two-offices.walls"
 const two_offices_trace: [u8] = embed "../examples/two-offices.out"
 
-const pair = "relay hub\ndevice ann at hub sees list\ndevice bo at hub sees list\n"
-
-fn with_tool(scene: fn()) { scenarios.run(main, autostart: false, scene) }
+const pair = "relay hub\ndevice ann at hub sees list\ndevice bo at hub sees list"
 
 test "the spec's example shows a device waiting, and then caught up" with scenarios {
   with_tool(() => {
@@ -26,13 +27,13 @@ test "a trace shows each write, message and crash" with scenarios {
 
 test "a refused write is printed even without a trace" with scenarios {
   with_tool(() => {
-    output = run_command("run -", input: pair + "crash bo\nwrite bo list Hi").stdout
+    output = output_of(pair, ["crash bo", "write bo list Hi"])
     expect output.starts_with("   0  bo can't write in list: the device is down\n== Tick 0 ==")
   })
 }
 
 test "the report shows repeats, a node that's down, and a relay that's waiting" with scenarios {
-  input = pair + """
+  steps = """
     faults repeat 100%
     lose list/ann#2 to hub
     write ann list One
@@ -59,32 +60,28 @@ test "the report shows repeats, a node that's down, and a relay that's waiting" 
       applied   list/ann#1  One
       waiting   nothing
     """
-  with_tool(
-    () => expect run_command("run -", input: input) == CommandResult { stdout: stdout + "\n\n" }
-  )
+  with_tool(() => expect result_of(pair, [steps]) == CommandResult { stdout: stdout + "\n\n" })
 }
 
 test "a seed repeats its run, and another seed gives another" with scenarios {
-  input = pair + "faults loss 40% repeat 40% delay 5\n" + "write ann list Hi\nrun 9\n".repeat(9)
+  steps = "faults loss 40% repeat 40% delay 5\n" + "write ann list Hi\nrun 9\n".repeat(9)
   with_tool(() => {
-    first = run_command("run - --seed 7", input: input)
-    expect run_command("run - --seed 7", input: input) == first
-    expect run_command("run - --seed 8", input: input) != first
+    first = result_of(pair, [steps], "--seed 7")
+    expect result_of(pair, [steps], "--seed 7") == first
+    expect result_of(pair, [steps], "--seed 8") != first
   })
 }
 
 test "a script can't put control characters on the terminal" with scenarios {
-  input = "relay hub\ndevice josé at hub sees list\nwrite josé list \u{1b}[2J"
   with_tool(() => {
-    output = run_command("run -", input: input).stdout
+    output = output_of("relay hub\ndevice josé at hub sees list", ["write josé list \u{1b}[2J"])
     expect output.contains("list/josé#1") and not output.contains("\u{1b}")
   })
 }
 
 test "a script that's wrong or missing is reported, and nothing is run" with scenarios {
   with_tool(() => {
-    expect run_command("run -", input: pair + "show\ncrash cal")
-      == CommandResult { exit_code: 1, stderr: "walls: line 5: no relay or device has that name\n" }
+    expect result_of(pair, ["show", "crash cal"]) == mistake(5, "no relay or device has that name")
     expect run_command("run gone")
       == CommandResult { exit_code: 2, stderr: "walls: \"gone\": no such file or folder\n" }
 
@@ -95,21 +92,20 @@ test "a script that's wrong or missing is reported, and nothing is run" with sce
 }
 
 test "a stray carriage return doesn't take a secret past a wall" with scenarios {
-  staff = "relay hub\ndevice ann at hub sees list harbor\ndevice cal at hub sees list"
+  office = "relay hub\ndevice ann at hub sees list harbor"
   (line, rest) = each(
     (3, "\rdevice bo at hub sees harbor\nwrite ann harbor Secret\nsettle"),
     (4, "\nwrite ann list Hello\rwrite ann harbor Secret\nsettle"),
   )
-  stderr = "walls: line {line}: a line has to end with LF or CR LF\n"
-  with_tool(
-    () => expect run_command("run -", input: staff + rest) == CommandResult { exit_code: 1, stderr }
-  )
+  with_tool(() => {
+    expect result_of(office, ["device cal at hub sees list{rest}"])
+      == mistake(line, "a line has to end with LF or CR LF")
+  })
 }
 
 test "a device that sees no case is sent nothing at all" with scenarios {
-  input = pair + "device cal at hub sees\nwrite ann list Hi\nsettle"
   with_tool(() => {
-    output = run_command("run - --trace", input: input).stdout
+    output = output_of(pair, ["device cal at hub sees", "write ann list Hi", "settle"], "--trace")
     expect output.contains("hub -> bo") and not output.contains("-> cal")
     expect output.contains("cal at hub sees nothing\n  received  nothing\n")
   })
@@ -138,45 +134,22 @@ test "a name with a comma is refused, and nothing is run" with scenarios {
     "device dee,fay at south sees checklist",
     "relay east,",
   )
-  stderr = "walls: line 6: a name can't contain /, #, a comma or any kind of space\n"
   with_tool(() => {
-    expect run_command("run -", input: "{two_relays}\n{line}")
-      == CommandResult { exit_code: 1, stderr }
+    expect result_of(two_relays, [line])
+      == mistake(6, "a name can't contain /, #, a comma or any kind of space")
   })
 }
 
 test "a comment or an update's text may have commas" with scenarios {
-  input = """
-    relay north
+  lines = """
     device ann at north sees checklist
     # Ann, alone
     write ann checklist Call the clerk, then the judge
     """
   with_tool(() => {
-    played = run_command("run -", input: input)
-    expect played.exit_code == 0
-    expect played.stdout.contains("  applied   checklist/ann#1  Call the clerk, then the judge\n")
+    output = output_of("relay north", [lines])
+    expect output.contains("  applied   checklist/ann#1  Call the clerk, then the judge\n")
   })
-}
-
-fn play_at_two_relays(steps: Str, options: Str = "") -> Text {
-  played = run_command("run - {options}", input: "{two_relays}\n{steps}")
-  expect played.exit_code == 0
-  played.stdout
-}
-
-fn writes(author: Str, case: Str, count: Int) -> Text { "write {author} {case} Hi\n".repeat(count) }
-
-// The rows under a title in a device's part of the last report, with single spaces between words.
-fn rows_of(device: Str, output: Str, title: Str) -> List<Text> {
-  part = output.split_text("\n\n{device} at ").last() else panic("there's a report")
-  var rows = List<Text>(), section = ""
-  for line in part.cut_text("\n\n").0.lines()[1..] {
-    if not line[..12].is_blank() { section = line[..12].trim() }
-    if section == title { rows.push(line[12..].words().list().join(" ")) }
-  }
-
-  rows
 }
 
 const lose_first_note = "lose harbor/ann#1 to south\n"
@@ -188,7 +161,7 @@ test "updates that are stuck between relays don't hold up an unrelated one" with
     "lose checklist/ann#1 to eve\n" + writes("ann", "harbor", 1) + writes("ann", "checklist", 40),
   )
   with_tool(() => {
-    output = play_at_two_relays(lose_first_note + stuck + eve_writes_later)
+    output = output_of(two_relays, [lose_first_note + stuck + eve_writes_later])
     expect rows_of("cal", output, "received") == ["checklist/eve#1 after nothing"]
     expect rows_of("cal", output, "applied") == ["checklist/eve#1 Call the clerk"]
     expect rows_of("cal", output, "waiting") == ["nothing"]
@@ -199,7 +172,7 @@ test "updates that are stuck between relays don't hold up an unrelated one" with
 test "updates that are stuck on the way to a device don't hold up an unrelated one" with scenarios {
   losses = "lose checklist/ann#1 to cal\nlose checklist/ann#1 to eve\n"
   with_tool(() => {
-    output = play_at_two_relays(losses + writes("ann", "checklist", 40) + eve_writes_later)
+    output = output_of(two_relays, [losses + writes("ann", "checklist", 40) + eve_writes_later])
     expect rows_of("cal", output, "applied") == ["checklist/eve#1 Call the clerk"]
     expect rows_of("cal", output, "waiting")
       == List.filled_by(31, at => "checklist/ann#{at + 2} for checklist/ann#{at + 1}")
@@ -214,7 +187,7 @@ test "unrelated updates pass stuck ones after a crash too" with scenarios {
     + "run 2\ncrash north\nrun 3\nrestart north\nrun 300\n"
   (ending, at_south) = each(("", 40), ("settle", 140))
   with_tool(() => {
-    output = play_at_two_relays(steps + ending)
+    output = output_of(two_relays, [steps + ending])
     expect rows_of("cal", output, "applied")
       == List.filled_by(40, at => "checklist/eve#{at + 1} Hi")
     expect output.contains("relay south has applied {at_south} updates\n")
@@ -224,7 +197,7 @@ test "unrelated updates pass stuck ones after a crash too" with scenarios {
 test "a relay that's down is sent only an author's 32 oldest updates" with scenarios {
   with_tool(() => {
     output =
-      play_at_two_relays("crash south\n" + writes("ann", "harbor", 1000) + "run 200", "--trace")
+      output_of(two_relays, ["crash south", writes("ann", "harbor", 1000), "run 200"], "--trace")
     sent = output.lines().filter_map(line => line.cut_text("north -> south: ").1)
     expect Set.of(sent.map(message => "{message.cut(' ').0}"))
       == Set.of(List.filled_by(32, at => "harbor/ann#{at + 1}"))
@@ -234,13 +207,13 @@ test "a relay that's down is sent only an author's 32 oldest updates" with scena
 test "a relay waits for an update's hidden ancestor, and its report says so" with scenarios {
   steps = lose_first_note + writes("ann", "harbor", 1) + writes("ann", "checklist", 1) + "run 20\n"
   with_tool(() => {
-    stuck = play_at_two_relays(steps)
+    stuck = output_of(two_relays, [steps])
     expect stuck.contains(
       "south has applied 0 updates\n  waiting   checklist/ann#1  for harbor/ann#1\n"
     )
     expect rows_of("cal", stuck, "received") == ["nothing"]
 
-    settled = play_at_two_relays(steps + "settle")
+    settled = output_of(two_relays, [steps + "settle"])
     expect rows_of("cal", settled, "received") == ["checklist/ann#1 after nothing"]
     expect rows_of("cal", settled, "applied") == ["checklist/ann#1 Hi"]
   })
@@ -254,20 +227,10 @@ const one_relay = """
   device eve at north sees checklist
   """
 
-fn play_at_one_relay(steps: [Str], options: Str = "") -> Text {
-  played = run_command("run - {options}", input: "{one_relay}\n{steps.join("\n")}")
-  expect played.exit_code == 0
-  played.stdout
-}
-
-fn applied_by(device: Str, output: Str) -> List<Text> {
-  rows_of(device, output, "applied").map(row => "{row.cut(' ').0}")
-}
-
 test "after a bar, nothing that names the case arrives, even if it was on its way" with scenarios {
   steps = ["write ann harbor Hi", "write ann checklist Hi", "run 2", "bar cal harbor", "settle"]
   with_tool(() => {
-    output = play_at_one_relay(steps, each("", "--trace"))
+    output = output_of(one_relay, steps, each("", "--trace"))
     expect output.contains("   2  cal is barred from harbor\n")
     expect rows_of("cal", output, "received") == ["checklist/ann#1 after nothing"]
     expect applied_by("cal", output) == ["checklist/ann#1"] and not output.contains("sealed")
@@ -279,16 +242,16 @@ test "a barred device stops waiting for the case, but not for what's behind it" 
     + "write ann checklist Hi\nwrite ann harbor Hi\n".repeat(2)
     + "run 5"
   with_tool(() => {
-    expect rows_of("cal", play_at_one_relay([steps]), "waiting")
+    expect rows_of("cal", output_of(one_relay, [steps]), "waiting")
       == ["checklist/ann#2 for harbor/ann#1", "harbor/ann#2 for checklist/ann#2"]
-    expect rows_of("cal", play_at_one_relay([steps, "bar cal harbor", "show"]), "waiting")
+    expect rows_of("cal", output_of(one_relay, [steps, "bar cal harbor", "show"]), "waiting")
       == ["nothing"]
 
-    later = play_at_one_relay([steps, "bar cal harbor", "run 20"])
+    later = output_of(one_relay, [steps, "bar cal harbor", "run 20"])
     expect applied_by("cal", later) == ["nothing"]
     expect rows_of("cal", later, "waiting") == ["checklist/ann#2 for checklist/ann#1"]
 
-    settled = play_at_one_relay([steps, "bar cal harbor", "run 20", "settle"])
+    settled = output_of(one_relay, [steps, "bar cal harbor", "run 20", "settle"])
     expect applied_by("cal", settled) == ["checklist/ann#1", "checklist/ann#2"]
     expect not settled.contains("sealed")
   })
@@ -297,7 +260,7 @@ test "a barred device stops waiting for the case, but not for what's behind it" 
 test "a bar leaves a waiting update that doesn't name the case" with scenarios {
   steps = ["lose checklist/ann#1 to cal", writes("ann", "checklist", 2), "run 5", "bar cal harbor"]
   with_tool(() => {
-    expect rows_of("cal", play_at_one_relay(steps), "waiting")
+    expect rows_of("cal", output_of(one_relay, steps), "waiting")
       == ["checklist/ann#2 for checklist/ann#1"]
   })
 }
@@ -308,14 +271,14 @@ test "writes that hadn't left a barred device get out, and then all is silent" w
     + "write cal checklist Hi\nrun 5\nbar cal harbor\ncrash cal\nsettle\nrun 20"
   notes = List.filled_by(40, at => "harbor/cal#{at + 1}")
   with_tool(() => {
-    output = play_at_one_relay([steps], "--trace")
+    output = output_of(one_relay, [steps], "--trace")
     expect applied_by("ann", output) == notes + ["checklist/cal#1"]
     for device in ["cal", "dee", "eve"] { expect applied_by(device, output) == ["checklist/cal#1"] }
     expect rows_of("cal", output, "sealed") == notes
     expect not output.lines().any(line => line.contains("-> cal") and line.contains("harbor"))
     expect output.contains("north -> cal: ack your first 32 writes\n")
 
-    longer = play_at_one_relay([steps, "run 20"], "--trace")
+    longer = output_of(one_relay, [steps, "run 20"], "--trace")
     expect longer.cut_text("== Tick").0 == output.cut_text("== Tick").0
   })
 }
@@ -330,7 +293,7 @@ test "a barred device's later writes still follow its sealed ones" with scenario
     run 20
     """
   with_tool(() => {
-    output = play_at_one_relay([steps])
+    output = output_of(one_relay, [steps])
     expect applied_by("dee", output) == ["checklist/cal#1"]
     expect applied_by("ann", output) == ["nothing"]
     expect rows_of("ann", output, "waiting") == ["checklist/cal#1 for harbor/cal#1"]
@@ -363,7 +326,7 @@ test "a case is handed over from one device to another" with scenarios {
     dee at north sees checklist, harbor
     """
   with_tool(() => {
-    output = play_at_one_relay([steps])
+    output = output_of(one_relay, [steps])
     expect output.starts_with(beginning) and output.contains("\n{cal_and_dee}\n")
     expect rows_of("dee", output, "applied") == ["harbor/ann#1 One", "harbor/ann#2 Two"]
   })
@@ -385,10 +348,10 @@ test "an admitted device waits for history that's behind what it has applied" wi
     """
   at_first: List<Text> = ["checklist/ann#1", "harbor/dee#1", "checklist/eve#1"]
   with_tool(() => {
-    stuck = play_at_one_relay([steps])
+    stuck = output_of(one_relay, [steps])
     expect applied_by("dee", stuck) == at_first
     expect rows_of("dee", stuck, "waiting") == ["checklist/ann#2 for harbor/ann#1"]
-    expect applied_by("dee", play_at_one_relay([steps, "settle"]))
+    expect applied_by("dee", output_of(one_relay, [steps, "settle"]))
       == at_first + ["harbor/ann#1", "checklist/ann#2"]
   })
 }
@@ -402,7 +365,7 @@ test "an update that was on its way or waiting at an admit waits for the new cas
     """
   pause = each("run 2", "lose checklist/ann#1 to dee\nrun 5\nheal\nlose harbor/ann#1 to dee")
   with_tool(() => {
-    output = play_at_one_relay([steps, pause, "admit dee harbor", "run 20"])
+    output = output_of(one_relay, [steps, pause, "admit dee harbor", "run 20"])
     expect applied_by("dee", output) == ["checklist/ann#1"]
     expect rows_of("dee", output, "waiting") == ["checklist/ann#2 for harbor/ann#1"]
   })
@@ -421,12 +384,12 @@ test "a device that's let back in has its sealed updates again, in their places"
     """
   back_in = "crash cal\nadmit cal harbor\nsettle\nwrite cal harbor Four\nsettle"
   with_tool(() => {
-    barred = play_at_one_relay([out])
+    barred = output_of(one_relay, [out])
     expect applied_by("cal", barred) == ["checklist/cal#1"]
     expect rows_of("cal", barred, "sealed") == ["harbor/cal#1"]
     expect rows_of("cal", barred, "received") == ["nothing"]
 
-    admitted = play_at_one_relay([out, back_in])
+    admitted = output_of(one_relay, [out, back_in])
     expect rows_of("cal", admitted, "applied")
       == ["harbor/cal#1 One", "checklist/cal#1 Two", "harbor/ann#1 Three", "harbor/cal#2 Four"]
     expect not admitted.contains("sealed")
@@ -438,8 +401,8 @@ test "a bar or an admit that changes no wall changes nothing else" with scenario
   after = each("", "settle")
   options = each("", "--trace")
   with_tool(() => {
-    expect play_at_one_relay([before, "bar dee harbor", "admit cal harbor", after], options)
-      == play_at_one_relay([before, after], options)
+    expect output_of(one_relay, [before, "bar dee harbor", "admit cal harbor", after], options)
+      == output_of(one_relay, [before, after], options)
   })
 }
 
@@ -452,10 +415,7 @@ test "a change of walls that's miswritten is refused, and nothing is run" with s
     ("bar cal", "this isn't a command, or its words are wrong"),
     ("bar cal harbor checklist", "this isn't a command, or its words are wrong"),
   )
-  with_tool(() => {
-    expect run_command("run -", input: "{one_relay}\n{line}")
-      == CommandResult { exit_code: 1, stderr: "walls: line 6: {problem}\n" }
-  })
+  with_tool(() => expect result_of(one_relay, [line]) == mistake(6, problem))
 }
 
 const three_readers = """
@@ -465,12 +425,6 @@ const three_readers = """
   device bo at north sees checklist harbor
   device dee at south sees checklist harbor
   """
-
-fn play_with_three_readers(steps: [Str], options: Str = "") -> Text {
-  played = run_command("run - {options}", input: "{three_readers}\n{steps.join("\n")}")
-  expect played.exit_code == 0
-  played.stdout
-}
 
 const question = "write ann checklist Who calls the clerk?"
 const answer = "reply bo checklist to checklist/ann#1 I will"
@@ -495,7 +449,7 @@ test "a reply says which of two questions it answers" with scenarios {
       waiting   nothing
     """
   with_tool(() => {
-    output = play_with_three_readers(steps, "--trace")
+    output = output_of(three_readers, steps, "--trace")
     for line in traced { expect output.lines().has(line) }
     expect output.ends_with("\n{dee}\n\n")
   })
@@ -514,7 +468,7 @@ test "a reply may answer its author's own question, in another case" with scenar
     "harbor/ann#2 He was calm",
   ]
   with_tool(() => {
-    output = play_with_three_readers([steps])
+    output = output_of(three_readers, [steps])
     for device in ["ann", "bo", "dee"] { expect rows_of(device, output, "applied") == applied }
   })
 }
@@ -543,9 +497,9 @@ test "a reply and a reply to it wait like writes, and keep their marks in a cras
     "checklist/ann#2 re checklist/bo#1: Thanks",
   ]
   with_tool(() => {
-    expect play_with_three_readers([steps]).ends_with("\n{dee}\n\n")
+    expect output_of(three_readers, [steps]).ends_with("\n{dee}\n\n")
 
-    settled = play_with_three_readers([steps, "crash dee", "crash south", "settle"])
+    settled = output_of(three_readers, [steps, "crash dee", "crash south", "settle"])
     expect rows_of("dee", settled, "applied") == applied
   })
 }
@@ -554,7 +508,7 @@ test "a reply keeps its mark if its device crashes before it has left" with scen
   steps = [question, "run 10", "cut north bo", answer, "run 5", "crash bo", "settle"]
   lost = "  12  bo -> north: checklist/bo#1 re checklist/ann#1 after checklist/ann#1 (lost)"
   with_tool(() => {
-    output = play_with_three_readers(steps, "--trace")
+    output = output_of(three_readers, steps, "--trace")
     expect output.lines().has(lost)
     for device in ["ann", "bo", "dee"] {
       expect rows_of(device, output, "applied")
@@ -579,10 +533,10 @@ test "a reply to an update that's lost, waiting or unwritten is refused" with sc
       10  bo can't reply to checklist/bo#1: it isn't available
     """
   with_tool(() => {
-    output = play_with_three_readers([steps])
+    output = output_of(three_readers, [steps])
     expect output.starts_with("{refusals}\n== Tick 10 ==")
     expect rows_of("bo", output, "applied") == ["checklist/bo#1 Hello"]
-    expect play_with_three_readers([steps], "--trace").contains(refusals)
+    expect output_of(three_readers, [steps], "--trace").contains(refusals)
   })
 }
 
@@ -595,7 +549,7 @@ test "a reply is refused in a write's words if the device is down or barred" wit
     ),
   )
   with_tool(() => {
-    expect play_with_three_readers([step, answer]).starts_with("   0  {printed}\n== Tick 0 ==")
+    expect output_of(three_readers, [step, answer]).starts_with("   0  {printed}\n== Tick 0 ==")
   })
 }
 
@@ -613,10 +567,7 @@ test "a reply that's miswritten is a mistake, and nothing is run" with scenarios
     ("bo checklist to checklist/zed#1 Yes", "no device has that name"),
     ("bo checklist to orchard/ann#1 Yes", "no device sees that case"),
   )
-  with_tool(() => {
-    expect run_command("run -", input: "{three_readers}\nreply {line}")
-      == CommandResult { exit_code: 1, stderr: "walls: line 6: {problem}\n" }
-  })
+  with_tool(() => expect result_of(three_readers, ["reply {line}"]) == mistake(6, problem))
 }
 
 // A reply that's written next has a shared prerequisite, so only its mark can name the Harbor case.
@@ -626,12 +577,12 @@ const shared_answer = "reply bo checklist to harbor/ann#1 I will"
 test "a reader who can't see the question gets the reply with no mark, for good" with scenarios {
   steps = "device cal at south sees checklist\n{restricted_question}\n{shared_answer}\nsettle"
   with_tool(() => {
-    output = play_with_three_readers([steps], "--trace")
+    output = output_of(three_readers, [steps], "--trace")
     expect output.lines().has("  14  south -> cal: checklist/bo#1 after checklist/ann#1")
     expect rows_of("cal", output, "applied").last() == "checklist/bo#1 I will"
     expect rows_of("dee", output, "applied").last() == "checklist/bo#1 re harbor/ann#1: I will"
 
-    admitted = play_with_three_readers([steps, "admit cal harbor", "settle"])
+    admitted = output_of(three_readers, [steps, "admit cal harbor", "settle"])
     expect rows_of("cal", admitted, "applied")[1..]
       == ["checklist/bo#1 I will", "harbor/ann#1 Who sees the ferryman?"]
   })
@@ -640,7 +591,7 @@ test "a reader who can't see the question gets the reply with no mark, for good"
 test "a sealed update can't be answered until it's unsealed" with scenarios {
   steps = [restricted_question, "bar bo harbor", shared_answer, "admit bo harbor", shared_answer]
   with_tool(() => {
-    output = play_with_three_readers(steps)
+    output = output_of(three_readers, steps)
     expect output.lines()[1] == "  10  bo can't reply to harbor/ann#1: it isn't available"
     expect rows_of("bo", output, "applied")[2..] == ["checklist/bo#1 re harbor/ann#1: I will"]
   })
@@ -649,7 +600,7 @@ test "a sealed update can't be answered until it's unsealed" with scenarios {
 test "a bar leaves the mark of a reply that the device had written or applied" with scenarios {
   steps = [restricted_question, shared_answer, "bar bo harbor", "settle", "bar dee harbor"]
   with_tool(() => {
-    output = play_with_three_readers(steps)
+    output = output_of(three_readers, steps)
     for device in ["ann", "bo", "dee"] {
       expect rows_of(device, output, "applied").last() == "checklist/bo#1 re harbor/ann#1: I will"
     }
@@ -659,7 +610,7 @@ test "a bar leaves the mark of a reply that the device had written or applied" w
 test "a bar takes the mark off a reply that's on its way, and doesn't delay it" with scenarios {
   steps = [restricted_question, shared_answer, "run 3", "bar dee harbor", "settle"]
   with_tool(() => {
-    output = play_with_three_readers(steps, "--trace")
+    output = output_of(three_readers, steps, "--trace")
     expect output.lines().has("  14  south -> dee: checklist/bo#1 after checklist/ann#1")
     expect rows_of("dee", output, "applied").last() == "checklist/bo#1 I will"
     expect rows_of("ann", output, "applied").last() == "checklist/bo#1 re harbor/ann#1: I will"
@@ -669,19 +620,15 @@ test "a bar takes the mark off a reply that's on its way, and doesn't delay it" 
 test "a bar takes the mark off a reply that's waiting, and leaves it waiting" with scenarios {
   steps = "lose checklist/ann#1 to dee\n{restricted_question}\n{shared_answer}\nrun 5"
   with_tool(() => {
-    stuck = play_with_three_readers([steps, "bar dee harbor"])
+    stuck = output_of(three_readers, [steps, "bar dee harbor"])
     expect rows_of("dee", stuck, "waiting") == ["checklist/bo#1 for checklist/ann#1"]
 
-    settled = play_with_three_readers([steps, "bar dee harbor", "settle"])
+    settled = output_of(three_readers, [steps, "bar dee harbor", "settle"])
     expect rows_of("dee", settled, "applied").last() == "checklist/bo#1 I will"
 
-    admitted = play_with_three_readers([steps, "bar dee harbor", "admit dee harbor", "settle"])
+    admitted = output_of(three_readers, [steps, "bar dee harbor", "admit dee harbor", "settle"])
     expect rows_of("dee", admitted, "applied").last() == "checklist/bo#1 re harbor/ann#1: I will"
   })
-}
-
-fn run_at_north(lines: Str) -> CommandResult {
-  run_command("run - --trace", input: "relay north\n{lines}")
 }
 
 test "a word that was meant to keep a device out is a mistake, and nothing is run" with scenarios {
@@ -693,28 +640,25 @@ test "a word that was meant to keep a device out is a mistake, and nothing is ru
     write ann harbor Secret
     settle
     """
-  stderr =
-    "walls: line 3: list only the cases that the device sees, with no except, but, not or without\n"
-  with_tool(() => expect run_at_north(lines) == CommandResult { exit_code: 1, stderr })
+  problem = "list only the cases that the device sees, with no except, but, not or without"
+  with_tool(() => expect result_of("relay north", [lines], "--trace") == mistake(3, problem))
 }
 
 test "those words are ordinary in a device's name, a longer name or a text" with scenarios {
-  input = each("", "\u{feff}") + """
-    relay north
+  first_line = each("relay north", "\u{feff}relay north")
+  lines = """
     device not at north sees all notes exception butler Peña 李
     write not notes Call all except Bo
     """
   with_tool(() => {
-    played = run_command("run -", input: input)
-    expect played.exit_code == 0
-    expect played.stdout.lines().has("not at north sees all, notes, exception, butler, Peña, 李")
-    expect played.stdout.lines().has("  applied   notes/not#1  Call all except Bo")
+    output = output_of(first_line, [lines])
+    expect output.lines().has("not at north sees all, notes, exception, butler, Peña, 李")
+    expect output.lines().has("  applied   notes/not#1  Call all except Bo")
   })
 }
 
 fn unprintable_in_name(line: Int, code: Str) -> CommandResult {
-  problem = "a name can't contain an invisible or unprintable character"
-  CommandResult { exit_code: 1, stderr: "walls: line {line}: {problem}: {code}\n" }
+  mistake(line, "a name can't contain an invisible or unprintable character: {code}")
 }
 
 test "an invisible character in a name is a mistake, which gives its code" with scenarios {
@@ -726,7 +670,9 @@ test "an invisible character in a name is a mistake, which gives its code" with 
     ("relay so\u{1b}uth", "U+001B"),
     ("device ann at north sees a,\u{e0041}\u{200b} b\u{ad}", "U+E0041"),
   )
-  with_tool(() => expect run_at_north(line) == unprintable_in_name(2, code))
+  with_tool(
+    () => expect result_of("relay north", [line], "--trace") == unprintable_in_name(2, code)
+  )
 }
 
 test "the code is given wherever such a name is used" with scenarios {
@@ -742,20 +688,19 @@ test "the code is given wherever such a name is used" with scenarios {
     "crash ann*",
   )
   lines = "device ann at north sees harbor\n{line.replace("*", "\u{200b}")}"
-  with_tool(() => expect run_at_north(lines) == unprintable_in_name(3, "U+200B"))
-}
-
-// Every character in one of Unicode's 17 planes.
-fn chars_in(plane: Int) -> List<Char> {
-  List.filled_by(0x10000, at => u32(plane * 0x10000 + at)).filter_map(code => Char.of(code))
+  with_tool(
+    () => expect result_of("relay north", [lines], "--trace") == unprintable_in_name(3, "U+200B")
+  )
 }
 
 // Plays a script that has names in each kind of line and row. They all end with `suffix`.
 fn output_for_names(suffix: Str) -> Text {
-  input = """
+  office = """
     relay hub*
     device ann* at hub* sees list*
     device cal* at hub* sees list*
+    """
+  steps = """
     lose list*/ann*#1 to cal*
     write ann* list* Lunch?
     reply ann* list* to list*/ann*#1 Yes
@@ -766,9 +711,7 @@ fn output_for_names(suffix: Str) -> Text {
     crash ann*
     write ann* list* Hi
     """
-  played = run_command("run - --trace", input: input.replace("*", suffix))
-  expect played.exit_code == 0
-  played.stdout
+  output_of(office.replace("*", suffix), [steps.replace("*", suffix)], "--trace")
 }
 
 test "every character that a name may have is printed as it was typed, everywhere" with scenarios {
@@ -790,12 +733,11 @@ fn printings_of(text: Str) -> List<Text> {
     reply ann checklist to checklist/ann#1 {text}
     settle
     """
-  played = run_at_north(lines)
-  expect played.exit_code == 0
+  output = output_of("relay north", [lines], "--trace")
 
   in_trace = ["checklist/ann#1 after nothing: ", "re checklist/ann#1 after checklist/ann#1: "]
   in_report = ["applied   checklist/ann#1  ", "checklist/ann#2  re checklist/ann#1: "]
-  played.stdout.split('\n').filter_map(line => {
+  output.split('\n').filter_map(line => {
     leads = if line.contains(" ann writes ") { in_trace } else { in_report }
     "{try leads.filter_map(lead => line.cut_text(lead).1).first()}"
   })
@@ -813,8 +755,9 @@ test "a tab prints as a space, and a direction mark is left out" with scenarios 
 }
 
 test "a text that's only a direction mark is still written" with scenarios {
+  lines = ["device ann at north sees list", "write ann list \u{200e}"]
   with_tool(() => {
-    output = run_at_north("device ann at north sees list\nwrite ann list \u{200e}").stdout
+    output = output_of("relay north", lines, "--trace")
     expect output.lines().has("   0  ann writes list/ann#1 after nothing: ")
     expect output.lines().has("  applied   list/ann#1")
   })
