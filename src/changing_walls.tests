@@ -1,6 +1,8 @@
 // What a run shows when `bar` and `admit` change the walls.
 import server/scenarios
-import ./end_to_end { applied_by, mistake, output_of, result_of, rows_of, with_tool, writes }
+import ./end_to_end {
+  ann_and_cal, applied_by, mistake, output_of, result_of, rows_of, with_tool, writes,
+}
 
 const one_relay = """
   relay north
@@ -63,6 +65,22 @@ test "writes that hadn't left a barred device get out, and then all is silent" w
 
     longer = output_of(one_relay, [steps, "run 20"], "--trace")
     expect longer.cut_text("== Tick").0 == output.cut_text("== Tick").0
+  })
+}
+
+test "a device that's barred from its only case still gets its write out" with scenarios {
+  steps = ["write cal checklist Hi", "bar cal checklist", "settle"]
+  cal = """
+    cal at north sees nothing
+      received  nothing
+      applied   nothing
+      sealed    checklist/cal#1
+      waiting   nothing
+    """
+  with_tool(() => {
+    output = output_of(ann_and_cal, steps, "--trace")
+    expect output.lines().has("   3  north -> cal: ack your first 1 write")
+    expect applied_by("ann", output) == ["checklist/cal#1"] and output.ends_with("\n{cal}\n\n")
   })
 }
 

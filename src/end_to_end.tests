@@ -2,6 +2,20 @@
 import server/scenarios { CommandResult, run_command }
 import ./main
 
+pub const ann_and_cal = """
+  relay north
+  device ann at north sees checklist harbor
+  device cal at north sees checklist
+  """
+
+pub const two_relays = """
+  relay north
+  relay south
+  device ann at north sees checklist harbor
+  device eve at north sees checklist
+  device cal at south sees checklist
+  """
+
 pub fn with_tool(scene: fn()) { scenarios.run(main.main, autostart: false, scene) }
 
 // Runs the script that declares this office, and then has these steps. A step may be several lines.

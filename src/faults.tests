@@ -1,17 +1,43 @@
 // What a run shows when messages are lost and nodes crash.
 import server/scenarios
-import ./end_to_end { output_of, rows_of, with_tool, writes }
-
-const two_relays = """
-  relay north
-  relay south
-  device ann at north sees checklist harbor
-  device eve at north sees checklist
-  device cal at south sees checklist
-  """
+import ./end_to_end { ann_and_cal, output_of, rows_of, two_relays, with_tool, writes }
 
 const lose_first_note = "lose harbor/ann#1 to south\n"
 const eve_writes_later = "run 10\nwrite eve checklist Call the clerk\nrun 4\n"
+
+test "a second crash and a needless restart change nothing" with scenarios {
+  beginning = "   0  north crashes\n== Tick 0 ==\nrelay north (down) has applied 0 updates\n"
+  with_tool(() => {
+    output = output_of(ann_and_cal, ["restart ann", "crash north", "crash north"], "--trace")
+    expect output.starts_with(beginning)
+  })
+}
+
+test "an update whose ack is lost comes twice, and is applied once" with scenarios {
+  steps = ["write ann checklist Hi", "run 3", "cut north cal", "run 1", "settle"]
+  with_tool(() => {
+    output = output_of(ann_and_cal, steps, "--trace")
+    expect output.lines().has("   4  cal -> north: ack checklist/ann#1 (lost)")
+    expect output.count("cal applies checklist/ann#1\n") == 1 and output.lines().has("== Tick 9 ==")
+    expect rows_of("cal", output, "received") == ["checklist/ann#1 after nothing (2 copies)"]
+  })
+}
+
+test "an update goes around a cut, through a third relay" with scenarios {
+  steps = """
+    relay south
+    relay east
+    device dee at south sees checklist
+    cut north south
+    write ann checklist Hi
+    run 5
+    """
+  with_tool(() => {
+    output = output_of(ann_and_cal, [steps], "--trace")
+    expect output.lines().has("   4  east -> south: checklist/ann#1 after nothing")
+    expect output.lines().has("   5  dee applies checklist/ann#1")
+  })
+}
 
 test "updates that are stuck between relays don't hold up an unrelated one" with scenarios {
   stuck = each(

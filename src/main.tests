@@ -1,7 +1,7 @@
 // The command as a whole: its examples, reports, options and exit codes. The other end-to-end tests
 // are in faults.tests, changing_walls.tests, replies.tests, names.tests and printing.tests.
 import server/scenarios { CommandResult, run_command }
-import ./end_to_end { mistake, output_of, result_of, with_tool }
+import ./end_to_end { ann_and_cal, mistake, output_of, result_of, with_tool }
 
 const hidden_note: [u8] = embed "../examples/hidden-note.walls"
 const hidden_note_output: [u8] = embed "../examples/hidden-note.out"
@@ -22,6 +22,17 @@ test "a trace shows each write, message and crash" with scenarios {
     scenarios.write_file("office", two_offices)
     expect run_command("run office --trace")
       == CommandResult { stdout: two_offices_trace.utf8_lossy() }
+  })
+}
+
+test "a script ends with a report, unless its last step has just printed one" with scenarios {
+  (steps, reports) = each(("show\n# Done", 1), ("show\nshow", 2), ("show\nrun 0", 2))
+  with_tool(() => expect output_of(ann_and_cal, [steps], "--trace").count("== Tick ") == reports)
+}
+
+test "an empty script prints an empty report" with scenarios {
+  with_tool(() => {
+    expect run_command("run - --trace", input: "") == CommandResult { stdout: "== Tick 0 ==\n\n" }
   })
 }
 
@@ -54,6 +65,12 @@ test "the report shows repeats, a node that's down, and a relay that's waiting" 
       waiting   nothing
     """
   with_tool(() => expect result_of(pair, [steps]) == CommandResult { stdout: stdout + "\n\n" })
+}
+
+test "a wide character takes two columns in the report" with scenarios {
+  steps = ["device bo at north sees 李 abc", "write bo 李 One", "write bo abc Two"]
+  applied = "  applied   李/bo#1   One\n            abc/bo#1  Two\n"
+  with_tool(() => expect output_of(ann_and_cal, steps, "--trace").contains(applied))
 }
 
 test "a device that sees no case is sent nothing at all" with scenarios {

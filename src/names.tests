@@ -1,15 +1,7 @@
 // Which names a script may have, and how they print.
 import server/scenarios { CommandResult }
-import ./end_to_end { chars_in, mistake, output_of, result_of, with_tool }
+import ./end_to_end { ann_and_cal, chars_in, mistake, output_of, result_of, two_relays, with_tool }
 import ./script
-
-const two_relays = """
-  relay north
-  relay south
-  device ann at north sees checklist harbor
-  device eve at north sees checklist
-  device cal at south sees checklist
-  """
 
 fn unprintable_in_name(line: Int, code: Str) -> CommandResult {
   mistake(line, "a name can't contain an invisible or unprintable character: {code}")
@@ -100,6 +92,13 @@ test "an invisible character in a name is a mistake, which gives its code" with 
   with_tool(
     () => expect result_of("relay north", [line], "--trace") == unprintable_in_name(2, code)
   )
+}
+
+test "a private-use character that wouldn't print as typed is a mistake in a name" with scenarios {
+  with_tool(() => {
+    expect result_of(ann_and_cal, ["relay a\u{10fe80}"], "--trace")
+      == unprintable_in_name(4, "U+10FE80")
+  })
 }
 
 test "any command that uses a name with an invisible character gives its code" with scenarios {

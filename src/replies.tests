@@ -1,6 +1,6 @@
 // What a run shows of replies and their marks.
 import server/scenarios
-import ./end_to_end { mistake, output_of, result_of, rows_of, with_tool, writes }
+import ./end_to_end { ann_and_cal, mistake, output_of, result_of, rows_of, with_tool, writes }
 
 const three_readers = """
   relay north
@@ -150,6 +150,25 @@ test "a bar takes the mark off a reply that's waiting, and leaves it waiting" wi
 
     admitted = output_of(three_readers, [steps, "bar dee harbor", "admit dee harbor", "settle"])
     expect rows_of("dee", admitted, "applied").last() == "checklist/bo#1 re harbor/ann#1: I will"
+  })
+}
+
+test "`received` shows the first copy's mark, even if a bar then took it off" with scenarios {
+  steps = """
+    device bo at north sees checklist harbor
+    lose checklist/ann#1 to bo
+    write ann harbor Who?
+    write ann checklist Hi
+    reply ann checklist to harbor/ann#1 Me
+    run 3
+    bar bo harbor
+    settle
+    """
+  first_copy = "checklist/ann#2 re harbor/ann#1 after checklist/ann#1 (2 copies)"
+  with_tool(() => {
+    output = output_of(ann_and_cal, [steps], "--trace")
+    expect rows_of("bo", output, "received").has(first_copy)
+    expect rows_of("bo", output, "applied").has("checklist/ann#2 Me")
   })
 }
 
