@@ -162,37 +162,61 @@ fn random_wall_change(edit rng: random.Rng, plan: Plan) -> Action {
   :change_wall(pick(edit rng, plan.staff).name, change)
 }
 
-// Returns how many times a device had to wait. Walls change at every nth action, if at all.
-fn check_random_run(seed: Int, change_every: Int? = none) -> ignorable Int {
-  var rng = random.new(seed)
-  plan = random_plan(edit rng)
-  var office = Office(plan, seed), model = Model(plan)
-  for step in 1..=120 {
-    action = if change_every is some(nth) and step % nth == 0 {
-      random_wall_change(edit rng, plan)
-    } else {
-      random_action(edit rng, plan, model.texts.keys())
-    }
-
-    office.perform(action, (_, event) => model.observe(event))
-    model.check_devices(office)
-  }
-
-  check_catching_up(edit office, edit model)
-  model.waits
+fn events_of(edit office: Office, action: Action) -> List<(Int, Event)> {
+  var events = List<(Int, Event)>()
+  office.perform(action, (tick, event) => events.push((tick, event)))
+  events
 }
 
-fn check_catching_up(edit office: Office, edit model: Model) {
-  office.perform(:settle, (_, event) => model.observe(event))
-  for name, applied in model.applied {
-    expect applied.filter(id => model.sees(name, id)).sorted()
-      == model.texts.keys().filter(id => model.sees(name, id)).sorted()
+// An office, the model that checks it, and the source of the choices that are made in it.
+data Run { plan: Plan, office: Office, model: Model, rng: random.Rng }
+
+// The plan is random unless one is given.
+fn Run.new(seed: Int, take given: Plan? = none) -> Run {
+  var rng = random.new(seed)
+  plan = given else random_plan(edit rng)
+  Run { plan, office: Office(plan, seed), model: Model(plan), rng }
+}
+
+// Walls change at every nth step, if at all.
+fn Run.choose_action(edit self, step: Int, change_every: Int?) -> Action {
+  if change_every is some(nth) and step % nth == 0 {
+    random_wall_change(edit @rng, @plan)
+  } else {
+    random_action(edit @rng, @plan, @model.texts.keys())
+  }
+}
+
+fn Run.perform(edit self, action: Action) {
+  @office.perform(action, (_, event) => @model.observe(event))
+}
+
+fn Run.check_devices(self) { @model.check_devices(@office) }
+
+fn Run.check_catching_up(edit self) {
+  @perform(:settle)
+  for name, applied in @model.applied {
+    expect applied.filter(id => @model.sees(name, id)).sorted()
+      == @model.texts.keys().filter(id => @model.sees(name, id)).sorted()
   }
 
   // Once the late copies have arrived and been answered, the network falls silent.
-  office.perform(:run(20), (_, event) => model.observe(event))
-  office.perform(:run(20), (tick, _) => panic("something happened at tick {tick}"))
-  model.check_devices(office)
+  @perform(:run(20))
+  @office.perform(:run(20), (tick, _) => panic("something happened at tick {tick}"))
+  @check_devices()
+}
+
+// Returns how many times a device had to wait.
+fn check_random_run(seed: Int, change_every: Int? = none) -> ignorable Int {
+  var run = Run(seed)
+  for step in 1..=120 {
+    action = run.choose_action(step, change_every)
+    run.perform(action)
+    run.check_devices()
+  }
+
+  run.check_catching_up()
+  run.model.waits
 }
 
 test "the rules hold in a random office with random faults" (seed: Int) { check_random_run(seed) }
@@ -216,12 +240,6 @@ fn random_mark(edit rng: random.Rng, model: Model, author: Str) -> Mark? {
   Box.of(try rng.choice(ids))
 }
 
-fn events_of(edit office: Office, action: Action) -> List<(Int, Event)> {
-  var events = List<(Int, Event)>()
-  office.perform(action, (tick, event) => events.push((tick, event)))
-  events
-}
-
 fn without_mark(line: Str) -> Text {
   (before, some(rest)) = line.cut_text(" re ") else return line
   "{before} {rest.cut(' ').1 else panic("prerequisites follow a mark")}"
@@ -230,42 +248,37 @@ fn without_mark(line: Str) -> Text {
 // Plays a run with replies beside a twin, which has a write for each reply that should be accepted,
 // and nothing for the others. Returns how many times a device applied a reply without its mark.
 fn check_replies(seed: Int) -> ignorable Int {
-  var rng = random.new(seed)
-  plan = random_plan(edit rng)
-  var office = Office(plan, seed), twin = Office(plan, seed), model = Model(plan)
+  var run = Run(seed), twin = Office(run.plan, seed)
   for step in 1..=160 {
-    plain = if step % 8 == 0 {
-      random_wall_change(edit rng, plan)
-    } else {
-      random_action(edit rng, plan, model.texts.keys())
-    }
-
+    plain = run.choose_action(step, change_every: 8)
     var action = plain, re: Mark? = none
-    if plain is :write(author, case, text, _) and rng.chance(0.7) {
-      re = random_mark(edit rng, model, author)
+    if plain is :write(author, case, text, _) and run.rng.chance(0.7) {
+      re = random_mark(edit run.rng, run.model, author)
       action = :write(author, case, text, re)
+      model = run.model
       if re is some(mark)
-          and not office.is_down(author)
+          and not run.office.is_down(author)
           and model.cases_of[author].has(case)
           and not (model.applied[author].has(mark.value) and model.sees(author, mark.value)) {
         refusal = Event.refused(author, case, :unavailable(mark.value))
-        expect events_of(edit office, action) == [(twin.now, refusal)]
+        expect events_of(edit run.office, action) == [(twin.now, refusal)]
         continue
       }
     }
 
-    events = events_of(edit office, action)
+    events = events_of(edit run.office, action)
     for _, (_, event) in events {
       if event is :wrote(update) { expect update.re == re }
-      model.observe(event)
+      run.model.observe(event)
     }
 
-    model.check_devices(office)
+    run.check_devices()
     expect events.map(((tick, event)) => without_mark(timeline.line(tick, event)))
       == events_of(edit twin, plain).map(((tick, event)) => timeline.line(tick, event))
   }
 
-  check_catching_up(edit office, edit model)
+  run.check_catching_up()
+  model = run.model
   model.applied.values().sum(ids => ids.count(id => model.marks.has(id))) - model.shown_marks.size
 }
 
@@ -273,7 +286,7 @@ test "replies keep the rules, and run just as writes would but for their marks" 
   check_replies(seed)
 }
 
-test "that holds in 100 fixed runs with replies, and in most of them a mark is withheld" {
+test "replies keep the rules in 100 fixed runs, and in most of them a mark is withheld" {
   expect List.filled_by(100, seed => check_replies(seed)).count(withheld => withheld > 0) > 50
 }
 
@@ -285,24 +298,26 @@ fn check_long_backlogs(seed: Int, changes_per_burst: Int) {
     Member { name: "dee", relay: "south", cases: ["checklist", "orchard"] },
   ]
   plan = Plan { relays: ["north", "south"], staff }
-  var rng = random.new(seed), office = Office(plan, seed), model = Model(plan)
+  var run = Run(seed, plan)
   var actions: List<Action> = [:set_faults(Faults { loss: 20, repeat: 20, crash: 5, delay: 3 })]
   for member in staff {
     actions.push(:restart(member.name))
     for _ in 0..40 {
-      actions.push(:write(member.name, pick(edit rng, member.cases), "text {actions.size}", none))
+      actions.push(
+        :write(member.name, pick(edit run.rng, member.cases), "text {actions.size}", none)
+      )
     }
 
     for _ in 0..changes_per_burst {
-      actions += [random_wall_change(edit rng, plan), :run(rng.below(3))]
+      actions += [random_wall_change(edit run.rng, plan), :run(run.rng.below(3))]
     }
 
-    actions.push(:run(rng.between(1, 20)))
+    actions.push(:run(run.rng.between(1, 20)))
   }
 
-  for action in actions { office.perform(action, (_, event) => model.observe(event)) }
-  model.check_devices(office)
-  check_catching_up(edit office, edit model)
+  for action in actions { run.perform(action) }
+  run.check_devices()
+  run.check_catching_up()
 }
 
 test "the rules hold while long backlogs drain through crashes" (seed: Int) {
@@ -315,21 +330,15 @@ test "the rules hold while long backlogs drain through changes of walls" (seed: 
 
 // Long runs of writes in one case make hidden histories that a relay skips, and doesn't walk.
 fn check_hidden_histories(seed: Int) {
-  var rng = random.new(seed)
-  plan = random_plan(edit rng)
-  var office = Office(plan, seed), model = Model(plan)
+  var run = Run(seed)
   for step in 1..=90 {
-    action = if step % 15 == 0 {
-      random_wall_change(edit rng, plan)
-    } else {
-      random_action(edit rng, plan, model.texts.keys())
-    }
-
-    repeats = if action is :write(_, "harbor", _, _) { rng.between(5, 25) } else { 1 }
-    for _ in 0..repeats { office.perform(action, (_, event) => model.observe(event)) }
+    action = run.choose_action(step, change_every: 15)
+    repeats = if action is :write(_, "harbor", _, _) { run.rng.between(5, 25) } else { 1 }
+    for _ in 0..repeats { run.perform(action) }
+    run.check_devices()
   }
 
-  check_catching_up(edit office, edit model)
+  run.check_catching_up()
 }
 
 test "the rules hold when the order passes through long hidden histories" (seed: Int) {
@@ -392,8 +401,8 @@ fn LinkModel.due_at(self, model: Model, tick: Int) -> Set<UpdateId> {
 
 // With no delays, what's sent at one tick arrives or is lost at the next, unless a change of walls
 // withdraws it in between.
-fn LinkModel.check_sent(edit self, tick: Int, next_events: [Event]) {
-  for event in next_events {
+fn LinkModel.check_sent(edit self, tick: Int, next_events: [(Int, Event)]) {
+  for _, (_, event) in next_events {
     if event is :changed_wall(device, _) and device == @to { @due.clear() }
     (:received(envelope) | :lost(envelope)) = event else continue
     if envelope.from == @from and envelope.to == @to and envelope.message is :update(update) {
@@ -419,41 +428,35 @@ fn stuck_burst(edit rng: random.Rng, plan: Plan, written: [UpdateId]) -> List<Ac
 }
 
 fn check_links(seed: Int, do_walls_change: Bool) {
-  var rng = random.new(seed)
-  plan = random_plan(edit rng)
+  var run = Run(seed)
+  plan = run.plan
   nodes = plan.relays + plan.staff.map(member => member.name)
-  var office = Office(plan, seed), model = Model(plan)
   var links = nodes.flat_map(from => {
     nodes.filter(to => plan.are_linked(from, to)).map(to => LinkModel { from, to })
   })
 
   for round in 0..48 {
-    written = model.texts.keys()
-    var actions = if round % 12 == 0 { stuck_burst(edit rng, plan, written) } else { [] }
-    match random_action(edit rng, plan, written) {
+    written = run.model.texts.keys()
+    var actions = if round % 12 == 0 { stuck_burst(edit run.rng, plan, written) } else { [] }
+    match random_action(edit run.rng, plan, written) {
       :set_faults(faults) => actions.push(:set_faults(Faults { ..faults, delay: 0 }))
       :run(_) => {}
       other => actions.push(other)
     }
 
-    if do_walls_change and round % 3 == 1 { actions.push(random_wall_change(edit rng, plan)) }
+    if do_walls_change and round % 3 == 1 { actions.push(random_wall_change(edit run.rng, plan)) }
 
-    var events = List<Event>(), ticks = List<Int>()
-    for action in actions + [:run(1)] {
-      office.perform(action, (tick, event) => {
-        events.push(event)
-        ticks.push(tick)
-      })
-    }
+    var events = List<(Int, Event)>()
+    for action in actions + [:run(1)] { events += events_of(edit run.office, action) }
 
-    for event in events {
-      if event is :wrote(_) | :applied(_, _) | :changed_wall(_, _) { model.observe(event) }
+    for _, (_, event) in events {
+      if event is :wrote(_) | :applied(_, _) | :changed_wall(_, _) { run.model.observe(event) }
     }
 
     for edit link in links {
       link.check_sent(round, events)
-      for at, event in events { link.observe(ticks[at], event) }
-      if not office.is_down(link.from) { link.due = link.due_at(model, office.now) }
+      for _, (tick, event) in events { link.observe(tick, event) }
+      if not run.office.is_down(link.from) { link.due = link.due_at(run.model, run.office.now) }
     }
   }
 }
@@ -462,4 +465,6 @@ test "whatever is stuck, each link sends what's ready, and at most 32 by one aut
   check_links(seed, false)
 }
 
-test "links keep to those rules while walls change" (seed: Int) { check_links(seed, true) }
+test "while walls change, each link sends what's ready, and at most 32 by one author" (seed: Int) {
+  check_links(seed, true)
+}
