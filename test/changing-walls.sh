@@ -2,12 +2,12 @@
 # With twenty changes of walls, eight times the writes should take about eight times the work. Work
 # that grew with the square would take 64 times, so this allows 20.
 set -eu
+. "$(dirname "$0")/timing.sh"
 
 # Prints the processor seconds that `office` takes to play, and checks that its walls did change.
 seconds() {
-  ("$PROGRAM" run office > out && times) > cpu || return 1
-  [ "$(grep -c -e ' is barred from ' -e ' is admitted to ' out)" -eq 20 ] || return 1
-  awk -F '[ms]' 'NR == 2 { print 60 * $1 + $2 }' cpu
+  play_timed || return 1
+  [ "$(grep -c -e ' is barred from ' -e ' is admitted to ' out)" -eq 20 ]
 }
 
 # A generated day, in which each device in turn changes sides of a wall.
@@ -50,10 +50,7 @@ compare() {
   shift
   small=$($day 2000 "$@")
   large=$($day 16000 "$@")
-  echo "$day $*: $small s, and then $large s"
-
-  # The extra second is for runs that are too short to time well.
-  awk "BEGIN { exit !($large <= 20 * $small + 1) }"
+  check_growth "$day $*" 20 "$small" "$large"
 }
 
 compare busy_day --devices 8

@@ -2,12 +2,12 @@
 # However far the faults leave devices behind, eight times the writes should take about eight times
 # the work. Work that grew with the square would take 64 times, so this allows 20.
 set -eu
+. "$(dirname "$0")/timing.sh"
 
 # Prints the processor seconds that a generated script takes to play.
 seconds() {
   "$PROGRAM" generate "$@" > office
-  ("$PROGRAM" run office > /dev/null && times) > cpu || return 1
-  awk -F '[ms]' 'NR == 2 { print 60 * $1 + $2 }' cpu
+  play_timed
 }
 
 status=0
@@ -20,10 +20,7 @@ for options in \
 do
   small=$(seconds $options --writes 2000)
   large=$(seconds $options --writes 16000)
-  echo "$options: $small s, and then $large s"
-
-  # The extra second is for runs that are too short to time well.
-  awk "BEGIN { exit !($large <= 20 * $small + 1) }" || status=1
+  check_growth "$options" 20 "$small" "$large" || status=1
 done
 
 exit $status

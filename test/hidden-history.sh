@@ -3,6 +3,7 @@
 # whatever the history's shape, and however often the update is rewritten. So each office is played
 # with its shared updates before the history, and then after it. This allows three times the work.
 set -eu
+. "$(dirname "$0")/timing.sh"
 
 # Prints the processor seconds for an office whose shared updates come "before" or "after" 24,000
 # hidden ones. The other arguments change these settings:
@@ -35,9 +36,8 @@ seconds() {
     for (i = 0; i < 2000; i++) print "run 1\ncrash south\nrestart south"
     print "settle"
   }' when="$when" authors=1 cases=1 burst=8 visible=0 walls=fixed "$@" /dev/null > office
-  (ulimit -t 15 && "$PROGRAM" run office > out && times) > cpu || return 1
-  [ "$(sed -n '/^cal0 /,$p' out | grep -c ' checklist/ann0#2  *Shared$')" -eq 4 ] || return 1
-  awk -F '[ms]' 'NR == 2 { print 60 * $1 + $2 }' cpu
+  (ulimit -t 15 && play_timed) || return 1
+  [ "$(sed -n '/^cal0 /,$p' out | grep -c ' checklist/ann0#2  *Shared$')" -eq 4 ]
 }
 
 status=0
@@ -51,10 +51,7 @@ for settings in \
 do
   before=$(seconds before $settings)
   after=$(seconds after $settings) || { echo "$settings: failed, or took over 15 s"; exit 1; }
-  echo "$settings: $before s, and then $after s"
-
-  # The extra second is for runs that are too short to time well.
-  awk "BEGIN { exit !($after <= 3 * $before + 1) }" || status=1
+  check_growth "$settings" 3 "$before" "$after" || status=1
 done
 
 exit $status

@@ -2,6 +2,7 @@
 # One lost update keeps every author's writes waiting at a relay. Eight times the writes, or eight
 # times the authors, should take about eight times the work. The square is 64, so this allows 32.
 set -eu
+. "$(dirname "$0")/timing.sh"
 
 # Prints the processor seconds for this many authors, who each fill their 32 places, and then make
 # this many more writes between them.
@@ -21,18 +22,14 @@ seconds() {
     }
     print "settle"
   }' > office
-  ("$PROGRAM" run office > out && times) > cpu || return 1
-  tr -d , < out | grep -q "^relay south has applied $((32 * $1 + $2 + 1)) updates$" || return 1
-  awk -F '[ms]' 'NR == 2 { print 60 * $1 + $2 }' cpu
+  play_timed || return 1
+  tr -d , < out | grep -q "^relay south has applied $((32 * $1 + $2 + 1)) updates$"
 }
 
 compare() {
   small=$(seconds $1)
   large=$(seconds $2)
-  echo "$1: $small s, and then $2: $large s"
-
-  # The extra second is for runs that are too short to time well.
-  awk "BEGIN { exit !($large <= 32 * $small + 1) }"
+  check_growth "$1 against $2" 32 "$small" "$large"
 }
 
 compare "5 4000" "5 32000"
