@@ -28,7 +28,9 @@ pub type Device {
   claim @last_write <= @journal.applied.size and are_followed(@journal.applied, @last_write)
 
   // It holds no mention of a write that it has yet to make.
-  claim every held in @journal.held() { not names_unwritten(@name, @write_counts, held) }
+  claim every held in @journal.applied_and_waiting() {
+    not names_unwritten(@name, @write_counts, held)
+  }
   claim every method except [write] {
     identical(@write_counts, old @write_counts) and @writes == old @writes
   }
@@ -75,7 +77,7 @@ pub fn Device.write(edit self, case: Str, text: Str, re: Mark? = none) -> Update
 
   // Its identifier is new, and counts only the author's writes in this case.
   claim if result is some(update) {
-    not (old @journal).holds(update.id)
+    not (old @journal).is_applied_or_waiting(update.id)
       and update.id.number == ((old @write_counts).get(case) else 0) + 1
   }
 
@@ -111,7 +113,7 @@ pub fn Device.write(edit self, case: Str, text: Str, re: Mark? = none) -> Update
     @journal.has_applied(earlier) and not is_unwritten(@name, @write_counts, earlier)
   }
 
-  prove every held in @journal.held() {
+  prove every held in @journal.applied_and_waiting() {
     held.id != id and not held.after.has(id) and not names_unwritten(@name, @write_counts, held)
   }
 
@@ -142,9 +144,9 @@ pub fn Device.receive(edit self, envelope: Envelope) {
     and names_unwritten(@name, @write_counts, update))
 
   // It takes in the update, and nothing else.
-  claim if envelope.message is :update(update) { @journal.holds(update.id) }
-  claim every held in @journal.held() {
-    (old @journal).held().has(held) or envelope.message == :update(held)
+  claim if envelope.message is :update(update) { @journal.is_applied_or_waiting(update.id) }
+  claim every held in @journal.applied_and_waiting() {
+    (old @journal).applied_and_waiting().has(held) or envelope.message == :update(held)
   }
 
   claim every id: UpdateId {

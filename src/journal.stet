@@ -51,10 +51,10 @@ pub fn Journal.has_applied(self, id: UpdateId) -> Bool {
 
 pub fn Journal.is_waiting(self, id: UpdateId) -> Bool { @waiting_ids.has(id) }
 
-pub spec fn Journal.held(self) -> [Update] { @applied + @waiting }
+pub spec fn Journal.applied_and_waiting(self) -> [Update] { @applied + @waiting }
 
 // Whether an update has been applied or is waiting.
-pub spec fn Journal.holds(self, id: UpdateId) -> Bool {
+pub spec fn Journal.is_applied_or_waiting(self, id: UpdateId) -> Bool {
   @has_applied(id) or any held in @waiting { held.id == id }
 }
 
@@ -87,14 +87,14 @@ fn first_ready(waiting: [Update], positions: Map<UpdateId, Int>) -> Int? {
 pub fn Journal.receive(edit self, update: Update) {
   // Nothing is lost, and nothing is made up.
   claim (old @applied).is_prefix_of(@applied)
-  claim @holds(update.id)
+  claim @is_applied_or_waiting(update.id)
   claim every held in old @waiting { @applied.has(held) or @waiting.has(held) }
   claim every held in @applied + @waiting {
     held == update or (old @applied).has(held) or (old @waiting).has(held)
   }
 
   // A new update that's ready is applied at once, and alone if nothing was waiting for it.
-  spec goes_alone = not (old self).holds(update.id)
+  spec goes_alone = not (old self).is_applied_or_waiting(update.id)
     and (every id in update.after { (old self).has_applied(id) })
     and every held in old @waiting { not held.after.has(update.id) }
   claim if goes_alone {

@@ -196,7 +196,7 @@ pub fn Lineage.last_ancestors_in(self, case: Text, position: Int) -> List<Int> {
   ancestors
 }
 
-pub fn Lineage.count_by(self, author: Text) -> Int {
+pub fn Lineage.count_applied_writes_by(self, author: Text) -> Int {
   claim result == count_written_by(@history, author)
 
   @counts.get(author) else 0

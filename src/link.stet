@@ -94,7 +94,7 @@ fn Clearance.allows(self, message: Message) -> Bool {
 // An update that the peer has yet to confirm, with its position in the journal.
 pub data Offer { update: Update, position: Size, send_at: Int }
 
-pub spec fn count_by(offers: [Offer], author: Text) -> Int {
+pub spec fn count_offers_by(offers: [Offer], author: Text) -> Int {
   offers.count(offer => offer.update.id.author == author)
 }
 
@@ -135,7 +135,7 @@ pub type Link {
     every earlier in 0..at { @in_flight[earlier].position < offer.position }
   }
 
-  claim every author: Text { count_by(@in_flight, author) <= 32 }
+  claim every author: Text { count_offers_by(@in_flight, author) <= 32 }
 
   // The backlog has updates that the peer may see, each behind its author's offers.
   claim every author: Text {
@@ -178,9 +178,12 @@ pub fn Link.receive(edit self, edit journal: Journal, message: Message) {
 
   claim @in_flight == old @in_flight
   claim (old journal.applied).is_prefix_of(journal.applied)
-  claim every held in journal.held() { (old journal).held().has(held) or message == :update(held) }
+  claim every held in journal.applied_and_waiting() {
+    (old journal).applied_and_waiting().has(held) or message == :update(held)
+  }
+
   claim if message is :update(update) and @clearance.accepts(message) {
-    journal.holds(update.id) and @acks_owed.has(update.id)
+    journal.is_applied_or_waiting(update.id) and @acks_owed.has(update.id)
   } else {
     identical(journal, old journal) and identical(@acks_owed, old @acks_owed)
   }
@@ -217,7 +220,7 @@ pub spec fn Link.offers_oldest_needed(self, applied: [Update]) -> Bool {
     and every at, update in applied {
       if @needs(update.id) {
         (any offer in @in_flight { offer.update.id == update.id })
-          or (count_by(@in_flight, update.id.author) == 32
+          or (count_offers_by(@in_flight, update.id.author) == 32
             and are_before(@in_flight, update.id.author, at))
       }
     }
@@ -343,7 +346,10 @@ fn Link.take_acks(edit self, journal: Journal, lineage: Lineage) -> List<Message
     if @clearance.sees(id) { messages.push(:ack(id)) } else { owes_tally = true }
   }
 
-  if owes_tally { messages.push(:tally(lineage.count_by(@peer))) }
+  if owes_tally {
+    messages.push(:tally(lineage.count_applied_writes_by(@peer)))
+  }
+
   @acks_owed.retain(id => not journal.has_applied(id))
   messages
 }
@@ -382,7 +388,7 @@ fn Link.refill(edit self, journal: Journal, now: Int, lineage: Lineage) {
 
 // Whether all of the author's 32 places are taken, or else they have no backlog.
 spec fn is_topped_up(offers: [Offer], backlog: Backlog, author: Text) -> Bool {
-  count_by(offers, author) == 32 or every at: Int { not backlog.has(author, at) }
+  count_offers_by(offers, author) == 32 or every at: Int { not backlog.has(author, at) }
 }
 
 // What's left of the offers' order while new ones are being added: each is a different update of
@@ -400,7 +406,9 @@ spec fn are_sortable(offers: [Offer], backlog: Backlog, history: [Update]) -> Bo
 }
 
 spec fn are_counted(offers: [Offer], counts: Map<Text, Int>) -> Bool {
-  every author: Text { (counts.get(author) else 0) == count_by(offers, author) }
+  every author: Text {
+    (counts.get(author) else 0) == count_offers_by(offers, author)
+  }
 }
 
 // Puts as much of each author's backlog in flight as that author has room for.
@@ -418,14 +426,14 @@ fn Link.offer_backlog(edit self, journal: Journal, now: Int, lineage: Lineage) {
   authors = @backlog.authors()
   for done, author in authors {
     invariant are_sortable(@in_flight, @backlog, @history)
-    invariant every name: Text { count_by(@in_flight, name) <= 32 }
+    invariant every name: Text { count_offers_by(@in_flight, name) <= 32 }
     invariant @backlog.is_part_of(old @backlog)
     invariant every earlier in 0..done { is_topped_up(@in_flight, @backlog, authors[earlier]) }
 
     while (counts.get(author) else 0) < max_per_author {
       invariant are_sortable(@in_flight, @backlog, @history)
       invariant are_counted(@in_flight, counts)
-      invariant every name: Text { count_by(@in_flight, name) <= 32 }
+      invariant every name: Text { count_offers_by(@in_flight, name) <= 32 }
       invariant @backlog.is_part_of(old @backlog)
 
       position = @backlog.pop_oldest(author) else break
@@ -444,7 +452,7 @@ fn Link.offer_backlog(edit self, journal: Journal, now: Int, lineage: Lineage) {
       prove update.id.author == author
       @in_flight.push(Offer { update, position, send_at: now })
       prove every name: Text {
-        count_by(@in_flight, name) == count_by(before, name) + Int(name == author)
+        count_offers_by(@in_flight, name) == count_offers_by(before, name) + Int(name == author)
       }
 
       counts.increment(author)

@@ -12,7 +12,7 @@ import ./network { Block, Faults, Network, redacted }
 import ./past { follows_ancestors }
 import ./plan { Member, Plan }
 import ./relay { Relay }
-import ./secrecy { have_same_visible_order, have_same_walls }
+import ./secrecy { have_same_visible_order, have_same_cases_and_admits }
 import ./truth { is_true_device, is_true_message, is_true_relay }
 import ./update { Envelope, Mark, Update, UpdateId }
 import ./wall { has_visible_ancestors, is_rewritten }
@@ -41,7 +41,7 @@ pub type Event =
   | lost(Envelope)
   | repeated(Envelope)
   | applied(node: Text, id: UpdateId)
-  | held(node: Text, id: UpdateId, missing: List<UpdateId>)
+  | waiting(node: Text, id: UpdateId, missing: List<UpdateId>)
   | crashed(node: Text)
   | restarted(node: Text)
 
@@ -54,7 +54,7 @@ pub type Office {
   network: Network,
   rng: Rng,
   outages: Map<Text, Outage> = Map(),
-  events: List<Event> = [],  // Those that haven't been reported yet.
+  events: List<Event> = [],  // Those that haven't been flushed yet.
   pub readonly plan: ProofOnly<Plan>,
   pub readonly written: ProofOnly<List<Update>> = proof_only([]),  // The true history.
 }
@@ -92,18 +92,18 @@ pub type Office {
   claim every method { @plan == old @plan }
   claim every method except [perform, write] { @written == old @written }
 
-// Whether all is as it was, but for the events to report.
+// Whether all is as it was, but for the events to flush.
 spec fn is_unchanged(before: Office, after: Office) -> Bool {
   identical(after, Office { ..before, events: after.events })
 }
 
-spec fn has_same_walls(was: Device, device: Device) -> Bool {
+spec fn are_walls_untouched(was: Device, device: Device) -> Bool {
   identical(device.access, was.access) and device.applied_at_change == was.applied_at_change
 }
 
 spec fn keeps_walls(before: Map<Text, Device>, after: Map<Text, Device>) -> Bool {
   every name, was in before {
-    after.get(name) is some(device) and has_same_walls(was, device)
+    after.get(name) is some(device) and are_walls_untouched(was, device)
   }
 }
 
@@ -120,7 +120,7 @@ spec fn changes_wall(
       and if each == name and not was.access.agrees_with(change) {
         device.access.results_from(was.access, change)
       } else {
-        has_same_walls(was, device)
+        are_walls_untouched(was, device)
       }
   }
 }
@@ -179,15 +179,15 @@ pub fn Office.perform<E>(edit self, action: Action, observe: fn(Int, Event) fail
     :settle => {
       @network.heal()
       for node in @outages.keys() { @restart(node) }
-      @report(observe)
+      @flush_events(observe)
       while not @is_settled() { @tick(observe) }
     }
   }
 
-  @report(observe)
+  @flush_events(observe)
 }
 
-fn Office.report<E>(edit self, observe: fn(Int, Event) fails E) {
+fn Office.flush_events<E>(edit self, observe: fn(Int, Event) fails E) {
   for event in replace(edit @events, []) { observe(@now, event) }
 }
 
@@ -323,7 +323,7 @@ fn Office.tick<E>(edit self, observe: fn(Int, Event) fails E) {
     if not @is_down(node) { @send_from(node) }
   }
 
-  @report(observe)
+  @flush_events(observe)
 }
 
 fn Office.send_from(edit self, node: Str) {
@@ -409,7 +409,7 @@ fn Office.deliver(edit self, envelope: Envelope) {
   var events: List<Event> = [:received(envelope)]
   for update in journal.applied[applied_before..] { events.push(:applied(node, update.id)) }
   if envelope.message is :update(update) and not journal.has_applied(update.id) {
-    events.push(:held(node, update.id, journal.missing(update)))
+    events.push(:waiting(node, update.id, journal.missing(update)))
   }
 
   @events.append(events)

@@ -116,7 +116,7 @@ pub proof fn only_visible_order_shows(
   spec access = one.devices[in_one.to].access
   spec other_access = other.devices[in_other.to].access
 
-  require have_same_walls(access, other_access)
+  require have_same_cases_and_admits(access, other_access)
   require have_same_visible_order(one.written, other.written, access.cases)
 
   claim if in_one.message is :update(first)

@@ -60,13 +60,13 @@ pub fn Relay.receive(edit self, envelope: Envelope) {
   }
 
   claim if is_allowed and envelope.message is :update(update) {
-    @journal.holds(update.id)
+    @journal.is_applied_or_waiting(update.id)
   } else {
     identical(@journal, old @journal)
   }
 
-  claim every held in @journal.held() {
-    (old @journal).held().has(held) or envelope.message == :update(held)
+  claim every held in @journal.applied_and_waiting() {
+    (old @journal).applied_and_waiting().has(held) or envelope.message == :update(held)
   }
 
   // A message confirms only its own update, and only for its sender.

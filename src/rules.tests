@@ -49,7 +49,7 @@ fn Model.observe(edit self, event: Event) {
     }
     :received(envelope) | :lost(envelope) if @cases_of.has(envelope.to) => @check_message(envelope)
     :applied(node, id) if @cases_of.has(node) => @record_applied(node, id)
-    :held(node, id, missing) if @cases_of.has(node) => {
+    :waiting(node, id, missing) if @cases_of.has(node) => {
       needed = @visible_ancestors(node, id).filter(ancestor => not @applied[node].has(ancestor))
       expect not missing.is_empty() and missing.all(awaited => needed.has(awaited))
       @waits += 1

@@ -18,7 +18,7 @@ pub spec fn have_same_visible_order(one: [Update], other: [Update], cases: Set<T
 
 // Whether two devices see the same cases, and have been admitted to the same ones. An admitted
 // device's own writes count too, so then it has to be the same device.
-pub spec fn have_same_walls(one: Access, other: Access) -> Bool {
+pub spec fn have_same_cases_and_admits(one: Access, other: Access) -> Bool {
   every case: Text {
     one.cases.has(case) == other.cases.has(case)
       and one.has_always_seen(case) == other.has_always_seen(case)
@@ -36,7 +36,7 @@ pub proof fn prerequisites_show_only_visible_order(
   from_one: Update,
   from_other: Update,
 ) {
-  require is_in_order(one), is_in_order(other), have_same_walls(in_one, in_other)
+  require is_in_order(one), is_in_order(other), have_same_cases_and_admits(in_one, in_other)
   require have_same_visible_order(one, other, in_one.cases)
   require is_rewritten(one, in_one, from_one), is_rewritten(other, in_other, from_other)
   require from_one.id == from_other.id

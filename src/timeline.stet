@@ -16,7 +16,7 @@ fn sentence(event: Event) -> Text {
     :lost(envelope) => "{route(envelope)} (lost)"
     :repeated(envelope) => "the network makes a copy of {route(envelope)}"
     :applied(node, id) => "{node} applies {id}"
-    :held(node, id, missing) => "{node} holds {id}, waiting for {list_ids(missing)}"
+    :waiting(node, id, missing) => "{node} holds {id}, waiting for {list_ids(missing)}"
     :crashed(node) => "{node} crashes"
     :restarted(node) => "{node} restarts"
   }

@@ -20,7 +20,7 @@ pub spec fn is_true_message(written: [Update], clearance: Clearance, message: Me
 
 // A relay never holds a rewritten copy, which would have lost some of the order.
 pub spec fn is_true_relay(written: [Update], relay: Relay) -> Bool {
-  every held in relay.journal.held() { written.has(held) }
+  every held in relay.journal.applied_and_waiting() { written.has(held) }
 }
 
 // A device holds its own writes, and rewritten copies that it knows better than to send back. Those
@@ -95,7 +95,7 @@ pub proof fn message_survives_change(
 pub proof fn holds_what_was_written(written: [Update], device: Device) {
   require is_true_device(written, device)
   claim every held in device.journal.applied { is_true_to(written, held) }
-  claim every held in device.journal.held() {
+  claim every held in device.journal.applied_and_waiting() {
     (device.access.cases.has(held.id.case) or device.access.changed.has(held.id.case))
       and any update in written { update.id == held.id }
   }
@@ -196,8 +196,8 @@ pub proof fn recipient_stays_true(
   require after.applied_at_change == before.applied_at_change, after.writes == before.writes
   require identical(after.write_counts, before.write_counts)
   require before.journal.applied.is_prefix_of(after.journal.applied)
-  require every held in after.journal.held() {
-    before.journal.held().has(held) or message == :update(held)
+  require every held in after.journal.applied_and_waiting() {
+    before.journal.applied_and_waiting().has(held) or message == :update(held)
   }
 
   require every id in before.link.confirmed { after.link.confirmed.has(id) }
@@ -208,14 +208,14 @@ pub proof fn recipient_stays_true(
     spec held = after.journal.applied[at]
     before.journal.waiting.has(held) or message == :update(held)
   } by {
-    prove after.journal.held()[at] == after.journal.applied[at]
+    prove after.journal.applied_and_waiting()[at] == after.journal.applied[at]
     prove not before.journal.applied.has(after.journal.applied[at])
   }
 
   prove every held in after.journal.waiting {
     before.journal.waiting.has(held) or message == :update(held)
   } by {
-    prove after.journal.held().has(held) and not before.journal.applied.has(held)
+    prove after.journal.applied_and_waiting().has(held) and not before.journal.applied.has(held)
   }
 
   past.takes_copies(

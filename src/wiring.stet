@@ -47,11 +47,12 @@ pub spec fn is_wired(plan: Plan, relays: Map<Text, Relay>, devices: Map<Text, De
 }
 
 pub spec fn is_blank_relay(relay: Relay) -> Bool {
-  relay.journal.held().is_empty() and every link in relay.links { link.confirmed.is_empty() }
+  relay.journal.applied_and_waiting().is_empty()
+    and every link in relay.links { link.confirmed.is_empty() }
 }
 
 pub spec fn is_blank_device(device: Device) -> Bool {
-  device.journal.held().is_empty()
+  device.journal.applied_and_waiting().is_empty()
     and device.link.confirmed.is_empty()
     and device.writes.is_empty()
     and device.access.changed.is_empty()
