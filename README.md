@@ -153,7 +153,7 @@ These aren't secret:
 ## What's proved, and what's tested
 
 Proved for every office that a script can describe, after any writes, losses, repeats, delays,
-crashes and changes of walls (src/promises.stet, and the claims in src/office.stet). The numbers are
+crashes and changes of walls (src/office_rules.stet, and the claims in src/office.stet). The numbers are
 those in NOTES.md, and "visible" and "can see" mean at that moment. An update's ancestors are all
 that its author had applied, sealed or not, and their ancestors in turn. A node is a device or a
 relay, and its peers are the nodes that it talks to.

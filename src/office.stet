@@ -1,5 +1,5 @@
 // A simulated office: relays and devices on one network, moved along a tick at a time.
-part promises
+part office_rules
 
 import random { Rng }
 import ./access { WallChange }
@@ -9,11 +9,11 @@ import ./device { Device }
 import ./journal { Journal, is_in_order }
 import ./link { Link }
 import ./network { Block, Faults, Network, redacted }
-import ./past { follows_ancestors }
+import ./applied_order { follows_ancestors }
 import ./plan { Member, Plan }
 import ./relay { Relay }
 import ./secrecy { have_same_visible_order, have_same_cases_and_admits }
-import ./truth { is_true_device, is_true_message, is_true_relay }
+import ./node_invariants { is_true_device, is_true_message, is_true_relay }
 import ./update { Envelope, Mark, Update, UpdateId }
 import ./wall { has_visible_ancestors, is_rewritten }
 import ./wiring { clearance_of, is_wired }
@@ -227,7 +227,10 @@ fn Office.write(edit self, author: Str, case: Str, text: Str, re: Mark?) {
     }
   }
 
-  proof if @devices.get(author) is some(device) { truth.holds_what_was_written(@written, device) }
+  proof if @devices.get(author) is some(device) {
+    node_invariants.holds_what_was_written(@written, device)
+  }
+
   if @is_down(author) {
     @events.push(:refused(author, case, :down))
   } else if @devices[author].write(case, text, re) is some(update) {
@@ -237,10 +240,17 @@ fn Office.write(edit self, author: Str, case: Str, text: Str, re: Mark?) {
 
     prove every earlier in @written { earlier.id != update.id }
     prove is_in_order(@written + [update])
-    proof truth.copies_stay_true(@written, update)
-    proof truth.author_stays_true(@written, (old @devices)[author], @devices[author], update)
+    proof node_invariants.copies_stay_true(@written, update)
+    proof node_invariants.author_stays_true(
+      @written,
+      (old @devices)[author],
+      @devices[author],
+      update,
+    )
     prove every name, device in @devices { is_true_device(@written + [update], device) } by {
-      if name != author { truth.other_device_stays_true(@written, device, update) }
+      if name != author {
+        node_invariants.other_device_stays_true(@written, device, update)
+      }
     }
 
     @written = proof_only(@written + [update])
@@ -272,7 +282,7 @@ fn Office.change_wall(edit self, name: Str, change: WallChange) {
   proof wiring.stays_wired(@plan, old @relays, old @devices, @relays, @devices, name, change)
 
   // What the device has applied, and whatever wasn't dropped, is right for the new walls.
-  proof past.survives_change(
+  proof applied_order.survives_change(
     @written, was.access, device.access, change, was.applied_at_change, was.journal.applied,
   )
   prove every held: Update {
@@ -292,7 +302,7 @@ fn Office.change_wall(edit self, name: Str, change: WallChange) {
     }
   } by {
     if envelope.to == name {
-      truth.message_survives_change(@written, was.access, device.access, change, envelope)
+      node_invariants.message_survives_change(@written, was.access, device.access, change, envelope)
     } else {
       prove identical(clearance_of(@devices, envelope.to), clearance_of(old @devices, envelope.to))
     }
@@ -359,7 +369,7 @@ fn Office.send_from(edit self, node: Str) {
       prove @relays.has(node) and @devices.has(envelope.to)
       spec history = @relays[node].journal.applied
       prove ancestry.is_part_of(history, @written)
-      truth.tally_is_true(@written, history, envelope.to, @devices[envelope.to].writes)
+      node_invariants.tally_is_true(@written, history, envelope.to, @devices[envelope.to].writes)
     } else {
       prove envelope.message.subject() is some(id) and has_applied(@relays, @devices, node, id)
     }
@@ -378,14 +388,14 @@ fn Office.deliver(edit self, envelope: Envelope) {
 
   node = envelope.to
   proof if @devices.get(node) is some(device) and envelope.message is :update(update) {
-    truth.names_what_was_written(@written, device.access, update)
+    node_invariants.names_what_was_written(@written, device.access, update)
   }
 
   applied_before = @journal_of(node).applied.size
   if @relays.has(node) { @relays[node].receive(envelope) } else { @devices[node].receive(envelope) }
 
   proof if @devices.get(node) is some(device) {
-    truth.recipient_stays_true(@written, (old @devices)[node], device, envelope.message)
+    node_invariants.recipient_stays_true(@written, (old @devices)[node], device, envelope.message)
   }
 
   prove every name, was in old @relays {

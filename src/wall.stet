@@ -1,7 +1,7 @@
 // The ethical wall: what an update looks like to a device that sees only some of the cases.
 //
 // A history is a relay's applied updates, in the order in which it applied them.
-part guarantees
+part rewrite_spec
 
 import ./access { Access, WallChange }
 import ./ancestry {

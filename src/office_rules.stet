@@ -50,7 +50,7 @@ pub proof fn applied_marks_are_true(office: Office, name: Text, held: Update, or
     held.re == original.re
   }
 
-  truth.holds_what_was_written(office.written, office.devices[name])
+  node_invariants.holds_what_was_written(office.written, office.devices[name])
 }
 
 // My device applies an update once, as it was written, and after every ancestor that I can see.
@@ -79,7 +79,7 @@ pub proof fn order_is_kept(office: Office, name: Text, at: Int) {
     }
   }
 
-  truth.holds_what_was_written(office.written, device)
+  node_invariants.holds_what_was_written(office.written, device)
   prove follows_ancestors(office.written, device.access, device.applied_at_change, applied, at)
 }
 
@@ -181,7 +181,7 @@ pub proof fn device_offers_all_that_is_ready(office: Office, name: Text) {
 
   claim offers_all_that_is_ready(office.written, applied, device.link)
 
-  truth.holds_what_was_written(office.written, device)
+  node_invariants.holds_what_was_written(office.written, device)
   prove every later, update in applied {
     every earlier in 0..later {
       if device.link.needs(update.id) {

@@ -8,7 +8,7 @@ import ./journal { is_in_order }
 import ./lineage { count_written_by }
 import ./link { Clearance }
 import ./network { redacted }
-import ./past { has_own_writes, is_true_past, is_true_to }
+import ./applied_order { has_own_writes, is_true_past, is_true_to }
 import ./relay { Relay }
 import ./update { Envelope, Message, Update, UpdateId }
 import ./wall { is_rewritten }
@@ -136,12 +136,12 @@ pub proof fn author_stays_true(written: [Update], before: Device, after: Device,
     if before.journal.has_applied(earlier.id) { leads_to(longer, at, written.size) }
   }
 
-  past.takes_own_write(
+  applied_order.takes_own_write(
     written, before.access, before.applied_at_change, before.journal.applied, update,
   )
   copies_stay_true(written, update)
   prove every at in 0..applied.size - 1 { is_ancestor(longer, applied[at].id, update.id) } by {
-    past.order_is_true(longer, applied, at, applied.size - 1)
+    applied_order.order_is_true(longer, applied, at, applied.size - 1)
   }
 
   writes_grow(written, update, before.name, before.writes)
@@ -171,7 +171,7 @@ pub proof fn other_device_stays_true(written: [Update], device: Device, update: 
   require update.id.author != device.name
   claim is_true_device(written + [update], device)
 
-  past.survives_any_write(
+  applied_order.survives_any_write(
     written,
     written + [update],
     device.access,
@@ -218,7 +218,7 @@ pub proof fn recipient_stays_true(
     prove after.journal.applied_and_waiting().has(held) and not before.journal.applied.has(held)
   }
 
-  past.takes_copies(
+  applied_order.takes_copies(
     written, before.access, before.applied_at_change, before.journal.applied, after.journal.applied,
   )
 }
