@@ -1,10 +1,10 @@
 // The command line. This is the only module that reads or prints anything.
 import cli
 import io
-import printf
 import system
 import ./generate
 import ./office { Office }
+import ./printing { safe_line }
 import ./report { Receipts }
 import ./script { Script }
 import ./timeline
@@ -58,7 +58,7 @@ fn run_script(file: cli.FileOrDash, options: RunOptions) -> u8 {
 
 // Gives `produce` a way to print lines, and returns the exit code.
 fn print_lines(produce: fn(fn(Str) fails io.Error) fails io.Error) -> u8 {
-  io.with_stdout(add => produce(line => add("{printf.replace_control_chars(line)}\n"))) catch e {
+  io.with_stdout(add => produce(line => add("{safe_line(line)}\n"))) catch e {
     return complain(3, "the output is incomplete: {e}")
   }
 

@@ -1,47 +1,17 @@
 // Reads a script, which sets up an office and then says what happens in it. README.md has the
-// commands. Every name is checked here, so a script that parses can be run to its end.
-import unicode
+// commands. Every name is checked as it's read, so a script that parses can be run to its end.
+import ./mistakes { BadLine, Problem }
+import ./names { check_known }
 import ./network { Faults, Percent }
 import ./office { Action }
 import ./plan { Member, Plan }
+import ./printing { plain_text }
 import ./update { UpdateId }
 
 const byte_order_mark = "\u{feff}"  // Some editors begin a file with this.
-const direction_marks: List<Text> = ["\u{61c}", "\u{200e}", "\u{200f}"]
-
-// As cases, these would let a device into the very case that the line was meant to keep it out of.
-const excluding_words: List<Text> = ["except", "but", "not", "without"]
 
 pub type Step = act(Action) | show
 pub data Script { plan: Plan = Plan {}, steps: List<Step> = [] }
-
-pub table Problem | message: Str {
-  unknown_command | "this isn't a command, or its words are wrong"
-  stray_break     | "a line has to end with LF or CR LF"
-  late_node       | "relays and devices have to be declared before anything happens"
-  bad_name        | "a name can't contain /, #, a comma or any kind of space"
-  bad_char(Char)  | "a name can't contain an invisible or unprintable character"
-  excluding_word  | "list only the cases that the device sees, with no except, but, not or without"
-  name_taken      | "another relay or device has that name"
-  unknown_relay   | "no relay has that name"
-  unknown_device  | "no device has that name"
-  unknown_node    | "no relay or device has that name"
-  unknown_case    | "no device sees that case"
-  not_linked      | "those two don't talk to each other"
-  no_text         | "expected a device, a case and some text"
-  bad_reply       | "expected a device, a case, `to`, an update and some text"
-  bad_id          | "expected an update such as checklist/ann#1"
-  bad_ticks       | "expected a number of ticks"
-  bad_percent     | "expected a percentage from 0 to 100"
-  bad_fault       | "expected loss, repeat, crash or delay, and then a number"
-}
-
-pub data BadLine { number: Int, problem: Problem }
-
-pub fn BadLine.message(self) -> Text {
-  message = "line {@number}: {@problem.message}"
-  if @problem is :bad_char(c) { "{message}: U+{Int(c).hex(4).upper_ascii()}" } else { message }
-}
 
 pub fn parse(text: Str) -> Script {
   claim if succeeds { result.plan.is_valid() }
@@ -81,12 +51,11 @@ fn has_line_break(line: Str) -> Bool {
 
 fn Script.add_device(edit self, name: Str, relay: Str, case_names: [Str]) {
   @check_new_node(name)
-  if not @plan.relays.has(relay) { fail bad_char_in(relay) else :unknown_relay }
+  check_known(@plan, :relay, relay)
 
   var cases = List<Text>()
   for case in case_names {
-    check_name(case)
-    if excluding_words.any(word => case.equals_no_case_ascii(word)) { fail Problem.excluding_word }
+    names.check_granted_case(case)
     cases.push_unique(case)
   }
 
@@ -95,22 +64,7 @@ fn Script.add_device(edit self, name: Str, relay: Str, case_names: [Str]) {
 
 fn Script.check_new_node(self, name: Str) {
   if not @steps.is_empty() { fail Problem.late_node }
-  check_name(name)
-  if @plan.has_node(name) { fail Problem.name_taken }
-}
-
-// `/` and `#` separate the parts of an update's identifier. A comma or a no-break space doesn't end
-// a word, but would make one name look like two.
-fn check_name(name: Str) {
-  if bad_char_in(name) is some(problem) { fail problem }
-  if name.chars.any(c => c is '/' | '#' | ',' or c.is_space()) { fail Problem.bad_name }
-}
-
-// Finds the first character that can't be seen, or that wouldn't be printed as it was typed. That
-// also explains why a name that looks right isn't known.
-fn bad_char_in(name: Str) -> Problem? {
-  bad = try name.chars.first_where(c => c.is_unsafe_to_print() or unicode.is_default_ignorable(c))
-  :bad_char(bad)
+  names.check_new_node(@plan, name)
 }
 
 fn Script.parse_write(self, line: Str) -> Action {
@@ -133,21 +87,9 @@ fn text_after(line: Str, words: [Str]) -> Text {
   plain_text(text)
 }
 
-// Pasted text often has tabs and direction marks, which would print as U+FFFD.
-fn plain_text(text: Str) -> Text {
-  var plain = text.replace("\t", " ")
-  for mark in direction_marks {
-    if plain.contains(mark) { plain = plain.replace(mark, "") }
-  }
-
-  plain
-}
-
 fn Script.check_device_and_case(self, device: Str, case: Str) {
-  if @plan.member(device) is none { fail bad_char_in(device) else :unknown_device }
-  if not @plan.staff.any(member => member.cases.has(case)) {
-    fail bad_char_in(case) else :unknown_case
-  }
+  check_known(@plan, :device, device)
+  check_known(@plan, :case, case)
 }
 
 fn Script.parse_action(self, words: [Str]) -> Action {
@@ -172,7 +114,7 @@ fn Script.parse_action(self, words: [Str]) -> Action {
 }
 
 fn Script.node(self, name: Str) -> Text {
-  if not @plan.has_node(name) { fail bad_char_in(name) else :unknown_node }
+  check_known(@plan, :node, name)
   name
 }
 
