@@ -3,12 +3,12 @@
 // `written` is the true history: each update as its author made it, in order of writing.
 import ./access { Access, WallChange }
 import ./ancestry { is_ancestor, is_part_of, leads_to }
+import ./applied_order { has_own_writes, is_true_past, is_true_to }
 import ./device { Device, is_unwritten }
 import ./journal { is_in_order }
 import ./lineage { count_written_by }
 import ./link { Clearance }
 import ./network { redacted }
-import ./applied_order { has_own_writes, is_true_past, is_true_to }
 import ./relay { Relay }
 import ./update { Envelope, Message, Update, UpdateId }
 import ./wall { is_rewritten }

@@ -4,16 +4,16 @@ part office_rules
 import random { Rng }
 import ./access { WallChange }
 import ./ancestry { has_author_chains, is_ancestor, leads_to }
+import ./applied_order { follows_ancestors }
 import ./delivery { are_confirmations_true, has_applied, is_all_delivered, is_borne_out }
 import ./device { Device }
 import ./journal { Journal, is_in_order }
 import ./link { Link }
 import ./network { Block, Faults, Network, redacted }
-import ./applied_order { follows_ancestors }
+import ./node_invariants { is_true_device, is_true_message, is_true_relay }
 import ./plan { Member, Plan }
 import ./relay { Relay }
 import ./secrecy { have_same_visible_order, have_same_cases_and_admits }
-import ./node_invariants { is_true_device, is_true_message, is_true_relay }
 import ./update { Envelope, Mark, Update, UpdateId }
 import ./wall { has_visible_ancestors, is_rewritten }
 import ./wiring { clearance_of, is_wired }
