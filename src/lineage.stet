@@ -26,8 +26,8 @@ spec fn are_exact(entries: [Entry], history: [Update]) -> Bool {
 
 pub type Lineage {
   entries: List<Entry> = [],  // By position in the history.
-  tips: List<Size> = [],  // The position of each chain's last update.
-  by_case: PositionIndex<(Text, Size)> = PositionIndex(),  // And by chain.
+  tips: List<Size> = [],      // The position of each chain's last update.
+  by_case: Map<Text, PositionIndex> = Map(),
   counts: Map<Text, Int> = Map(),  // By author.
   pub readonly history: ProofOnly<List<Update>> = proof_only([]),
   pub readonly chains: ProofOnly<List<Size>> = proof_only([]),  // By position in the history.
@@ -44,11 +44,14 @@ pub type Lineage {
   }
 
   // Both indexes are exact.
-  claim every at, entry in @entries { @by_case.has((@history[at].id.case, entry.chain), at) }
-  claim every case: Text {
+  claim every at, entry in @entries {
+    @by_case.get(@history[at].id.case) is some(index) and index.has(entry.chain, at)
+  }
+
+  claim every case, index in @by_case {
     every chain: Size {
       every at: Int {
-        if @by_case.has((case, chain), at) {
+        if index.has(chain, at) {
           0 <= at < @entries.size and @entries[at].chain == chain and @history[at].id.case == case
         }
       }
@@ -65,7 +68,7 @@ pub spec fn count_written_by(history: [Update], author: Text) -> Int {
 
 // Whether the index has just those of the first `count` updates that are in these cases, by chain.
 pub spec fn is_index_of(
-  index: PositionIndex<Size>,
+  index: PositionIndex,
   cases: Set<Text>,
   history: [Update],
   chains: [Size],
@@ -101,45 +104,43 @@ pub fn Lineage.chain_of(self, position: Int) -> Size {
   @entries[position].chain
 }
 
-// Each chain's latest visible ancestor before `end`, of the update at `position`.
-pub fn Lineage.last_visible_ancestors(
-  self,
-  visible: PositionIndex<Size>,
-  position: Int,
-  end: Int,
-) -> List<Int> {
-  proved require 0 <= end <= position < @history.size
+// Each chain's latest ancestor of the update at `position`, among those in the index that come
+// before the position `before`.
+pub fn Lineage.last_ancestors(self, index: PositionIndex, position: Int, before: Int) -> List<Int> {
+  proved require 0 <= before <= position < @history.size
   proved require every chain: Size {
     every at: Int {
-      if visible.has(chain, at) { @chains.get(at) == chain }
+      if index.has(chain, at) { @chains.get(at) == chain }
     }
   }
 
   claim every at in result {
-    0 <= at < end and visible.has(@chains[at], at) and leads_to(@history, at, position)
+    0 <= at < before and index.has(@chains[at], at) and leads_to(@history, at, position)
   }
 
-  claim every earlier in 0..end {
-    if visible.has(@chains[earlier], earlier) and leads_to(@history, earlier, position) {
-      any at in result { leads_to(@history, earlier, at) }
+  claim every earlier in 0..before {
+    if index.has(@chains[earlier], earlier) and leads_to(@history, earlier, position) {
+      any at in result {
+        @chains[at] == @chains[earlier] and leads_to(@history, earlier, at)
+      }
     }
   }
 
   var ancestors = List<Int>()
   for chain, reach in @entries[position].reach {
     invariant every at in ancestors {
-      0 <= at < end and visible.has(@chains[at], at) and leads_to(@history, at, position)
+      0 <= at < before and index.has(@chains[at], at) and leads_to(@history, at, position)
     }
 
-    invariant every earlier in 0..end {
+    invariant every earlier in 0..before {
       if @chains[earlier] < chain
-          and visible.has(@chains[earlier], earlier)
+          and index.has(@chains[earlier], earlier)
           and leads_to(@history, earlier, position) {
         any at in ancestors { earlier <= at and @chains[at] == @chains[earlier] }
       }
     }
 
-    if visible.last_before(chain, min(reach, end)) is some(at) { ancestors.push(at) }
+    if index.last_before(chain, min(reach, before)) is some(at) { ancestors.push(at) }
   }
 
   // Each update of a chain leads to the later ones.
@@ -167,33 +168,8 @@ pub fn Lineage.last_ancestors_in(self, case: Text, position: Int) -> List<Int> {
     }
   }
 
-  var ancestors = List<Int>()
-  for chain, end in @entries[position].reach {
-    invariant every at in ancestors {
-      0 <= at < position and @history[at].id.case == case and leads_to(@history, at, position)
-    }
-
-    invariant every earlier in 0..position {
-      if @entries[earlier].chain < chain
-          and @history[earlier].id.case == case
-          and leads_to(@history, earlier, position) {
-        any at in ancestors {
-          earlier <= at and @entries[at].chain == @entries[earlier].chain
-        }
-      }
-    }
-
-    if @by_case.last_before((case, chain), min(end, position)) is some(at) { ancestors.push(at) }
-  }
-
-  // Each update of a chain leads to the later ones.
-  prove every at in ancestors {
-    leads_to(@history, at, at) and every earlier in 0..at + 1 {
-      if @entries[at].chain == @entries[earlier].chain { leads_to(@history, earlier, at) }
-    }
-  }
-
-  ancestors
+  index = @by_case.get(case) else return []
+  @last_ancestors(index, position, before: position)
 }
 
 pub fn Lineage.count_applied_writes_by(self, author: Text) -> Int {
@@ -238,7 +214,7 @@ fn Lineage.add_next(edit self, journal: Journal) {
   entry = Entry { chain, reach }
   proof stay_exact(@entries, entry, @history, journal.applied)
   @entries.push(entry)
-  @by_case.push((journal.applied[position].id.case, chain), position)
+  @by_case.get_or_insert(journal.applied[position].id.case, PositionIndex()).push(chain, position)
   @counts.increment(author)
   @history = proof_only(journal.applied[..position + 1])
   @chains = proof_only(@chains + [chain])

@@ -115,7 +115,7 @@ pub type Link {
   next_position: Size = 0,  // The first of the journal's updates that hasn't been considered.
 
   // For a device, the positions of the updates that it sees, by their chains in the lineage.
-  visible: PositionIndex<Size> = PositionIndex(),
+  visible: PositionIndex = PositionIndex(),
 
   // What the node had applied when the link last looked, and each update's chain.
   pub readonly history: ProofOnly<List<Update>> = proof_only([]),

@@ -1,48 +1,48 @@
-// Positions in a relay's history, kept in order under each key.
+// Positions in a relay's history, kept in order under each of its lineage's chains.
 
-pub type PositionIndex<K: Key + Copy> { positions: Map<K, List<Int>> = Map() }
+pub type PositionIndex { positions: Map<Size, List<Int>> = Map() }
   claim every _, list in @positions {
     every at, position in list {
       every earlier in 0..at { list[earlier] < position }
     }
   }
 
-pub spec fn PositionIndex.has(self, key: K, position: Int) -> Bool {
+pub spec fn PositionIndex.has(self, chain: Size, position: Int) -> Bool {
   opaque
 
-  @positions.get(key) is some(list) and list.has(position)
+  @positions.get(chain) is some(list) and list.has(position)
 }
 
-pub fn PositionIndex.new() -> PositionIndex<K> {
-  claim every key: K {
-    every at: Int { not result.has(key, at) }
+pub fn PositionIndex.new() -> PositionIndex {
+  claim every chain: Size {
+    every at: Int { not result.has(chain, at) }
   }
 
   PositionIndex {}
 }
 
-pub fn PositionIndex.push(edit self, take key: K, position: Int) {
-  proved require every at: Int { at < position or not @has(key, at) }
-  claim every under: K {
+pub fn PositionIndex.push(edit self, chain: Size, position: Int) {
+  proved require every at: Int { at < position or not @has(chain, at) }
+  claim every under: Size {
     every at: Int {
-      @has(under, at) == ((old self).has(under, at) or (under == key and at == position))
+      @has(under, at) == ((old self).has(under, at) or (under == chain and at == position))
     }
   }
 
-  prove if @positions.get(key) is some(list) {
-    every at in list { @has(key, at) and at < position }
+  prove if @positions.get(chain) is some(list) {
+    every at in list { @has(chain, at) and at < position }
   }
 
-  @positions.get_or_insert(key, []).push(position)
+  @positions.get_or_insert(chain, []).push(position)
 }
 
-// The key's last position that comes before `end`.
-pub fn PositionIndex.last_before(self, key: K, end: Int) -> Int? {
-  claim if result is some(last) { last < end and @has(key, last) }
+// The chain's last position that comes before `end`.
+pub fn PositionIndex.last_before(self, chain: Size, end: Int) -> Int? {
+  claim if result is some(last) { last < end and @has(chain, last) }
   claim every at: Int {
-    if at < end and @has(key, at) { result is some(last) and at <= last }
+    if at < end and @has(chain, at) { result is some(last) and at <= last }
   }
 
-  list = try @positions.get(key)
+  list = try @positions.get(chain)
   list[..list.partition_point(position => position < end)].last()
 }

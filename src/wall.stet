@@ -24,7 +24,7 @@ pub fn rewrite(
   lineage: Lineage,
   position: Int,
   access: Access,
-  visible: PositionIndex<Size>,
+  visible: PositionIndex,
 ) -> Update? {
   require 0 <= position < journal.applied.size
   proved require lineage.history == journal.applied
@@ -72,7 +72,7 @@ fn nearest_visible(
   lineage: Lineage,
   position: Int,
   access: Access,
-  visible: PositionIndex<Size>,
+  visible: PositionIndex,
 ) -> List<UpdateId> {
   require 0 <= position < journal.applied.size
   proved require lineage.history == journal.applied
@@ -182,7 +182,7 @@ fn nearest_visible(
         open.extend(prerequisites)
       } else {
         // These take the place of every hidden ancestor that's still open.
-        open.extend(lineage.last_visible_ancestors(visible, position, at))
+        open.extend(lineage.last_ancestors(visible, position, before: at))
       }
     }
   }
