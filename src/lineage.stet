@@ -66,22 +66,6 @@ pub spec fn count_written_by(history: [Update], author: Text) -> Int {
   history.count(update => update.id.author == author)
 }
 
-// Whether the index has just those of the first `count` updates that are in these cases, by chain.
-pub spec fn is_index_of(
-  index: PositionIndex,
-  cases: Set<Text>,
-  history: [Update],
-  chains: [Size],
-  count: Int,
-) -> Bool {
-  count <= history.size and count <= chains.size and every chain: Size {
-    every at: Int {
-      index.has(chain, at)
-        == (0 <= at < count and chains[at] == chain and cases.has(history[at].id.case))
-    }
-  }
-}
-
 pub fn Lineage.new() -> Lineage {
   claim result.history.is_empty()
 

@@ -4,9 +4,9 @@ import ./access { Access }
 import ./ancestry { is_part_of }
 import ./backlog { Backlog }
 import ./journal { Journal, is_in_order }
-import ./lineage { Lineage, count_written_by, is_index_of }
-import ./position_index { PositionIndex }
+import ./lineage { Lineage, count_written_by }
 import ./update { Envelope, Message, Update, UpdateId }
+import ./visible_index { VisibleIndex }
 import ./wall
 
 const resend_ticks = 5
@@ -113,13 +113,10 @@ pub type Link {
   pub readonly in_flight: List<Offer> = [],
   backlog: Backlog = Backlog(),
   next_position: Size = 0,  // The first of the journal's updates that hasn't been considered.
+  pub readonly visible: VisibleIndex = VisibleIndex(),  // Empty unless the peer is a device.
 
-  // For a device, the positions of the updates that it sees, by their chains in the lineage.
-  visible: PositionIndex = PositionIndex(),
-
-  // What the node had applied when the link last looked, and each update's chain.
+  // What the node had applied when the link last looked.
   pub readonly history: ProofOnly<List<Update>> = proof_only([]),
-  pub readonly chains: ProofOnly<List<Size>> = proof_only([]),
 }
   claim every id in @acks_owed { @clearance.has_covered(id) }
   claim every offer in @in_flight { @clearance.covers_update(offer.update) }
@@ -156,12 +153,11 @@ pub type Link {
     }
   }
 
-  claim if @clearance is :only(access) {
-    is_index_of(@visible, access.cases, @history, @chains, @next_position)
-  }
+  claim if @clearance is :only(_) { @visible.next_position == @next_position }
 
   claim every method except [receive] { identical(@confirmed, old @confirmed) }
-  claim every method except [send, refill] { @history == old @history and @chains == old @chains }
+  claim every method except [send, refill] { @history == old @history }
+  claim every method except [send, refill, set_access] { identical(@visible, old @visible) }
   claim every method { @peer == old @peer }
   claim every method except [set_access] { identical(@clearance, old @clearance) }
 
@@ -195,6 +191,10 @@ pub fn Link.receive(edit self, edit journal: Journal, message: Message) {
     journal.receive(update)
     @acks_owed.add(update.id)
   }
+}
+
+pub spec fn Link.is_indexed_by(self, lineage: Lineage) -> Bool {
+  if @clearance is :only(access) { @visible.matches(lineage, access) }
 }
 
 pub spec fn Link.needs(self, id: UpdateId) -> Bool {
@@ -250,8 +250,8 @@ pub fn Link.send(
 ) -> List<Message> {
   proved require @history.is_prefix_of(journal.applied)
   proved require @clearance is :every_case
-    or (lineage.history == journal.applied and @chains.is_prefix_of(lineage.chains))
-  claim @history == journal.applied and @chains == lineage.chains
+    or (lineage.history == journal.applied and @is_indexed_by(lineage))
+  claim @history == journal.applied and @is_indexed_by(lineage)
   claim every message in result { @clearance.covers_message(message) }
 
   // What's sent is a true copy of an applied update, which the peer isn't known to have.
@@ -358,8 +358,8 @@ fn Link.take_acks(edit self, journal: Journal, lineage: Lineage) -> List<Message
 fn Link.refill(edit self, journal: Journal, now: Int, lineage: Lineage) {
   proved require @history.is_prefix_of(journal.applied)
   proved require @clearance is :every_case
-    or (lineage.history == journal.applied and @chains.is_prefix_of(lineage.chains))
-  claim @history == journal.applied and @chains == lineage.chains
+    or (lineage.history == journal.applied and @is_indexed_by(lineage))
+  claim @history == journal.applied and @is_indexed_by(lineage)
   claim @offers_oldest_needed(journal.applied)
   claim every offer in @in_flight { (old @in_flight).has(offer) or offer.send_at == now }
 
@@ -368,18 +368,15 @@ fn Link.refill(edit self, journal: Journal, now: Int, lineage: Lineage) {
   }
 
   @history = proof_only(journal.applied)
-  @chains = proof_only(lineage.chains)
   @in_flight.retain(offer => not @confirmed.has(offer.update.id))
   while @next_position < journal.applied.size {
     id = journal.applied[@next_position].id
-    if @clearance.sees(id) {
-      if @clearance is :only(_) {
-        @visible.push(lineage.chain_of(@next_position), @next_position)
-      }
-
-      if not @confirmed.has(id) { @backlog.push_newest(id.author, @next_position) }
+    is_visible = match @clearance {
+      :every_case => true
+      :only(access) => @visible.add_next(journal, lineage, access)
     }
 
+    if is_visible and not @confirmed.has(id) { @backlog.push_newest(id.author, @next_position) }
     @next_position += 1
   }
 
@@ -414,7 +411,7 @@ spec fn are_counted(offers: [Offer], counts: Map<Text, Int>) -> Bool {
 // Puts as much of each author's backlog in flight as that author has room for.
 fn Link.offer_backlog(edit self, journal: Journal, now: Int, lineage: Lineage) {
   proved require @history == journal.applied and @next_position == @history.size
-  proved require @chains == lineage.chains
+  proved require @is_indexed_by(lineage)
   proved require @clearance is :every_case or lineage.history == journal.applied
   claim every author: Text { is_topped_up(@in_flight, @backlog, author) }
 
@@ -487,12 +484,12 @@ pub fn Link.is_caught_up(self, journal: Journal) -> Bool {
 // the journal again, for whatever the device now sees and hasn't confirmed.
 pub fn Link.set_access(edit self, take access: Access) {
   proved require every id in @acks_owed { Clearance.only(access).has_covered(id) }
-  claim identical(@clearance, :only(old access))
+  claim identical(@clearance, :only(old access)) and @visible.next_position == 0
 
   @clearance = :only(access)
   @in_flight.clear()
   @backlog = Backlog()
-  @visible = PositionIndex()
+  @visible = VisibleIndex()
   @next_position = 0
 }
 

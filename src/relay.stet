@@ -17,7 +17,7 @@ pub type Relay {
   }
 
   claim every link in @links { link.history.is_prefix_of(@journal.applied) }
-  claim every link in @links { link.chains.is_prefix_of(@lineage.chains) }
+  claim every link in @links { link.is_indexed_by(@lineage) }
 
   // Nothing that it has applied is ever lost or changed.
   claim every method { (old @journal.applied).is_prefix_of(@journal.applied) }
@@ -48,7 +48,7 @@ pub spec fn Relay.is_linked_to(self, peer: Text) -> Bool {
 
 pub fn Relay.connect(edit self, take link: Link) {
   require @links.all(other => other.peer != link.peer)
-  proved require link.history.is_empty() and link.chains.is_empty()
+  proved require link.history.is_empty()
 
   @links.push(link)
 }

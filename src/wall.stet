@@ -10,27 +10,24 @@ import ./ancestry {
 }
 import ./frontier { Frontier }
 import ./journal { Journal, is_in_order }
-import ./lineage { Lineage, is_index_of }
-import ./position_index { PositionIndex }
+import ./lineage { Lineage }
 import ./update { Update, UpdateId }
+import ./visible_index { VisibleIndex }
 
 // Skipping a hidden history takes a lookup in every chain, so a short one is quicker to walk.
 const hidden_steps_per_chain = 4
 
 // Returns the update at `position` as a device should get it, or none if it's hidden from that
-// device. `visible` has the positions of the updates that the device sees, by chain.
+// device.
 pub fn rewrite(
   journal: Journal,
   lineage: Lineage,
   position: Int,
   access: Access,
-  visible: PositionIndex,
+  visible: VisibleIndex,
 ) -> Update? {
   require 0 <= position < journal.applied.size
-  proved require lineage.history == journal.applied
-  proved require is_index_of(
-    visible, access.cases, journal.applied, lineage.chains, journal.applied.size,
-  )
+  proved require lineage.history == journal.applied, visible.is_up_to_date(lineage, access)
 
   spec history = journal.applied
   spec cases = access.cases
@@ -72,13 +69,10 @@ fn nearest_visible(
   lineage: Lineage,
   position: Int,
   access: Access,
-  visible: PositionIndex,
+  visible: VisibleIndex,
 ) -> List<UpdateId> {
   require 0 <= position < journal.applied.size
-  proved require lineage.history == journal.applied
-  proved require is_index_of(
-    visible, access.cases, journal.applied, lineage.chains, journal.applied.size,
-  )
+  proved require lineage.history == journal.applied, visible.is_up_to_date(lineage, access)
 
   spec history = journal.applied
   spec cases = access.cases
@@ -182,7 +176,7 @@ fn nearest_visible(
         open.extend(prerequisites)
       } else {
         // These take the place of every hidden ancestor that's still open.
-        open.extend(lineage.last_ancestors(visible, position, before: at))
+        open.extend(lineage.last_ancestors(visible.positions, position, before: at))
       }
     }
   }

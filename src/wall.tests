@@ -9,11 +9,8 @@ fn rewrite_in(history: [Update], position: Int, cases: Set<Text>) -> Update? {
 fn rewrite_for(access: Access, history: [Update], position: Int) -> Update? {
   journal = journal_of(history)
   lineage = lineage_of(journal)
-  var visible = PositionIndex()
-  for at, update in journal.applied {
-    if access.sees(update.id) { visible.push(lineage.chain_of(at), at) }
-  }
-
+  var visible = VisibleIndex()
+  for _ in journal.applied { visible.add_next(journal, lineage, access) }
   rewrite(journal, lineage, position, access, visible)
 }
 
