@@ -17,6 +17,9 @@ pub fn Access.sees(self, id: UpdateId) -> Bool { @cases.has(id.case) }
 // Whether the device sees this update's case now, or did before a bar.
 pub fn Access.has_seen(self, id: UpdateId) -> Bool { @sees(id) or @changed.has(id.case) }
 
+// Whether the device sees this case because it was let in by an admit.
+pub fn Access.is_admitted_to(self, case: Text) -> Bool { @cases.has(case) and @changed.has(case) }
+
 // Whether the device has seen this case from the start, with no break.
 pub spec fn Access.has_always_seen(self, case: Text) -> Bool {
   @cases.has(case) and not @changed.has(case)

@@ -11,6 +11,10 @@ pub spec fn Frontier.has(self, position: Int) -> Bool {
   @heap.items().has(position)
 }
 
+pub spec fn Frontier.is_empty(self) -> Bool {
+  every at: Int { not @has(at) }
+}
+
 pub fn Frontier.new() -> Frontier {
   claim every at: Int { not result.has(at) }
 
