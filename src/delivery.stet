@@ -121,7 +121,9 @@ pub proof fn all_is_delivered(
   prove every _, relay in relays {
     every link in relay.links {
       every update in relay.journal.applied {
-        if link.clearance.covers(update.id) { has_applied(relays, devices, link.peer, update.id) }
+        if link.clearance.may_go_out(update.id) {
+          has_applied(relays, devices, link.peer, update.id)
+        }
       }
     }
   }
@@ -160,6 +162,6 @@ proof fn reaches_device(
   spec relay = relays[devices[name].link.peer]
   prove relay.is_linked_to(name) and not relays.has(name)
   prove every link in relay.links {
-    if link.peer == name { link.clearance.covers(id) and link.confirmed.has(id) }
+    if link.peer == name { link.clearance.may_go_out(id) and link.confirmed.has(id) }
   }
 }

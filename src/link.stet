@@ -1,8 +1,8 @@
 // One node's end of its conversation with another. It sends each update that the peer may see
 // until the peer has applied it. Every message in the office is made here.
 import ./access { Access }
-import ./ancestry { is_part_of }
 import ./backlog { Backlog }
+import ./clearance { Clearance, stays_true_copy }
 import ./journal { Journal, is_in_order }
 import ./lineage { Lineage, count_written_by }
 import ./update { Envelope, Message, Update, UpdateId }
@@ -15,81 +15,6 @@ const resend_ticks = 5
 // author's updates each follow the last, and the oldest go first, so any that this holds back come
 // after one that the peer hasn't confirmed. A limit that authors shared would hold up others too.
 const max_per_author = 32
-
-// What the peer may see: everything if it's a relay, or its own cases if it's a device.
-pub type Clearance = every_case | only(Access)
-
-pub spec fn Clearance.covers(self, id: UpdateId) -> Bool {
-  if self is :only(access) { access.cases.has(id.case) } else { true }
-}
-
-pub spec fn Clearance.covers_update(self, update: Update) -> Bool {
-  @covers(update.id)
-    and (every id in update.after { @covers(id) })
-    and if update.re is some(mark) { @covers(mark.value) }
-}
-
-pub spec fn Clearance.covers_message(self, message: Message) -> Bool {
-  match message {
-    :update(update) => @covers_update(update)
-    :ack(id) => @covers(id)
-    :tally(_) => true
-  }
-}
-
-// A device may name the cases that it used to see, since its writes there still have to get out,
-// and its later ones follow them.
-pub spec fn Clearance.has_covered(self, id: UpdateId) -> Bool {
-  if self is :only(access) { access.cases.has(id.case) or access.changed.has(id.case) }
-}
-
-pub spec fn Clearance.accepts(self, message: Message) -> Bool {
-  match message {
-    :update(update) => @has_covered(update.id)
-      and (every id in update.after { @has_covered(id) })
-      and if update.re is some(mark) { @has_covered(mark.value) }
-    :ack(id) => @has_covered(id)
-    :tally(_) => true
-  }
-}
-
-// Whether an update is one of the history's, in the form in which this peer should get it.
-pub spec fn Clearance.is_true_copy(self, history: [Update], update: Update) -> Bool {
-  match self {
-    :every_case => history.has(update)
-    :only(access) => wall.is_rewritten(history, access, update)
-  }
-}
-
-pub proof fn stays_true_copy(
-  clearance: Clearance,
-  history: [Update],
-  whole: [Update],
-  update: Update,
-) {
-  require is_part_of(history, whole), clearance.is_true_copy(history, update)
-  claim clearance.is_true_copy(whole, update)
-
-  if clearance is :only(access) { wall.stays_rewritten(history, whole, access, update) }
-}
-
-fn Clearance.sees(self, id: UpdateId) -> Bool {
-  claim result == @covers(id)
-
-  match self {
-    :every_case => true
-    :only(access) => access.sees(id)
-  }
-}
-
-fn Clearance.allows(self, message: Message) -> Bool {
-  claim result == @accepts(message)
-
-  match self {
-    :every_case => true
-    :only(access) => message.names_only(id => access.has_seen(id))
-  }
-}
 
 // An update that the peer has yet to confirm, with its position in the journal.
 pub data Offer { update: Update, position: Size, send_at: Int }
@@ -118,8 +43,8 @@ pub type Link {
   // What the node had applied when the link last looked.
   pub readonly history: ProofOnly<List<Update>> = proof_only([]),
 }
-  claim every id in @acks_owed { @clearance.has_covered(id) }
-  claim every offer in @in_flight { @clearance.covers_update(offer.update) }
+  claim every id in @acks_owed { @clearance.may_come_in(id) }
+  claim every offer in @in_flight { @clearance.update_may_go_out(offer.update) }
 
   // The offers are the history's updates, oldest first.
   claim is_in_order(@history) and @next_position <= @history.size
@@ -140,7 +65,7 @@ pub type Link {
       if @backlog.has(author, at) {
         0 <= at < @next_position
           and @history[at].id.author == author
-          and @clearance.covers(@history[at].id)
+          and @clearance.may_go_out(@history[at].id)
           and are_before(@in_flight, author, at)
       }
     }
@@ -148,7 +73,7 @@ pub type Link {
 
   // No update that the peer needs is skipped, even in a crash.
   claim every at, update in @history {
-    if at < @next_position and @clearance.covers(update.id) and not @confirmed.has(update.id) {
+    if at < @next_position and @clearance.may_go_out(update.id) and not @confirmed.has(update.id) {
       @backlog.has(update.id.author, at) or any offer in @in_flight { offer.position == at }
     }
   }
@@ -169,7 +94,8 @@ pub fn Link.receive(edit self, edit journal: Journal, message: Message) {
   // Only the peer's word confirms an update.
   claim every id: UpdateId {
     @confirmed.has(id)
-      == ((old @confirmed).has(id) or (@clearance.accepts(message) and message.subject() == id))
+      == ((old @confirmed).has(id)
+        or (@clearance.message_may_come_in(message) and message.subject() == id))
   }
 
   claim @in_flight == old @in_flight
@@ -178,13 +104,13 @@ pub fn Link.receive(edit self, edit journal: Journal, message: Message) {
     (old journal).applied_and_waiting().has(held) or message == :update(held)
   }
 
-  claim if message is :update(update) and @clearance.accepts(message) {
+  claim if message is :update(update) and @clearance.message_may_come_in(message) {
     journal.is_applied_or_waiting(update.id) and @acks_owed.has(update.id)
   } else {
     identical(journal, old journal) and identical(@acks_owed, old @acks_owed)
   }
 
-  if not @clearance.allows(message) { return }
+  if not @clearance.lets_in(message) { return }
 
   if message.subject() is some(id) { @confirmed.add(id) }
   if message is :update(update) {
@@ -198,12 +124,12 @@ pub spec fn Link.is_indexed_by(self, lineage: Lineage) -> Bool {
 }
 
 pub spec fn Link.needs(self, id: UpdateId) -> Bool {
-  @clearance.covers(id) and not @confirmed.has(id)
+  @clearance.may_go_out(id) and not @confirmed.has(id)
 }
 
 // Whether the message answers this update: by name if the peer may see it, or else with a tally.
 pub spec fn Link.acknowledges(self, message: Message, id: UpdateId) -> Bool {
-  if @clearance.covers(id) { message == :ack(id) } else { message is :tally(_) }
+  if @clearance.may_go_out(id) { message == :ack(id) } else { message is :tally(_) }
 }
 
 // Whether the message is an ack, or else carries one of the updates in flight.
@@ -252,7 +178,7 @@ pub fn Link.send(
   proved require @clearance is :every_case
     or (lineage.history == journal.applied and @is_indexed_by(lineage))
   claim @history == journal.applied and @is_indexed_by(lineage)
-  claim every message in result { @clearance.covers_message(message) }
+  claim every message in result { @clearance.message_may_go_out(message) }
 
   // What's sent is a true copy of an applied update, which the peer isn't known to have.
   claim every message in result {
@@ -270,7 +196,7 @@ pub fn Link.send(
   // An update that the peer sent is acknowledged once it's applied, and not before.
   claim every id: UpdateId {
     result.has(:ack(id))
-      == ((old @acks_owed).has(id) and journal.has_applied(id) and @clearance.covers(id))
+      == ((old @acks_owed).has(id) and journal.has_applied(id) and @clearance.may_go_out(id))
   }
 
   claim every message in result {
@@ -317,7 +243,7 @@ fn Link.take_acks(edit self, journal: Journal, lineage: Lineage) -> List<Message
   claim every message in result {
     match message {
       :update(_) => false
-      :ack(id) => (old @acks_owed).has(id) and journal.has_applied(id) and @clearance.covers(id)
+      :ack(id) => (old @acks_owed).has(id) and journal.has_applied(id) and @clearance.may_go_out(id)
       :tally(count) => @clearance is :only(_) and count == count_written_by(journal.applied, @peer)
     }
   }
@@ -325,7 +251,7 @@ fn Link.take_acks(edit self, journal: Journal, lineage: Lineage) -> List<Message
   claim every id in old @acks_owed {
     if not journal.has_applied(id) {
       @acks_owed.has(id)
-    } else if @clearance.covers(id) {
+    } else if @clearance.may_go_out(id) {
       result.has(:ack(id))
     } else {
       result.last() is some(:tally(_))
@@ -338,12 +264,12 @@ fn Link.take_acks(edit self, journal: Journal, lineage: Lineage) -> List<Message
 
     invariant every done in @acks_owed {
       if journal.has_applied(done) and not _rest.has(done) {
-        if @clearance.covers(done) { messages.has(:ack(done)) } else { owes_tally }
+        if @clearance.may_go_out(done) { messages.has(:ack(done)) } else { owes_tally }
       }
     }
 
     if not journal.has_applied(id) { continue }
-    if @clearance.sees(id) { messages.push(:ack(id)) } else { owes_tally = true }
+    if @clearance.lets_out(id) { messages.push(:ack(id)) } else { owes_tally = true }
   }
 
   if owes_tally {
@@ -469,7 +395,7 @@ fn counts_by_author(offers: [Offer]) -> Map<Text, Int> {
 
 pub spec fn Link.has_all_confirmed(self, applied: [Update]) -> Bool {
   every update in applied {
-    if @clearance.covers(update.id) { @confirmed.has(update.id) }
+    if @clearance.may_go_out(update.id) { @confirmed.has(update.id) }
   }
 }
 
@@ -483,7 +409,7 @@ pub fn Link.is_caught_up(self, journal: Journal) -> Bool {
 // What's in flight and queued was chosen and rewritten for the old walls, so the link goes through
 // the journal again, for whatever the device now sees and hasn't confirmed.
 pub fn Link.set_access(edit self, take access: Access) {
-  proved require every id in @acks_owed { Clearance.only(access).has_covered(id) }
+  proved require every id in @acks_owed { Clearance.only(access).may_come_in(id) }
   claim identical(@clearance, :only(old access)) and @visible.next_position == 0
 
   @clearance = :only(access)

@@ -4,17 +4,18 @@
 import ./access { Access, WallChange }
 import ./ancestry { is_ancestor, is_part_of, leads_to }
 import ./applied_order { has_own_writes, is_true_past, is_true_to }
+import ./clearance { Clearance }
 import ./device { Device, is_unwritten }
 import ./journal { is_in_order }
 import ./lineage { count_written_by }
-import ./link { Clearance }
+import ./link
 import ./network { redacted }
 import ./relay { Relay }
 import ./update { Envelope, Message, Update, UpdateId }
 import ./wall { is_rewritten }
 
 pub spec fn is_true_message(written: [Update], clearance: Clearance, message: Message) -> Bool {
-  clearance.covers_message(message)
+  clearance.message_may_go_out(message)
     and if message is :update(update) { clearance.is_true_copy(written, update) }
 }
 

@@ -5,6 +5,7 @@ import random { Rng }
 import ./access { WallChange }
 import ./ancestry { has_author_chains, is_ancestor, leads_to }
 import ./applied_order { follows_ancestors }
+import ./clearance
 import ./delivery { are_confirmations_true, has_applied, is_all_delivered, is_borne_out }
 import ./device { Device }
 import ./journal { Journal, is_in_order }
@@ -344,7 +345,7 @@ fn Office.send_from(edit self, node: Str) {
     is_true_message(@written, clearance_of(@devices, envelope.to), envelope.message)
   } by {
     if @relays.has(node) and envelope.message is :update(update) {
-      link.stays_true_copy(
+      clearance.stays_true_copy(
         clearance_of(@devices, envelope.to),
         @relays[node].journal.applied,
         @written,

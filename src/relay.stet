@@ -1,8 +1,9 @@
 // An office relay. It holds every case, and passes updates on to other relays and its own devices.
 import ./access { Access }
+import ./clearance { Clearance }
 import ./journal { Journal }
 import ./lineage { Lineage, count_written_by }
-import ./link { Clearance, Link }
+import ./link { Link }
 import ./update { Envelope }
 
 pub type Relay {
@@ -56,7 +57,7 @@ pub fn Relay.connect(edit self, take link: Link) {
 pub fn Relay.receive(edit self, envelope: Envelope) {
   // It takes in an update that names only cases which its sender has seen, and nothing else.
   spec is_allowed = any link in old @links {
-    link.peer == envelope.from and link.clearance.accepts(envelope.message)
+    link.peer == envelope.from and link.clearance.message_may_come_in(envelope.message)
   }
 
   claim if is_allowed and envelope.message is :update(update) {
@@ -89,7 +90,7 @@ pub fn Relay.send(edit self, now: Int) -> List<Envelope> {
   claim every envelope in result {
     any link in @links {
       link.peer == envelope.to
-        and link.clearance.covers_message(envelope.message)
+        and link.clearance.message_may_go_out(envelope.message)
         and if envelope.message is :update(update) {
           link.clearance.is_true_copy(@journal.applied, update)
         }
@@ -147,7 +148,7 @@ pub fn Relay.send(edit self, now: Int) -> List<Envelope> {
 pub fn Relay.set_access(edit self, access: Access) {
   proved require every link in @links {
     every id in link.acks_owed {
-      link.peer != access.device or Clearance.only(access).has_covered(id)
+      link.peer != access.device or Clearance.only(access).may_come_in(id)
     }
   }
 

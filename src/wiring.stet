@@ -1,7 +1,8 @@
 // Makes a plan's relays and devices, and links them. This is where each wall is put up.
 import ./access { Access, WallChange }
+import ./clearance { Clearance }
 import ./device { Device }
-import ./link { Clearance, Link }
+import ./link { Link }
 import ./plan { Member, Plan }
 import ./relay { Relay }
 
