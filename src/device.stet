@@ -194,7 +194,7 @@ pub fn Device.send(edit self, now: Int) -> List<Envelope> {
   claim @link.offers_oldest_needed(@journal.applied)
   claim @link.has_sent_due_offers(old @link, @name, now, result)
 
-  claim every id in old @link.acks_owed {
+  claim every id in old @link.acks.owed {
     if @journal.has_applied(id) {
       result.has(Envelope { from: @name, to: @link.peer, message: :ack(id) })
     }

@@ -1,6 +1,7 @@
 // One node's end of its conversation with another. It sends each update that the peer may see
-// until the peer has applied it. Every message in the office is made here.
+// until the peer has applied it.
 import ./access { Access }
+import ./acks { Acks }
 import ./backlog { Backlog }
 import ./clearance { Clearance, stays_true_copy }
 import ./journal { Journal, is_in_order }
@@ -34,7 +35,7 @@ pub type Link {
   pub readonly peer: Text,
   pub readonly clearance: Clearance,
   pub readonly confirmed: Set<UpdateId> = Set(),  // What the peer is known to have applied.
-  pub readonly acks_owed: Set<UpdateId> = Set(),
+  pub readonly acks: Acks = Acks(),
   pub readonly in_flight: List<Offer> = [],
   backlog: Backlog = Backlog(),
   next_position: Size = 0,  // The first of the journal's updates that hasn't been considered.
@@ -43,7 +44,7 @@ pub type Link {
   // What the node had applied when the link last looked.
   pub readonly history: ProofOnly<List<Update>> = proof_only([]),
 }
-  claim every id in @acks_owed { @clearance.may_come_in(id) }
+  claim every id in @acks.owed { @clearance.may_come_in(id) }
   claim every offer in @in_flight { @clearance.update_may_go_out(offer.update) }
 
   // The offers are the history's updates, oldest first.
@@ -105,9 +106,9 @@ pub fn Link.receive(edit self, edit journal: Journal, message: Message) {
   }
 
   claim if message is :update(update) and @clearance.message_may_come_in(message) {
-    journal.is_applied_or_waiting(update.id) and @acks_owed.has(update.id)
+    journal.is_applied_or_waiting(update.id) and @acks.owed.has(update.id)
   } else {
-    identical(journal, old journal) and identical(@acks_owed, old @acks_owed)
+    identical(journal, old journal) and identical(@acks.owed, old @acks.owed)
   }
 
   if not @clearance.lets_in(message) { return }
@@ -115,7 +116,7 @@ pub fn Link.receive(edit self, edit journal: Journal, message: Message) {
   if message.subject() is some(id) { @confirmed.add(id) }
   if message is :update(update) {
     journal.receive(update)
-    @acks_owed.add(update.id)
+    @acks.owe(update.id)
   }
 }
 
@@ -196,7 +197,7 @@ pub fn Link.send(
   // An update that the peer sent is acknowledged once it's applied, and not before.
   claim every id: UpdateId {
     result.has(:ack(id))
-      == ((old @acks_owed).has(id) and journal.has_applied(id) and @clearance.may_go_out(id))
+      == ((old @acks.owed).has(id) and journal.has_applied(id) and @clearance.may_go_out(id))
   }
 
   claim every message in result {
@@ -205,11 +206,11 @@ pub fn Link.send(
     }
   }
 
-  claim every id in old @acks_owed {
+  claim every id in old @acks.owed {
     if journal.has_applied(id) {
       any message in result { @acknowledges(message, id) }
     } else {
-      @acks_owed.has(id)
+      @acks.owed.has(id)
     }
   }
 
@@ -220,7 +221,11 @@ pub fn Link.send(
       or ((old @in_flight).has(offer) and now < offer.send_at)
   }
 
-  var messages = @take_acks(journal, lineage)
+  var messages = match @clearance {
+    :every_case => @acks.take_for_relay(journal)
+    :only(_) => @acks.take_for_device(journal, lineage, @peer, @clearance)
+  }
+
   spec acks = messages
   @refill(journal, now, lineage)
   for edit offer in @in_flight {
@@ -233,50 +238,6 @@ pub fn Link.send(
     }
   }
 
-  messages
-}
-
-// An update that's only waiting isn't acknowledged, since a crash would lose it.
-fn Link.take_acks(edit self, journal: Journal, lineage: Lineage) -> List<Message> {
-  proved require @clearance is :every_case or lineage.history == journal.applied
-  claim @in_flight == old @in_flight
-  claim every message in result {
-    match message {
-      :update(_) => false
-      :ack(id) => (old @acks_owed).has(id) and journal.has_applied(id) and @clearance.may_go_out(id)
-      :tally(count) => @clearance is :only(_) and count == count_written_by(journal.applied, @peer)
-    }
-  }
-
-  claim every id in old @acks_owed {
-    if not journal.has_applied(id) {
-      @acks_owed.has(id)
-    } else if @clearance.may_go_out(id) {
-      result.has(:ack(id))
-    } else {
-      result.last() is some(:tally(_))
-    }
-  }
-
-  var messages = List<Message>(), owes_tally = false
-  for id in @acks_owed {
-    invariant not (owes_tally and @clearance is :every_case)
-
-    invariant every done in @acks_owed {
-      if journal.has_applied(done) and not _rest.has(done) {
-        if @clearance.may_go_out(done) { messages.has(:ack(done)) } else { owes_tally }
-      }
-    }
-
-    if not journal.has_applied(id) { continue }
-    if @clearance.lets_out(id) { messages.push(:ack(id)) } else { owes_tally = true }
-  }
-
-  if owes_tally {
-    messages.push(:tally(lineage.count_applied_writes_by(@peer)))
-  }
-
-  @acks_owed.retain(id => not journal.has_applied(id))
   messages
 }
 
@@ -409,7 +370,7 @@ pub fn Link.is_caught_up(self, journal: Journal) -> Bool {
 // What's in flight and queued was chosen and rewritten for the old walls, so the link goes through
 // the journal again, for whatever the device now sees and hasn't confirmed.
 pub fn Link.set_access(edit self, take access: Access) {
-  proved require every id in @acks_owed { Clearance.only(access).may_come_in(id) }
+  proved require every id in @acks.owed { Clearance.only(access).may_come_in(id) }
   claim identical(@clearance, :only(old access)) and @visible.next_position == 0
 
   @clearance = :only(access)
@@ -419,19 +380,16 @@ pub fn Link.set_access(edit self, take access: Access) {
   @next_position = 0
 }
 
-// An update that the journal has dropped may never be applied, so its ack would be owed for good.
-pub fn Link.forget_dropped(edit self, journal: Journal) {
-  @acks_owed.retain(id => journal.has_applied(id) or journal.is_waiting(id))
-}
+pub fn Link.forget_dropped(edit self, journal: Journal) { @acks.forget_dropped(journal) }
 
 // Only what the peer has confirmed is on disk, so sending resumes at each author's first update
 // that it hasn't. The backlog and `visible` are kept, since they're only indexes of what's on disk.
 pub fn Link.crash(edit self) {
-  claim @in_flight.is_empty() and @acks_owed.is_empty()
+  claim @in_flight.is_empty() and @acks.owed.is_empty()
 
   while @in_flight.pop() is some(offer) {
     @backlog.push_oldest(offer.update.id.author, offer.position)
   }
 
-  @acks_owed.clear()
+  @acks.clear()
 }

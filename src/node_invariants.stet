@@ -8,7 +8,6 @@ import ./clearance { Clearance }
 import ./device { Device, is_unwritten }
 import ./journal { is_in_order }
 import ./lineage { count_written_by }
-import ./link
 import ./network { redacted }
 import ./relay { Relay }
 import ./update { Envelope, Message, Update, UpdateId }

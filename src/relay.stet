@@ -120,7 +120,7 @@ pub fn Relay.send(edit self, now: Int) -> List<Envelope> {
   }
 
   claim every link in old @links {
-    every id in link.acks_owed {
+    every id in link.acks.owed {
       if @journal.has_applied(id) {
         any envelope in result {
           envelope.to == link.peer and link.acknowledges(envelope.message, id)
@@ -147,7 +147,7 @@ pub fn Relay.send(edit self, now: Int) -> List<Envelope> {
 // Changes the walls of one of the relay's own devices.
 pub fn Relay.set_access(edit self, access: Access) {
   proved require every link in @links {
-    every id in link.acks_owed {
+    every id in link.acks.owed {
       link.peer != access.device or Clearance.only(access).may_come_in(id)
     }
   }
