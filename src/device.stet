@@ -24,7 +24,7 @@ pub type Device {
     identical(@access, old @access) and @applied_at_change == old @applied_at_change
   }
   claim @applied_at_change <= @journal.applied.size
-  claim @link.history.is_prefix_of(@journal.applied)
+  claim @link.outbox.history.is_prefix_of(@journal.applied)
   claim @last_write <= @journal.applied.size and are_followed(@journal.applied, @last_write)
 
   // It holds no mention of a write that it has yet to make.

@@ -139,9 +139,10 @@ pub proof fn only_visible_order_shows(
 spec fn offers_all_that_is_ready(written: [Update], applied: [Update], to_peer: Link) -> Bool {
   every update in applied {
     if to_peer.needs(update.id) {
-      (any offer in to_peer.in_flight { offer.update.id == update.id }) or any other in applied {
-        to_peer.needs(other.id) and is_ancestor(written, other.id, update.id)
-      }
+      (any offer in to_peer.outbox.in_flight { offer.update.id == update.id })
+        or any other in applied {
+          to_peer.needs(other.id) and is_ancestor(written, other.id, update.id)
+        }
     }
   }
 }
@@ -198,7 +199,7 @@ pub proof fn device_offers_all_that_is_ready(office: Office, name: Text) {
 // An update is left out only for older ones by its own author, and those are its ancestors.
 proof fn oldest_include_ready(written: [Update], applied: [Update], to_peer: Link) {
   require is_in_order(written), is_in_order(applied), has_author_chains(written)
-  require to_peer.history.is_prefix_of(applied), to_peer.offers_oldest_needed(applied)
+  require to_peer.outbox.history.is_prefix_of(applied), to_peer.offers_oldest_needed(applied)
   require every update in applied {
     any original in written { original.id == update.id }
   }

@@ -17,7 +17,7 @@ pub type Relay {
     every earlier in 0..at { @links[earlier].peer != link.peer }
   }
 
-  claim every link in @links { link.history.is_prefix_of(@journal.applied) }
+  claim every link in @links { link.outbox.history.is_prefix_of(@journal.applied) }
   claim every link in @links { link.is_indexed_by(@lineage) }
 
   // Nothing that it has applied is ever lost or changed.
@@ -49,7 +49,7 @@ pub spec fn Relay.is_linked_to(self, peer: Text) -> Bool {
 
 pub fn Relay.connect(edit self, take link: Link) {
   require @links.all(other => other.peer != link.peer)
-  proved require link.history.is_empty()
+  proved require link.outbox.history.is_empty()
 
   @links.push(link)
 }
