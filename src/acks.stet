@@ -18,6 +18,8 @@ pub fn Acks.take_for_relay(edit self, journal: Journal) -> List<Message> {
     result.has(message) == (message is :ack(id) and (old @owed).has(id) and journal.has_applied(id))
   }
 
+  if @owed.is_empty() { return [] }
+
   messages = @owed.filter_map(id => if journal.has_applied(id) { Message.ack(id) } else { none })
   @forget_applied(journal)
   messages
@@ -47,6 +49,8 @@ pub fn Acks.take_for_device(
       if clearance.may_go_out(id) { result.has(:ack(id)) } else { result.last() is some(:tally(_)) }
     }
   }
+
+  if @owed.is_empty() { return [] }
 
   var messages = List<Message>(), owes_tally = false
   for id in @owed {

@@ -50,6 +50,10 @@ pub fn Backlog.authors(self) -> List<Text> {
     every at: Int { result.has(author) or not @has(author, at) }
   }
 
+  claim every at, author in result {
+    every earlier in 0..at { result[earlier] != author }
+  }
+
   @queues.keys()
 }
 

@@ -79,3 +79,10 @@ pub fn Clearance.lets_in(self, message: Message) -> Bool {
     :only(access) => message.names_only(id => access.has_seen(id))
   }
 }
+
+pub fn Clearance.access(self) -> read Access {
+  proved require self is :only(_)
+
+  :only(access) = self else panic("only a device has walls")
+  access
+}

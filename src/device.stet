@@ -200,7 +200,7 @@ pub fn Device.send(edit self, now: Int) -> List<Envelope> {
     }
   }
 
-  messages = @link.send(@journal, now)
+  messages = @link.send_to_relay(@journal, now)
   messages.map(message => Envelope { from: @name, to: @link.peer, message })
 }
 

@@ -37,7 +37,14 @@ pub type Link {
   claim if @clearance is :only(_) { @visible.next_position == @outbox.next_position }
 
   claim every method except [receive] { identical(@confirmed, old @confirmed) }
-  claim every method except [send, refill, set_access] {
+  claim every method except [
+    send,
+    send_to_relay,
+    send_to_device,
+    queue_all,
+    queue_visible,
+    set_access,
+  ] {
     @outbox.history == old @outbox.history and identical(@visible, old @visible)
   }
 
@@ -124,80 +131,103 @@ pub spec fn Link.has_sent_due_offers(
   }
 }
 
-// Returns the messages to send to the peer at this tick. Only a link to a device needs the
-// journal's lineage.
-pub fn Link.send(
-  edit self,
-  journal: Journal,
-  now: Int,
-  lineage: Lineage = Lineage(),
-) -> List<Message> {
+// Whether the message is fit for the peer, and is about an update that has been applied. An update
+// in it has to be a true copy, which is in flight and which the peer isn't known to have.
+pub spec fn Link.may_send(self, journal: Journal, message: Message) -> Bool {
+  @clearance.message_may_go_out(message)
+    and @accounts_for(message)
+    and (if message.subject() is some(id) { journal.has_applied(id) })
+    and match message {
+      :update(update) =>
+        @clearance.is_true_copy(journal.applied, update) and not @confirmed.has(update.id)
+      :ack(_) => true
+      :tally(count) => @clearance is :only(_) and count == count_written_by(journal.applied, @peer)
+    }
+}
+
+// An update that the peer sent is acknowledged once it's applied, and not before.
+pub spec fn Link.has_sent_acks(self, before: Link, journal: Journal, messages: [Message]) -> Bool {
+  (every id: UpdateId {
+    messages.has(:ack(id))
+      == (before.acks.owed.has(id) and journal.has_applied(id) and @clearance.may_go_out(id))
+  })
+    and every id in before.acks.owed {
+      if journal.has_applied(id) {
+        any message in messages { @acknowledges(message, id) }
+      } else {
+        @acks.owed.has(id)
+      }
+    }
+}
+
+// An update goes out as soon as it's in flight, and then every five ticks until it's confirmed.
+pub spec fn Link.has_sent_updates(self, before: Link, now: Int, messages: [Message]) -> Bool {
+  every offer in @outbox.in_flight {
+    (messages.has(:update(offer.update)) and offer.send_at == now + 5)
+      or (before.outbox.in_flight.has(offer) and now < offer.send_at)
+  }
+}
+
+// Returns the messages that a relay sends to either kind of peer at this tick.
+pub fn Link.send(edit self, journal: Journal, lineage: Lineage, now: Int) -> List<Message> {
   proved require @outbox.history.is_prefix_of(journal.applied)
-  proved require @clearance is :every_case
-    or (lineage.history == journal.applied and @is_indexed_by(lineage))
+  proved require lineage.history == journal.applied, @is_indexed_by(lineage)
   claim @outbox.history == journal.applied and @is_indexed_by(lineage)
-  claim every message in result { @clearance.message_may_go_out(message) }
+  claim every message in result { @may_send(journal, message) }
+  claim @has_sent_acks(old self, journal, result)
+  claim @offers_oldest_needed(journal.applied) and @has_sent_updates(old self, now, result)
 
-  // What's sent is a true copy of an applied update, which the peer isn't known to have.
-  claim every message in result {
-    if message is :update(update) {
-      @clearance.is_true_copy(journal.applied, update) and not @confirmed.has(update.id)
-    }
+  match @clearance {
+    :every_case => @send_to_relay(journal, now)
+    :only(_) => @send_to_device(journal, lineage, now)
   }
+}
 
-  claim every message in result {
-    if message.subject() is some(id) { journal.has_applied(id) }
-  }
+// A relay gets every update as it was written. That takes no lineage, so a device keeps none.
+pub fn Link.send_to_relay(edit self, journal: Journal, now: Int) -> List<Message> {
+  proved require @clearance is :every_case, @outbox.history.is_prefix_of(journal.applied)
+  claim @outbox.history == journal.applied
+  claim every message in result { @may_send(journal, message) }
+  claim @has_sent_acks(old self, journal, result)
+  claim @offers_oldest_needed(journal.applied) and @has_sent_updates(old self, now, result)
 
-  claim every message in result { @accounts_for(message) }
-
-  // An update that the peer sent is acknowledged once it's applied, and not before.
-  claim every id: UpdateId {
-    result.has(:ack(id))
-      == ((old @acks.owed).has(id) and journal.has_applied(id) and @clearance.may_go_out(id))
-  }
-
-  claim every message in result {
-    if message is :tally(count) {
-      @clearance is :only(_) and count == count_written_by(journal.applied, @peer)
-    }
-  }
-
-  claim every id in old @acks.owed {
-    if journal.has_applied(id) {
-      any message in result { @acknowledges(message, id) }
-    } else {
-      @acks.owed.has(id)
-    }
-  }
-
-  // An update goes out as soon as it's in flight, and then every five ticks until it's confirmed.
-  claim @offers_oldest_needed(journal.applied)
-  claim every offer in @outbox.in_flight {
-    (result.has(:update(offer.update)) and offer.send_at == now + 5)
-      or ((old @outbox.in_flight).has(offer) and now < offer.send_at)
-  }
-
-  var messages = match @clearance {
-    :every_case => @acks.take_for_relay(journal)
-    :only(_) => @acks.take_for_device(journal, lineage, @peer, @clearance)
-  }
-
-  @refill(journal, now, lineage)
+  var messages = @acks.take_for_relay(journal)
+  @queue_all(journal)
+  @offer_originals(journal, now)
   @outbox.send_due(now, edit messages)
   messages
 }
 
-// Replaces the offers that the peer has confirmed with the next updates that it needs.
-fn Link.refill(edit self, journal: Journal, now: Int, lineage: Lineage) {
-  proved require @outbox.history.is_prefix_of(journal.applied)
-  proved require @clearance is :every_case
-    or (lineage.history == journal.applied and @is_indexed_by(lineage))
+// A device gets only its own cases, rewritten.
+fn Link.send_to_device(edit self, journal: Journal, lineage: Lineage, now: Int) -> List<Message> {
+  proved require @clearance is :only(_), @outbox.history.is_prefix_of(journal.applied)
+  proved require lineage.history == journal.applied, @is_indexed_by(lineage)
   claim @outbox.history == journal.applied and @is_indexed_by(lineage)
-  claim @offers_oldest_needed(journal.applied)
-  claim every offer in @outbox.in_flight {
-    (old @outbox.in_flight).has(offer) or offer.send_at == now
+  claim every message in result { @may_send(journal, message) }
+  claim @has_sent_acks(old self, journal, result)
+  claim @offers_oldest_needed(journal.applied) and @has_sent_updates(old self, now, result)
+
+  var messages = @acks.take_for_device(journal, lineage, @peer, @clearance)
+  @queue_visible(journal, lineage)
+  @offer_rewritten(journal, lineage, now)
+  @outbox.send_due(now, edit messages)
+  messages
+}
+
+fn Link.queue_all(edit self, journal: Journal) {
+  proved require @clearance is :every_case, @outbox.history.is_prefix_of(journal.applied)
+  claim @outbox.has_considered(journal) and @outbox.in_flight == old @outbox.in_flight
+
+  while @outbox.next_position < journal.applied.size {
+    @outbox.consider_next(journal, @confirmed, is_visible: true)
   }
+}
+
+fn Link.queue_visible(edit self, journal: Journal, lineage: Lineage) {
+  proved require @clearance is :only(_), @outbox.history.is_prefix_of(journal.applied)
+  proved require lineage.history == journal.applied, @is_indexed_by(lineage)
+  claim @outbox.has_considered(journal) and @outbox.in_flight == old @outbox.in_flight
+  claim @is_indexed_by(lineage)
 
   prove every offer in @outbox.in_flight {
     @clearance.is_true_copy(journal.applied, offer.update)
@@ -205,26 +235,53 @@ fn Link.refill(edit self, journal: Journal, now: Int, lineage: Lineage) {
     stays_true_copy(@clearance, @outbox.history, journal.applied, offer.update)
   }
 
+  access = @clearance.access()
   while @outbox.next_position < journal.applied.size {
-    is_visible = match @clearance {
-      :every_case => true
-      :only(access) => @visible.add_next(journal, lineage, access)
-    }
-
+    is_visible = @visible.add_next(journal, lineage, access)
     @outbox.consider_next(journal, @confirmed, is_visible)
   }
+}
 
-  offers = @outbox.choose_next(journal, @confirmed).map(position => {
-    update = match @clearance {
-      :every_case => journal.applied[position]
-      :only(access) => wall.rewrite(journal, lineage, position, access, @visible)
-        else panic("the backlog has nothing hidden")
+// The offers that the peer has confirmed have made way for the next that it needs, which are due.
+spec fn Link.is_refilled(self, before: Link, journal: Journal, now: Int) -> Bool {
+  @outbox.has_considered(journal)
+    and @offers_oldest_needed(journal.applied)
+    and every offer in @outbox.in_flight {
+      before.outbox.in_flight.has(offer) or offer.send_at == now
     }
+}
 
+fn Link.offer_originals(edit self, journal: Journal, now: Int) {
+  proved require @clearance is :every_case, @outbox.has_considered(journal)
+  claim @is_refilled(old self, journal, now)
+
+  if @outbox.is_empty() { return }
+
+  chosen = @outbox.choose_next(journal, @confirmed)
+  offers =
+    chosen.map(position => Offer { update: journal.applied[position], position, send_at: now })
+  prove offers.map(offer => offer.position) == chosen
+  @outbox.put_in_flight(offers)
+  prove every position in chosen { @outbox.has_offered(position) }
+}
+
+fn Link.offer_rewritten(edit self, journal: Journal, lineage: Lineage, now: Int) {
+  proved require @clearance is :only(_), @outbox.has_considered(journal)
+  proved require lineage.history == journal.applied, @is_indexed_by(lineage)
+  claim @is_refilled(old self, journal, now)
+
+  if @outbox.is_empty() { return }
+
+  chosen = @outbox.choose_next(journal, @confirmed)
+  offers = chosen.map(position => {
+    update = wall.rewrite(journal, lineage, position, @clearance.access(), @visible)
+      else panic("the backlog has nothing hidden")
     Offer { update, position, send_at: now }
   })
 
+  prove offers.map(offer => offer.position) == chosen
   @outbox.put_in_flight(offers)
+  prove every position in chosen { @outbox.has_offered(position) }
 }
 
 pub spec fn Link.has_all_confirmed(self, applied: [Update]) -> Bool {

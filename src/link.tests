@@ -2,7 +2,7 @@ import random
 import ./samples { follow_up, journal_of, lineage_of, note, opening, reply }
 
 fn Link.poll(edit self, journal: Journal, now: Int) -> List<Message> {
-  @send(journal, now, lineage_of(journal))
+  @send(journal, lineage_of(journal), now)
 }
 
 fn walled_link() -> Link { Link("cal", :only(Access("cal", Set.of(["checklist"])))) }

@@ -62,13 +62,21 @@ pub type Outbox {
 
 pub fn Outbox.new() -> Outbox { Outbox {} }
 
+pub spec fn Outbox.has_considered(self, journal: Journal) -> Bool {
+  @history == journal.applied and @next_position == @history.size
+}
+
+pub spec fn Outbox.has_offered(self, position: Int) -> Bool {
+  any offer in @in_flight { offer.position == position }
+}
+
 pub spec fn Outbox.has_queued(self, position: Int) -> Bool {
   0 <= position < @history.size and @backlog.has(@history[position].id.author, position)
 }
 
 // Whether the update at this position is in flight or in the backlog.
 pub spec fn Outbox.has(self, position: Int) -> Bool {
-  @has_queued(position) or any offer in @in_flight { offer.position == position }
+  @has_queued(position) or @has_offered(position)
 }
 
 pub fn Outbox.is_empty(self) -> Bool {
@@ -94,8 +102,11 @@ pub fn Outbox.consider_next(
   }
 
   @history = proof_only(journal.applied)
-  id = journal.applied[@next_position].id
-  if is_visible and not confirmed.has(id) { @backlog.push_newest(id.author, @next_position) }
+  if is_visible {
+    id = journal.applied[@next_position].id
+    if not confirmed.has(id) { @backlog.push_newest(id.author, @next_position) }
+  }
+
   @next_position += 1
 }
 
@@ -126,6 +137,10 @@ pub fn Outbox.choose_next(edit self, journal: Journal, confirmed: Set<UpdateId>)
     @in_flight.has(offer) == ((old @in_flight).has(offer) and not confirmed.has(offer.update.id))
   }
 
+  claim every at, update in @history {
+    @has_offered(at) == ((old self).has_offered(at) and not confirmed.has(update.id))
+  }
+
   claim every at in result {
     (old self).has_queued(at) and not confirmed.has(@history[at].id)
   }
@@ -143,22 +158,29 @@ pub fn Outbox.choose_next(edit self, journal: Journal, confirmed: Set<UpdateId>)
   @in_flight.retain(offer => not confirmed.has(offer.update.id))
   if @backlog.is_empty() { return [] }
 
-  var chosen = List<Size>(), counts = counts_by_author(@in_flight)
+  var chosen = List<Size>()
+  counts = counts_by_author(@in_flight)
   authors = @backlog.authors()
   for done, author in authors {
     invariant are_taken_from(chosen, old @backlog, @backlog, @history, confirmed)
     invariant every name: Text {
-      (counts.get(name) else 0) == places_taken(@in_flight, @history, chosen, name) <= 32
+      spec places = places_taken(@in_flight, @history, chosen, name)
+      if authors[..done].has(name) {
+        places == 32 or (places < 32 and every at: Int { not @backlog.has(name, at) })
+      } else {
+        places == count_offers_by(@in_flight, name)
+      }
     }
 
-    invariant every earlier in 0..done {
-      counts.get(authors[earlier]) == 32 or every at: Int { not @backlog.has(authors[earlier], at) }
-    }
-
-    while (counts.get(author) else 0) < max_per_author {
+    spec before = chosen
+    spec queued = @backlog
+    var taken = counts.get(author) else 0
+    while taken < max_per_author {
       invariant are_taken_from(chosen, old @backlog, @backlog, @history, confirmed)
+      invariant taken <= 32 and @backlog.is_part_of(queued)
       invariant every name: Text {
-        (counts.get(name) else 0) == places_taken(@in_flight, @history, chosen, name) <= 32
+        places_taken(@in_flight, @history, chosen, name)
+          == if name == author { taken } else { places_taken(@in_flight, @history, before, name) }
       }
 
       position = @backlog.pop_oldest(author) else break
@@ -167,7 +189,7 @@ pub fn Outbox.choose_next(edit self, journal: Journal, confirmed: Set<UpdateId>)
       if confirmed.has(journal.applied[position].id) { continue }
 
       chosen.push(position)
-      counts.increment(author)
+      taken += 1
     }
   }
 
@@ -219,6 +241,10 @@ pub fn Outbox.put_in_flight(edit self, take offers: List<Offer>) {
   claim every at: Int { @has_queued(at) == (old self).has_queued(at) }
   claim every offer: Offer {
     @in_flight.has(offer) == ((old @in_flight).has(offer) or (old offers).has(offer))
+  }
+
+  claim every at in 0..@history.size {
+    @has_offered(at) == ((old self).has_offered(at) or any position in chosen { position == at })
   }
 
   claim every author: Text {

@@ -21,7 +21,8 @@ pub fn PositionIndex.new() -> PositionIndex {
   PositionIndex {}
 }
 
-pub fn PositionIndex.push(edit self, chain: Size, position: Int) {
+// This is inline since each change of walls has it called all through the history.
+pub inline fn PositionIndex.push(edit self, chain: Size, position: Int) {
   proved require every at: Int { at < position or not @has(chain, at) }
   claim every under: Size {
     every at: Int {
@@ -33,7 +34,11 @@ pub fn PositionIndex.push(edit self, chain: Size, position: Int) {
     every at in list { @has(chain, at) and at < position }
   }
 
-  @positions.get_or_insert(chain, []).push(position)
+  if edit @positions.get(chain) is some(list) {
+    list.push(position)
+  } else {
+    @positions[chain] = [position]
+  }
 }
 
 // The chain's last position that comes before `end`.

@@ -136,7 +136,7 @@ pub fn Relay.send(edit self, now: Int) -> List<Envelope> {
       @links[done].has_sent_due_offers((old @links)[done], @name, now, envelopes)
     }
 
-    for message in take link.send(@journal, now, @lineage) {
+    for message in take link.send(@journal, @lineage, now) {
       envelopes.push(Envelope { from: @name, to: link.peer, message })
     }
   }
