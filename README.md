@@ -1,52 +1,75 @@
 # Causal order behind ethical walls
 
-A public defender's office keeps some staff away from some (fictional) cases. Their devices still
-have to apply shared updates in the right order, even when that order passes through a restricted
-note. So relays rewrite each update's prerequisites for the device that it's going to:
+A public defender's office keeps some of its staff away from some (fictional) cases, to avoid
+conflicts of interest. Such a barrier is called a wall. Everyone's device still has to apply shared
+updates in the right order, even when that order passes through a note behind a wall.
 
-    what happened   checklist/ann#1 -> harbor/ann#1 -> checklist/bo#1
-    what Cal gets   checklist/ann#1 -----------------> checklist/bo#1
+Devices exchange updates through the office's relays. Each update names its prerequisites, which
+have to be applied first, and a relay rewrites those for the device that it's sending to. So a
+device keeps the order without hearing of a hidden update, or waiting for one.
 
 This program has the rules that devices and relays follow. It runs them on a simulated network with
 losses, repeats and crashes, and shows what each device received, applied and is waiting for.
 
 ## Running it
 
-    stet build -o tmp/walls
-    tmp/walls run examples/hidden-note.walls
+You describe an office, and what happens in it, in a script. In this one, examples/first.walls, Cal
+can't see the Harbor case. Ann writes a Harbor note between two updates to the shared checklist, and
+the first of those is lost on its way to Cal.
 
-In that script, Ann's first update is lost on its way to Cal. His part of the first report is:
+    relay north
+    device ann at north sees checklist harbor
+    device cal at north sees checklist
+
+    lose checklist/ann#1 to cal
+    write ann checklist Book the interview room
+    write ann harbor The ferryman won't testify
+    write ann checklist Cancel the interview room
+    run 3
+
+Build the program, and play the script:
+
+    stet build -o tmp/walls
+    tmp/walls run examples/first.walls
+
+It prints this report:
+
+    == Tick 3 ==
+    relay north has applied 3 updates
+
+    ann at north sees checklist, harbor
+      received  nothing
+      applied   checklist/ann#1  Book the interview room
+                harbor/ann#1     The ferryman won't testify
+                checklist/ann#2  Cancel the interview room
+      waiting   nothing
 
     cal at north sees checklist
-      received  checklist/bo#1  after checklist/ann#1
+      received  checklist/ann#2  after checklist/ann#1
       applied   nothing
-      waiting   checklist/bo#1  for checklist/ann#1
+      waiting   checklist/ann#2  for checklist/ann#1
 
-`checklist/bo#1` is Bo's first update in the case `checklist`. To see every message, add `--trace`.
-`generate` makes up a script, and `--seed` chooses the random faults of a run.
+`checklist/ann#2` is the identifier of Ann's second update in the case `checklist`. It came after
+the Harbor note, but Cal is told only of the shared update behind that note, and waits for it. If
+you add the line `settle` to the script, the lost update gets through and he applies both in order.
+
+To see every message, add `--trace`. The command `generate` makes up a script, and `--seed` chooses
+the random faults of a run.
 
     tmp/walls run examples/two-offices.walls --trace
     tmp/walls generate --devices 6 --writes 30 --loss 40 | tmp/walls run - --seed 7
 
-It exits with 1 for a mistake in the script, 2 for a wrong option or a file that can't be read, and
-3 if output was lost.
+The program exits with 1 for a mistake in the script, 2 for a wrong option or a file that can't be
+read, and 3 if output was lost.
 
 ## Scripts
 
-A script has a command on each line, with its relays and devices first. A line that starts with `#`
-is a comment. Lines end with LF or CR LF, and any other break inside one is a mistake. A name is one
-word, without `/`, `#` or a comma, and is printed exactly as it was typed. It can't contain a control
-character, an invisible one (Unicode's Default_Ignorable_Code_Point), or one of the private-use
-characters U+10FE80 to U+10FEFF, which would print as `�`. The message gives the first one's code.
+A script has a command on each line, with its relays and devices first. A node is a relay or a
+device. A line that starts with `#` is a comment.
 
 **Every word after `sees` grants a case,** so list only the cases that the device sees. It's a
 mistake to name a case `except`, `but`, `not` or `without`, in any mix of capitals. No other word is
 caught: `sees all excluding harbor` grants `all`, `excluding` and `harbor`.
-
-An update's text reads the same in the trace and the report. A tab prints as one space, and a
-direction mark (U+061C, U+200E or U+200F) is left out. Any other control character, such as an
-escape, prints as `�`. So do U+10FE80 to U+10FEFF, and the characters that override, embed or
-isolate a direction, such as U+202E. The rest prints as it was typed.
 
 | Command | What it does |
 |-|-|
@@ -96,19 +119,19 @@ A mark is an identifier, so it stays behind the wall. If Bo answers `harbor/ann#
 Cal, who can't see Harbor, gets just what he would if Bo had used `write`. A bar also takes such a
 mark off a reply that's waiting or on its way.
 
-## How it works
+## Names, text and line endings
 
-The nodes' rules are in these modules of src/. The rest is the simulator and the command.
+A name is one word, without `/`, `#` or `,`, and is printed exactly as it was typed. A look-alike,
+such as the full-width comma `，`, is accepted. A name can't contain a control character, an
+invisible one (Unicode's Default_Ignorable_Code_Point), or one of the private-use characters
+U+10FE80 to U+10FEFF, which would print as `�`. The message gives the first such character's code.
 
-- journal.stet applies an update once, as soon as its prerequisites have been applied.
-- access.stet says which cases a device sees, and what a bar or an admit outdates.
-- wall.stet replaces an update's prerequisites with its latest ancestors that a device can see, and
-  its latest in each case that the device was admitted to. It also leaves out a hidden mark.
-  lineage.stet, position_index.stet and frontier.stet let it skip the rest of the relay's history.
-- link.stet sends each permitted update until the peer has applied it, 32 of each author's at a
-  time. backlog.stet queues the rest.
-- device.stet and relay.stet put those together.
-- wiring.stet links the nodes, and tells each relay what its devices may see.
+An update's text reads the same in the trace and the report. A tab prints as one space, and a
+direction mark (U+061C, U+200E or U+200F) is left out. Any other control character, such as an
+escape, prints as `�`. So do U+10FE80 to U+10FEFF, and the characters that override, embed or
+isolate a direction, such as U+202E. The rest prints as it was typed.
+
+A script's lines end with LF or CR LF, and any other break inside one is a mistake.
 
 ## What's kept secret
 
@@ -152,11 +175,13 @@ These aren't secret:
 
 ## What's proved, and what's tested
 
-Proved for every office that a script can describe, after any writes, losses, repeats, delays,
-crashes and changes of walls (src/office_rules.stet, and the claims in src/office.stet). The numbers are
-those in NOTES.md, and "visible" and "can see" mean at that moment. An update's ancestors are all
-that its author had applied, sealed or not, and their ancestors in turn. A node is a device or a
-relay, and its peers are the nodes that it talks to.
+The rules below are proved for every office that a script can describe, after any writes, losses,
+repeats, delays, crashes and changes of walls. Their claims are in src/office_rules.stet and
+src/office.stet, and those on sending are in src/link.stet and src/outbox.stet.
+
+"Visible" and "can see" mean at that moment. An update's ancestors are all that its author had
+applied, in any case and sealed or not, and their ancestors in turn. A node's peers are the nodes
+that it talks to. A peer confirms an update by sending it or acknowledging it.
 
 1. No message that can still reach a device has an identifier from a case that the device can't see,
    even as a mark, whenever it was sent. Each update that it's sent has its author's text.
@@ -181,7 +206,7 @@ relay, and its peers are the nodes that it talks to.
    answered. A device that has always seen that update's case applies the reply with its mark.
 10. A refused write or reply leaves every node and the network as they were, numbering included.
 
-Also proved:
+These are proved too:
 
 - A write is accepted exactly when its device is up and sees the case. For a reply, the device also
   has to have applied the update answered, and still see it. Each is recorded with the author, case,
@@ -201,15 +226,16 @@ gets one at each tick, and that its messages arrive, is only tested. Disks are s
 keeps exactly what NOTES.md says is saved, and never tears a write. The network never forges a
 message, or alters one except to take off a mark at a bar.
 
-Checked at run time, with a panic: a node hears only from its peers, a relay has one link to each,
-an action names a node that exists, and no count overflows.
+The program checks a few things as it runs, and panics if one is false: a node hears only from its
+peers, a relay has one link to each, an action names a node that exists, and no count overflows.
 
-Only tested:
+The rest is only tested:
 
-- Progress: the simulator lets each running node send, and passes its messages on, so `settle`
+- The simulator lets each running node send, and passes its messages on, so `settle`
   finishes and the network then falls silent. Random offices and long backlogs are run under every
   kind of fault, with and without changes of walls, against a separate model of the true order
-  (src/rules.tests). That also watches what each link really sends at each tick, for rules 7 and 8.
+  (src/rules.tests). That also watches what each link really sends at each tick, to see that a stuck
+  update holds up no unrelated one, and that no more than 32 of an author's are being sent.
 - A run with replies has the same trace as one with writes in their place, but for the marks and the
   refusals. A device whose walls have changed applies a reply with its mark just if it can then see
   the update answered (src/rules.tests).
@@ -218,8 +244,30 @@ Only tested:
   a link is stuck (test/stuck-link.sh), devices are cut off while nodes crash (test/cut-off.sh) or
   walls change twenty times (test/changing-walls.sh). A long hidden history doesn't stall the
   updates that follow it (test/hidden-history.sh and test/wide-office.sh).
-- Reading scripts, including which cases each device sees and which update a reply names, and
-  playing their steps in order.
+- A script is read correctly, including which cases each device sees and which update a reply names,
+  and its steps are played in order.
 - A name prints as it was typed, and a text reads the same in the trace and the report, with no
-  control characters (rules 11 and 12). Both are tried with every character that they may contain.
-- Reports and traces, including their marks and sealed updates, `generate` and the exit codes.
+  control characters. Both are tried with every character that they may contain.
+- Reports and traces show what happened, including marks and sealed updates. `generate` makes
+  scripts that play, and the exit codes are as given above.
+
+To check all of this, run `stet prove --thorough` and then `stet test --thorough --scripts`.
+
+## How the code is laid out
+
+The nodes' rules are in these modules of src/:
+
+- journal.stet applies an update once, as soon as its prerequisites have been applied.
+- access.stet says which cases a device sees, and what a bar or an admit outdates.
+- wall.stet rewrites an update for a device, and leaves out a hidden mark.
+- ancestor_search.stet finds the new prerequisites: the latest ancestors that the device can see,
+  and the latest in each case that it was admitted to. lineage.stet and visible_index.stet let it
+  skip the rest of the relay's history.
+- link.stet sends each permitted update until the peer has applied it. clearance.stet says what may
+  go out and come in, acks.stet keeps the acks that are owed, and outbox.stet keeps 32 of each
+  author's updates in flight.
+- device.stet and relay.stet put those together.
+- wiring.stet links the nodes, and tells each relay what its devices may see.
+
+office.stet and network.stet are the simulator. main.stet is the command, which reads a script with
+script.stet and names.stet, and describes the run with report.stet, timeline.stet and printing.stet.

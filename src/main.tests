@@ -3,12 +3,21 @@
 import server/scenarios { CommandResult, run_command }
 import ./end_to_end { ann_and_cal, mistake, output_of, result_of, with_tool }
 
+const readme_script: [u8] = embed "../examples/first.walls"
+const readme_output: [u8] = embed "../examples/first.out"
 const hidden_note: [u8] = embed "../examples/hidden-note.walls"
 const hidden_note_output: [u8] = embed "../examples/hidden-note.out"
 const two_offices: [u8] = embed "../examples/two-offices.walls"
 const two_offices_trace: [u8] = embed "../examples/two-offices.out"
 
 const pair = "relay hub\ndevice ann at hub sees list\ndevice bo at hub sees list"
+
+test "the first example shows a device waiting for what's behind a hidden note" with scenarios {
+  with_tool(() => {
+    scenarios.write_file("office", readme_script)
+    expect run_command("run office") == CommandResult { stdout: readme_output.utf8_lossy() }
+  })
+}
 
 test "the spec's example shows a device waiting, and then caught up" with scenarios {
   with_tool(() => {
